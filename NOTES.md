@@ -1,0 +1,20 @@
+# Notes
+
+## Open questions
+1. **When does a silent apprentice's place open?** Their session is cut back to their last heartbeat,
+   but the server only learns that once the timeout has run out. The next in line earns from the end
+   of the timeout, and not from that last heartbeat, since until then they were told to wait.
+2. **Does a dropped connection end a session?** Here it doesn't: someone who is back within the
+   timeout keeps their place in line. But the spec credits time only while both are connected, so
+   the time from their last heartbeat before the drop to their first one after it isn't credited.
+3. **Who may see whose hours?** An apprentice sees their own, and a supervisor sees any apprentice's.
+
+## Rules that must always hold
+1. I'm credited only for time that both my supervisor and I vouched for with a later heartbeat,
+   without a timeout or a dropped connection in between. I'm credited for all such time in which I
+   had a place.
+2. No second counts twice for me, however many connections or supervisors I use.
+3. A supervisor never covers more apprentices than permitted, at any moment.
+4. Nobody who arrived after me gets a place before me, and I earn nothing while I wait.
+5. Hours that I've been credited are never lost or changed, and they name who supervised them.
+6. Nobody can act in my name without my token.
