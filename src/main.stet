@@ -1,27 +1,32 @@
-// workshop-hours --listen HOST:PORT [--data DIR]
+// workshop-hours --listen HOST:PORT --roster FILE [--data DIR]
 //
 // Credits apprentices with the time that their supervisor vouches for. README.md has the protocol.
+// The variable TOKENS holds each person's token, as in `sam:TOKEN,ann:TOKEN`.
 import cli
 import net
+import settings
 import system
 import tasks
+import server/config
 import server/listener
 import server/saved_state
+import ./roster { Roster, RosterFile }
 import ./state { database }
 import ./talk
 
 data Options is cli.Cli {
   listen: net.Address,  // where clients connect
+  roster: cli.File,     // the workshop's people and limits, in JSON
   data: cli.File?,      // the folder that holds the hours (data by default)
 }
 
-fn serve(address: net.Address) {
+fn serve(address: net.Address, setup: talk.Setup) {
   has_listened = listener.serve(
     address.host,
     address.port,
     talk.options,
     port => Console.line("listening on {address.line_with_port(port)}"),
-    connection => talk.handle_connection(edit connection),
+    connection => talk.handle_connection(edit connection, setup),
     talk.send_goodbye,
   )
   if not has_listened { tasks.quit(1) }
@@ -32,8 +37,12 @@ fn serve(address: net.Address) {
 fn main() {
   system.private_file_modes()  // so that this machine's other users can't read what it saves
   options = cli.read<Options>("workshop-hours")
+  roster = Roster(settings.json_file<RosterFile>(options.roster.path()))
+  tokens = config.tokens_from_env("TOKENS")
+  roster.check_tokens(tokens)
+
   data: Path = options.data?.path() else "data"
   with saved_state.Store = database.open_in(data, saved_state.Options {}) {
-    database.upkeep().run(() => serve(options.listen))
+    database.upkeep().run(() => serve(options.listen, talk.Setup { roster, tokens }))
   }
 }

@@ -1,10 +1,30 @@
 // These tests run the real main on a simulated network, disk and clock.
-import server/scenarios { checkpoint, send_sigterm, write_bytes }
+import server/scenarios { checkpoint, run_command, send_sigterm, write_bytes, write_file }
 
 with scenarios
 
+const roster_json = `
+  {
+    "heartbeat_timeout_seconds": 30,
+    "supervisors": [{"name": "sam", "places": 1}, {"name": "sue", "places": 2}],
+    "apprentices": ["ann", "bob", "cat"]
+  }
+  `
+
+fn token_of(name: Str) -> Text { "the-secret-token-of-{name}" }
+
+fn tokens_for(names: [Str]) -> Text {
+  "TOKENS={names.map(name => "{name}:{token_of(name)}").join(",")}"
+}
+
 fn with_server(scenario: fn()) {
-  scenarios.run(main, settings: ["--listen", "127.0.0.1:8090"], scenario)
+  tokens = tokens_for(["sam", "sue", "ann", "bob", "cat"])
+  scenarios.run(
+    main,
+    settings: [tokens, "--listen", "127.0.0.1:8090", "--roster", "roster.json"],
+    files: [("roster.json", roster_json)],
+    scenario,
+  )
 }
 
 // Sends a request on the named connection, which stays open. Returns the reply, which is empty if
@@ -20,23 +40,75 @@ fn send_last(connection: Str, request: Str) -> Text {
   reply.bytes().utf8_lossy().trim_end()
 }
 
-test "an apprentice starts with no hours" {
+// Opens a connection for each name. A second one for ann is called `ann/2`.
+fn sign_in(connections: [Str]) {
+  for connection in connections {
+    (name, _) = connection.cut('/')
+    expect send(connection, "HELLO {token_of(name)}").starts_with("OK {name} ")
+  }
+}
+
+// ## Signing in
+
+test "a token says who someone is, for the whole of their connection" {
   with_server(() => {
-    expect send("ann", "TOTAL ann") == "OK 0"
-    expect send("ann", "TOTAL ann bob") == "ERR bad_arguments"
+    expect send("sam", "HELLO {token_of("sam")}") == "OK sam supervisor 30"
+    expect send("ann", "HELLO {token_of("ann")}") == "OK ann apprentice 30"
+    expect send("ann", "HELLO {token_of("sam")}") == "ERR already_signed_in"
+    expect send("ann", "TOTAL bob") == "ERR not_allowed"
   })
 }
 
+test "nothing can be done without a token" {
+  with_server(() => {
+    expect send_last("first", "HELLO sam\nTOTAL ann") == "ERR bad_token"
+    expect send_last("second", "TOTAL ann") == "ERR hello_first"
+    expect send_last("third", "HELLO") == "ERR bad_arguments"
+  })
+}
+
+test "an apprentice sees their own hours, and a supervisor sees anyone's" {
+  with_server(() => {
+    sign_in(["sam", "ann"])
+    for request in ["TOTAL", "TOTAL ann"] { expect send("ann", request) == "OK 0" }
+    expect send("ann", "TOTAL nobody") == "ERR not_allowed"
+    expect send("sam", "TOTAL ann") == "OK 0"
+    expect send("sam", "TOTAL nobody") == "ERR no_such_person"
+    expect send("sam", "TOTAL ann bob") == "ERR bad_arguments"
+  })
+}
+
+test "a roster or tokens that can't be right stop the server" {
+  with_server(() => {
+    send_sigterm()
+    (before, after, complaint) = each(
+      (`"cat"`, `"sam"`, "twice"),
+      (`"cat"`, `"cat", "dan"`, "no token for"),
+      (`, "cat"`, "", "isn't on the roster"),
+      (`"cat"`, `"Cat Smith"`, "lower-case"),
+      ("30", "0", "heartbeat_timeout_seconds"),
+      (`"places": 1`, `"places": -1`, "places"),
+    )
+    write_file("roster.json", roster_json.replace(before, after))
+    result = run_command("--listen 127.0.0.1:8090 --roster roster.json")
+    expect result.exit_code == 2
+    expect result.stderr.contains(complaint)
+  })
+}
+
+// ## Connections
+
 test "a line that isn't a command closes the connection, and the lines after it aren't run" {
   with_server(() => {
-    expect send_last("first", "DANCE\nTOTAL ann") == "ERR unknown_command"
-    expect send_last("second", "x".repeat(2_000)) == "ERR too_long"
+    sign_in(["ann", "bob"])
+    expect send_last("ann", "DANCE\nTOTAL ann") == "ERR unknown_command"
+    expect send_last("bob", "x".repeat(2_000)) == "ERR too_long"
   })
 }
 
 test "a shutdown doesn't wait for an idle client" {
   with_server(() => {
-    expect send("ann", "TOTAL ann") == "OK 0"
+    sign_in(["ann"])
     since = checkpoint()
     send_sigterm()
     expect since.exit_codes() == [0]

@@ -1,10 +1,16 @@
 // Handles one connection: it reads each line, carries it out, and sends the reply.
 import net
+import server/auth_throttle
+import server/config
 import server/listener
 import ./protocol
+import ./queries
+import ./rejection { Rejection }
+import ./roster { Person, Roster }
 import ./state { database }
 
 const max_line_size = 1_024
+const idle_allowance = 5m
 
 pub const options: listener.Options = listener.Options {
   request_read_timeout: 30s,
@@ -12,13 +18,22 @@ pub const options: listener.Options = listener.Options {
   files_per_connection: 0,
 }
 
-pub fn handle_connection(edit connection: listener.Connection) {
+// What every connection is served with.
+pub data Setup { roster: Roster, tokens: config.Tokens }
+
+pub fn handle_connection(edit connection: listener.Connection, setup: Setup) {
+  person = sign_in(edit connection, setup) catch Rejection(reason) {
+    return connection.send("ERR {reason.name}\n")
+  }
+
+  connection.send("OK {person.name} {person.role.name} {setup.roster.timeout}\n")
+
+  // A client that sends its heartbeats in time is never taken for idle.
+  connection.idle_timeout = Duration.from_seconds(setup.roster.timeout) + idle_allowance
   loop {
-    connection.mark_idle()  // A shutdown doesn't wait for a connection that is between requests.
-    line = connection.read_line(max_line_size)
-    reply = respond(protocol.parse(line)) catch reason {
-      // The client may be speaking another protocol, so its later lines mustn't run as commands.
-      if reason is :unknown_command { return connection.send("ERR {reason.name}\n") }
+    line = next_line(edit connection)
+    reply = respond(setup, person, protocol.parse(line)) catch reason {
+      if reason.ends_connection { return connection.send("ERR {reason.name}\n") }
       "ERR {reason.name}"
     }
 
@@ -26,9 +41,24 @@ pub fn handle_connection(edit connection: listener.Connection) {
   }
 }
 
-fn respond(request: protocol.Request) -> Text {
+fn next_line(edit connection: listener.Connection) -> List<u8> {
+  connection.mark_idle()  // A shutdown doesn't wait for a connection that is between requests.
+  connection.read_line(max_line_size)
+}
+
+fn sign_in(edit connection: listener.Connection, setup: Setup) -> Person {
+  :hello(token) = protocol.parse(next_line(edit connection)) else fail Rejection.hello_first
+  match auth_throttle.verify_token_text(connection.socket, token, setup.tokens) {
+    :valid(name) => setup.roster.find(name) else panic("main checks that tokens match the roster")
+    :invalid => fail Rejection.bad_token
+    :try_later => fail Rejection.try_later
+  }
+}
+
+fn respond(setup: Setup, person: Person, request: protocol.Request) -> Text {
   match request {
-    :total(apprentice) => "OK {database.state().ledger.earned_by(apprentice).sum(row => row.1)}"
+    :hello(_) => fail Rejection.already_signed_in
+    :query(query) => queries.run(database.state(), setup.roster, person, query)
   }
 }
 
