@@ -1,17 +1,106 @@
-// The saved record of credited time.
+// The saved record of credited time. It holds only what both people have vouched for, so nothing
+// ever has to be taken out of it.
+import server/saved_state
 import server/store
-import ./units { Name }
+import ./credit { Credit }
+import ./units { Name, Second }
 
 data Total { seconds: Int }
+data TotalIndexes { supervisor: store.Index<Name> }
 
-// The key is the apprentice and then the supervisor.
-pub type Ledger { totals: store.Table<(Name, Name), Total> = store.Table() }
+TotalIndexes is store.Indexes<(Name, Name), Total> {
+  fn add_keys(edit self, pair: (Name, Name), _total: Total) { @supervisor.add(pair.1) }
+}
+
+pub type Ledger {
+  // The key is the apprentice and the entry's `from`.
+  entries: store.Table<(Name, Second), Credit> = store.Table(),
+
+  // The key is the apprentice and the supervisor.
+  totals: store.Table<(Name, Name), Total, store.InMemory, TotalIndexes> = store.Table(),
+}
 
 pub Ledger is store.Tables
 
 pub fn Ledger.new() -> Ledger { Ledger {} }
 
+// A credit that carries on from an entry extends it, so the ledger doesn't grow with each
+// heartbeat.
+pub fn Ledger.record(edit self, credit: Credit) {
+  if @entry_before(credit.apprentice, credit.from) is some(earlier)
+      and earlier.until == credit.from
+      and earlier.supervisor == credit.supervisor {
+    @entries.put((earlier.apprentice, earlier.from), Credit { ..earlier, until: credit.until })
+  } else {
+    @entries.insert((credit.apprentice, credit.from), credit)
+  }
+
+  pair = (credit.apprentice, credit.supervisor)
+  @totals.put(pair, Total { seconds: (@totals.get(pair)?.seconds else 0) + credit.seconds() })
+}
+
+fn Ledger.entry_before(self, apprentice: Name, time: Second) -> Credit? {
+  var earlier = @entries.all().under(apprentice).before((apprentice, time)).reversed()
+  earlier.next()?.value()
+}
+
+// ## Reading
+
 // How many seconds an apprentice has been credited under each supervisor.
 pub fn Ledger.earned_by(self, apprentice: Name) -> List<(Name, Int)> {
   @totals.all().under(apprentice).map(row => (row.key().1, row.value().seconds))
+}
+
+// How many seconds a supervisor has vouched for, for each apprentice.
+pub fn Ledger.supervised_by(self, supervisor: Name) -> List<(Name, Int)> {
+  @totals
+    .all_with_key(it => it.supervisor, supervisor)
+    .map(row => (row.key().0, row.value().seconds))
+}
+
+// An apprentice's first entries that begin at `time` or later, oldest first.
+pub fn Ledger.entries_from(self, apprentice: Name, time: Second, limit: Size) -> List<Credit> {
+  @entries.all().under(apprentice).from((apprentice, time)).limit(limit).values()
+}
+
+// ## Rules
+
+// Refuses a change that would damage the record, whatever code made it.
+pub fn guard_rules(before: Ledger, after: Ledger, edit tx: saved_state.Tx) {
+  nothing_is_lost = after.entries.all_changes(before.entries, (_, was, now) => {
+    old_entry = was else return true
+    now is some(entry)
+      and entry.until >= old_entry.until
+      and entry == Credit { ..old_entry, until: entry.until }
+  })
+
+  tx.guard_rule("credited time is never removed or changed", nothing_is_lost)
+
+  nothing_overlaps = after.entries.all_changes(before.entries, (key, _, now) => {
+    entry = now else return true
+    key == (entry.apprentice, entry.from) and after.overlaps_no_other(entry)
+  })
+
+  tx.guard_rule("no second counts twice for an apprentice", nothing_overlaps)
+
+  totals_match = after.entries.totals_match(
+    before.entries,
+    key: entry => (entry.apprentice, entry.supervisor),
+    amount: entry => entry.until - entry.from,
+    totals: after.totals,
+    totals_before: before.totals,
+    total: total => total.seconds,
+  )
+  tx.guard_rule("each total is the sum of its entries", totals_match)
+}
+
+// Of an apprentice's entries that begin before this one ends, it has to be the last, and the one
+// before it has to be over when it begins.
+fn Ledger.overlaps_no_other(self, entry: Credit) -> Bool {
+  latest = @entries.all().under(entry.apprentice).before((entry.apprentice, entry.until))
+  match latest.reversed().limit(2).values() {
+    [last, previous] => last == entry and previous.until <= entry.from
+    [only] => only == entry
+    else => false
+  }
 }

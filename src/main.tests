@@ -75,6 +75,12 @@ test "an apprentice sees their own hours, and a supervisor sees anyone's" {
     expect send("sam", "TOTAL ann") == "OK 0"
     expect send("sam", "TOTAL nobody") == "ERR no_such_person"
     expect send("sam", "TOTAL ann bob") == "ERR bad_arguments"
+
+    for reader in ["ann", "sam"] { expect send(reader, "LOG ann") == "OK 0" }
+    expect send("ann", "LOG bob") == "ERR not_allowed"
+    for from in ["-1", "soon", "253402300800", "99999999999999999999"] {
+      expect send("ann", "LOG ann {from}") == "ERR bad_arguments"
+    }
   })
 }
 

@@ -1,10 +1,10 @@
 // Parses a line into a request. README.md lists the commands.
 import ./rejection { Rejection }
-import ./units { Name }
+import ./units { Name, Second }
 
 pub type Request = hello(token: Text) | query(Query)
 
-pub type Query = total(apprentice: Name?)
+pub type Query = total(apprentice: Name?) | log(apprentice: Name, from: Second)
 
 pub fn parse(line: [u8]) -> Request {
   text = line.utf8() else fail Rejection.unknown_command
@@ -12,9 +12,16 @@ pub fn parse(line: [u8]) -> Request {
     ["HELLO", token] => :hello(token)
     ["TOTAL"] => :query(:total(none))
     ["TOTAL", apprentice] => :query(:total(parse_name(apprentice)))
-    ["HELLO" | "TOTAL", ..] => fail Rejection.bad_arguments
+    ["LOG", apprentice] => :query(:log(parse_name(apprentice), 0))
+    ["LOG", apprentice, from] => :query(:log(parse_name(apprentice), parse_seconds(from)))
+    ["HELLO" | "TOTAL" | "LOG", ..] => fail Rejection.bad_arguments
     else => fail Rejection.unknown_command
   }
 }
 
 fn parse_name(word: Str) -> Name { Name.of(word) else fail Rejection.bad_arguments }
+
+fn parse_seconds(word: Str) -> Second {
+  number = word.parse_digits(10) else fail Rejection.bad_arguments
+  Second.of(number) else fail Rejection.bad_arguments
+}

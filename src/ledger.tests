@@ -1,0 +1,62 @@
+fn credit_of(apprentice: Name, supervisor: Name, from: Second, until: Second) -> Credit {
+  Credit { apprentice, supervisor, from, until }
+}
+
+// Ann has been credited from 100 to 200, and from 300 to 400.
+fn sample() -> Ledger {
+  var ledger = Ledger.new()
+  ledger.record(credit_of("ann", "sam", 100, 200))
+  ledger.record(credit_of("ann", "sam", 300, 400))
+  ledger
+}
+
+test "a credit extends an entry only if it carries on under the same supervisor" {
+  var ledger = sample()
+  ledger.record(credit_of("ann", "sam", 400, 410))
+  ledger.record(credit_of("ann", "sue", 410, 420))
+  ledger.record(credit_of("anna", "sue", 420, 425))
+  ledger.record(credit_of("ann", "sam", 200, 210))  // A countersignature may come late.
+
+  expect ledger.entries_from("ann", 0, 9) == [
+    credit_of("ann", "sam", 100, 210),
+    credit_of("ann", "sam", 300, 410),
+    credit_of("ann", "sue", 410, 420),
+  ]
+  expect ledger.entries_from("ann", 210, 1) == [credit_of("ann", "sam", 300, 410)]
+  expect ledger.earned_by("ann") == [("sam", 220), ("sue", 10)]
+  expect ledger.supervised_by("sue") == [("ann", 10), ("anna", 5)]
+}
+
+// Returns the rule that this edit of the sample breaks.
+fn rule_broken_by(make_edit: fn(edit Ledger)) -> Text? {
+  before = sample()
+  var after = copy before, tx = saved_state.fake_tx("", Moment.epoch())
+  make_edit(edit after)
+  guard_rules(before, after, edit tx)
+  tx.broken_rule.map(failure => "{failure.text()}")
+}
+
+test "the rules refuse exactly those credits that overlap one of the apprentice's own" {
+  from = each(50, 99, 101, 199, 200, 250, 299, 399, 400)
+  until = each(100, 101, 200, 201, 300, 301, 450)
+  if from >= until { return }
+
+  overlaps = (from < 200 and until > 100) or (from < 400 and until > 300)
+  supervisor: Name = each("sam", "sue")
+  broken = rule_broken_by(ledger => ledger.record(credit_of("ann", supervisor, from, until)))
+  expect broken == if overlaps { "no second counts twice for an apprentice" } else { none }
+  expect rule_broken_by(ledger => ledger.record(credit_of("bob", "sam", from, until))) is none
+}
+
+test "the rules refuse to remove or shorten an entry, or to give it to another supervisor" {
+  rule = "credited time is never removed or changed"
+  expect rule_broken_by(ledger => ledger.entries.remove(("ann", 100))) == rule
+  for changed in [credit_of("ann", "sam", 100, 199), credit_of("ann", "sue", 100, 200)] {
+    expect rule_broken_by(ledger => ledger.entries.put(("ann", 100), changed)) == rule
+  }
+}
+
+test "the rules refuse a total that its entries don't add up to" {
+  expect rule_broken_by(ledger => ledger.totals.put(("ann", "sam"), Total { seconds: 201 }))
+    == "each total is the sum of its entries"
+}
