@@ -9,4 +9,5 @@ pub table Rejection | ends_connection: Bool {
   already_signed_in | false
   not_allowed       | false
   no_such_person    | false
+  no_session        | false
 }

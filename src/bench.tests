@@ -1,0 +1,74 @@
+const sam = Member.supervisor
+const ann = Member.apprentice("ann")
+const bob = Member.apprentice("bob")
+const cat = Member.apprentice("cat")
+
+// Sam's bench has a timeout of 30 seconds, and these members start at time 0.
+fn bench_with(places: Size, members: [Member]) -> Bench {
+  var bench = Bench("sam", places, 30)
+  for member in members { bench.start(member) }
+  bench
+}
+
+fn Bench.beat_at(edit self, now: Second, members: [Member]) {
+  @advance(now)
+  for member in members { @beat(member) }
+}
+
+fn Bench.coverage(self) -> List<(Name, Second?)> {
+  @line.map(apprentice => (apprentice.name, apprentice.covered_from))
+}
+
+// ## Places
+
+test "a place that opens goes to the first who waits, and one who comes back goes to the end" {
+  var bench = bench_with(1, [sam, ann, bob, cat])
+  expect bench.coverage() == [("ann", 0), ("bob", none), ("cat", none)]
+
+  bench.advance(10)
+  bench.end(ann)
+  bench.start(ann)
+  expect bench.coverage() == [("bob", 10), ("cat", none), ("ann", none)]
+}
+
+test "starting twice doesn't take a second place" {
+  expect bench_with(2, [sam, ann, ann, bob]).coverage() == [("ann", 0), ("bob", 0)]
+}
+
+test "a supervisor with no places covers nobody" {
+  var bench = bench_with(0, [sam, ann, bob])
+  bench.end(ann)
+  expect bench.coverage() == [("bob", none)]
+}
+
+test "the line keeps its order while the supervisor is away" {
+  var bench = bench_with(2, [cat, sam, ann, bob])
+  bench.end(sam)
+  expect bench.coverage() == [("cat", none), ("ann", none), ("bob", none)]
+
+  bench.advance(5)
+  bench.start(sam)
+  expect bench.coverage() == [("cat", 5), ("ann", 5), ("bob", none)]
+}
+
+// ## Timeouts
+
+test "a session lasts for exactly the timeout after its last heartbeat" {
+  member = each(sam, ann)
+  var bench = bench_with(1, [member])
+  bench.beat_at(30, [member])
+  bench.advance(60)
+  expect bench.session_of(member) is not none
+  bench.advance(61)
+  expect bench.session_of(member) is none
+  expect bench.beat(member) fails :no_session
+}
+
+test "a silent apprentice's place opens when their timeout runs out, whenever that's noticed" {
+  var bench = bench_with(1, [sam, ann, bob, cat])
+  bench.beat_at(5, [bob])
+  bench.beat_at(25, [sam, cat])
+  if each(true, false) { bench.advance(32) }
+  bench.advance(50)
+  expect bench.coverage() == [("cat", 35)]
+}
