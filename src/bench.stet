@@ -1,15 +1,26 @@
 // A bench is one supervisor and the line of apprentices who have named them. This module decides
-// whose session is live and who has a place. It reads no clock, so call `advance` with the time
-// before anything else.
+// whose session is live, who has a place, and what time is credited. It reads no clock, so call
+// `advance` with the time before anything else.
+//
+// A heartbeat vouches for the time since its sender's previous one, and covered time is credited
+// once both people have vouched for it. Until then it's pending, and stays here. So to cut a
+// session back is just to drop pending time, and a credit is never taken back.
+import ./credit { Credit }
 import ./rejection { Rejection }
 import ./units { Name, Second, Timeout }
 
 pub type Member = supervisor | apprentice(Name)
 
+fn Member.is_apprentice(self, name: Name) -> Bool { self is :apprentice(own) and own == name }
+
 pub data Session { last_beat: Second }
 
-// `covered_from` is none unless the apprentice has a place and the supervisor is on duty.
+// `covered_from` is where the apprentice's pending time begins. It's none unless they have a place
+// and the supervisor is on duty.
 pub data Apprentice { name: Name, session: Session, covered_from: Second? }
+
+// Time that one person vouched for before their session ended, and that the other has yet to.
+data HalfSigned { credit: Credit, awaits: Member }
 
 pub type Bench {
   pub readonly supervisor: Name,
@@ -18,6 +29,7 @@ pub type Bench {
   now: Second = 0,
   pub readonly duty: Session? = none,        // the supervisor's session
   pub readonly line: List<Apprentice> = [],  // the apprentices' sessions, in arrival order
+  half_signed: List<HalfSigned> = [],
 }
   // While the supervisor is on duty, the first in line are covered, one for each place. Nobody else
   // ever is.
@@ -38,6 +50,18 @@ pub fn Bench.session_of(self, member: Member) -> Session? {
     :supervisor => @duty
     :apprentice(name) => @line[try @position_of(name)].session
   }
+}
+
+// The time that will be credited if every live session sends another heartbeat.
+pub fn Bench.pending(self) -> List<Credit> {
+  @half_signed.map(each => each.credit)
+    + @line.filter_map(each => each.covered_until(@supervisor, @now))
+}
+
+// The part of the apprentice's pending time that comes before `until`.
+fn Apprentice.covered_until(self, supervisor: Name, until: Second) -> Credit? {
+  from = try @covered_from
+  if from < until { Credit { apprentice: @name, supervisor, from, until } } else { none }
 }
 
 // ## Time
@@ -86,22 +110,52 @@ pub fn Bench.start(edit self, member: Member) {
   }
 }
 
-pub fn Bench.beat(edit self, member: Member) {
+// Takes a heartbeat, and returns the time that's now credited.
+pub fn Bench.beat(edit self, member: Member) -> List<Credit> {
+  if @session_of(member) is none { fail Rejection.no_session }
+  var credits = @half_signed.filter(each => each.awaits == member).map(each => each.credit)
+  @half_signed.retain(each => each.awaits != member)
+
   session = Session { last_beat: @now }
-  match member {
-    :supervisor => {
-      if @duty is none { fail Rejection.no_session }
-      @duty = session
+  if member is :supervisor { @duty = session }
+  for edit apprentice in @line {
+    if member.is_apprentice(apprentice.name) { apprentice.session = session }
+    duty = @duty else continue
+    vouched_until = min(apprentice.session.last_beat, duty.last_beat)
+    if apprentice.covered_until(@supervisor, vouched_until) is some(credit) {
+      credits.push(credit)
+      apprentice.covered_from = vouched_until
     }
-    :apprentice(name) => {
-      index = @position_of(name) else fail Rejection.no_session
-      @line[index].session = session
+  }
+
+  credits
+}
+
+// Gives up the pending time that the member hasn't vouched for. What they have vouched for can
+// still be credited, by the other person's next heartbeat.
+fn Bench.cut_back(edit self, member: Member) {
+  session = @session_of(member) else return
+  @half_signed.retain(each => each.awaits != member)
+  for edit apprentice in @line {
+    if apprentice.covered_from is none { continue }
+    other: Member = match member {
+      :supervisor => :apprentice(apprentice.name)
+      :apprentice(name) if name == apprentice.name => :supervisor
+      :apprentice(_) => continue
     }
+
+    if apprentice.covered_until(@supervisor, session.last_beat) is some(credit) {
+      @half_signed.push(HalfSigned { credit, awaits: other })
+    }
+
+    apprentice.covered_from = @now
   }
 }
 
-// Ends the member's session, if they have one. When a supervisor leaves, the line keeps its order.
+// Ends the member's session at its last heartbeat, if they have one. When a supervisor leaves, the
+// line keeps its order.
 pub fn Bench.end(edit self, member: Member) {
+  @cut_back(member)
   match member {
     :supervisor => {
       @duty = none

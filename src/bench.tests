@@ -10,9 +10,16 @@ fn bench_with(places: Size, members: [Member]) -> Bench {
   bench
 }
 
-fn Bench.beat_at(edit self, now: Second, members: [Member]) {
+fn spans(credits: [Credit]) -> List<(Name, Second, Second)> {
+  credits.map(credit => (credit.apprentice, credit.from, credit.until))
+}
+
+// Returns what the heartbeats credit.
+fn Bench.beat_at(edit self, now: Second, members: [Member]) -> List<(Name, Second, Second)> {
   @advance(now)
-  for member in members { @beat(member) }
+  var credits = List<Credit>()
+  for member in members { credits.append(@beat(member)) }
+  spans(credits)
 }
 
 fn Bench.coverage(self) -> List<(Name, Second?)> {
@@ -56,7 +63,7 @@ test "the line keeps its order while the supervisor is away" {
 test "a session lasts for exactly the timeout after its last heartbeat" {
   member = each(sam, ann)
   var bench = bench_with(1, [member])
-  bench.beat_at(30, [member])
+  _ = bench.beat_at(30, [member])
   bench.advance(60)
   expect bench.session_of(member) is not none
   bench.advance(61)
@@ -66,9 +73,55 @@ test "a session lasts for exactly the timeout after its last heartbeat" {
 
 test "a silent apprentice's place opens when their timeout runs out, whenever that's noticed" {
   var bench = bench_with(1, [sam, ann, bob, cat])
-  bench.beat_at(5, [bob])
-  bench.beat_at(25, [sam, cat])
+  _ = bench.beat_at(5, [bob])
+  _ = bench.beat_at(25, [sam, cat])
   if each(true, false) { bench.advance(32) }
   bench.advance(50)
   expect bench.coverage() == [("cat", 35)]
+}
+
+// ## Credit
+
+test "time is credited once both have vouched for it" {
+  (first, second) = each((sam, ann), (ann, sam))
+  var bench = bench_with(1, [sam, ann])
+  expect bench.beat_at(10, [first]) == []
+  expect bench.beat_at(15, [second]) == [("ann", 0, 10)]
+  expect bench.beat_at(20, [second, second]) == []
+  expect spans(bench.pending()) == [("ann", 10, 20)]
+  expect bench.beat_at(25, [first]) == [("ann", 10, 20)]
+}
+
+test "time after a last heartbeat is pending, and is dropped at the timeout" {
+  (silent, other) = each((sam, ann), (ann, sam))
+  var bench = bench_with(1, [sam, ann])
+  expect bench.beat_at(10, [silent, other]) == [("ann", 0, 10)]
+  expect bench.beat_at(40, [other]) == []
+  expect spans(bench.pending()) == [("ann", 10, 40)]
+  expect bench.beat_at(41, [other]) == []
+  expect bench.pending() == []
+
+  bench.start(silent)
+  expect bench.beat_at(50, [silent, other]) == [("ann", 41, 50)]
+}
+
+test "the time up to someone's leaving depends on the other's next heartbeat" {
+  (leaver, other) = each((sam, ann), (ann, sam))
+  var bench = bench_with(1, [sam, ann])
+  expect bench.beat_at(10, [leaver]) == []
+  bench.end(leaver)
+
+  var abandoned = copy bench
+  expect bench.beat_at(30, [other]) == [("ann", 0, 10)]
+
+  abandoned.advance(31)
+  abandoned.start(other)
+  expect abandoned.beat_at(32, [other]) == []
+}
+
+test "an apprentice earns nothing for the time that they waited" {
+  var bench = bench_with(1, [sam, ann, bob])
+  expect bench.beat_at(10, [sam, ann, bob]) == [("ann", 0, 10)]
+  expect bench.beat_at(30, [sam, bob]) == []
+  expect bench.beat_at(50, [sam, bob]) == [("bob", 40, 50)]
 }
