@@ -1,9 +1,10 @@
 // The state that all connections share, and the rules that every change to it has to follow.
 import server/saved_state
 import server/store
+import ./floor { Floor }
 import ./ledger { Ledger }
 
-pub type State { pub ledger: Ledger = Ledger.new() }
+pub type State { pub floor: Floor = Floor.new(), pub ledger: Ledger = Ledger.new() }
 
 pub State is store.Tables
 

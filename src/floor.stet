@@ -1,0 +1,97 @@
+// The workshop floor has every supervisor's bench, and keeps each apprentice to one of them.
+import server/store
+import ./bench { Bench, Member }
+import ./credit { Credit }
+import ./rejection { Rejection }
+import ./roster { Person, Roster }
+import ./units { Name, Second }
+
+// Only the time is saved. A restart drops every connection, so it ends every session.
+pub type Floor {
+  pub readonly now: Second = 0,
+  benches: store.Table<Name, Bench, store.Unsaved> = store.Table(),
+  // each apprentice's supervisor
+  last_named: store.Table<Name, Name, store.Unsaved> = store.Table(),
+}
+
+pub Floor is store.Tables
+
+pub fn Floor.new() -> Floor { Floor {} }
+
+// Requests may get here out of order, and time never goes back.
+pub fn Floor.advance(edit self, now: Second) { @now = max(@now, now) }
+
+pub fn member_for(person: Person) -> Member {
+  match person.role {
+    :supervisor => :supervisor
+    :apprentice => :apprentice(person.name)
+  }
+}
+
+// A stored bench is as its last command left it, so nothing has to run when a timeout does.
+fn Floor.current_bench(self, supervisor: Name) -> Bench? {
+  var bench = try @benches.get(supervisor)
+  bench.advance(@now)
+  bench
+}
+
+// The bench at which this person has a live session.
+pub fn Floor.bench_of(self, person: Person) -> Bench? {
+  supervisor = match person.role {
+    :supervisor => person.name
+    :apprentice => try @last_named.get(person.name)
+  }
+
+  bench = try @current_bench(supervisor)
+  if bench.session_of(member_for(person)) is none { none } else { bench }
+}
+
+// A person's time that isn't credited yet. Some may be at benches that an apprentice has left.
+pub fn Floor.pending_for(self, person: Person) -> List<Credit> {
+  match person.role {
+    :supervisor => @current_bench(person.name)?.pending() else []
+    :apprentice => @benches.all()
+      .keys()
+      .filter_map(supervisor => @current_bench(supervisor))
+      .flat_map(bench => bench.pending().filter(credit => credit.apprentice == person.name))
+  }
+}
+
+// ## Commands
+// Each counts as a heartbeat, and returns the time that it credits.
+
+// An apprentice names a supervisor, and a supervisor names nobody.
+pub fn Floor.start(edit self, roster: Roster, person: Person, named: Name?) -> List<Credit> {
+  supervisor = match (person.role, named) {
+    (:supervisor, none) => person.name
+    (:apprentice, some(name)) => name
+    else => fail Rejection.bad_arguments
+  }
+
+  places = roster.places_of(supervisor) else fail Rejection.no_such_supervisor
+  if @bench_of(person) is some(current) and current.supervisor != supervisor {
+    fail Rejection.stop_first
+  }
+
+  var bench = @benches.get(supervisor) else Bench(supervisor, places, roster.timeout)
+  bench.advance(@now)
+  bench.start(member_for(person))
+  @benches.put(supervisor, bench)
+  if person.role is :apprentice { @last_named.put(person.name, supervisor) }
+  @beat(person)
+}
+
+pub fn Floor.beat(edit self, person: Person) -> List<Credit> {
+  var bench = @bench_of(person) else fail Rejection.no_session
+  credits = bench.beat(member_for(person))
+  @benches.put(bench.supervisor, bench)
+  credits
+}
+
+pub fn Floor.stop(edit self, person: Person) -> List<Credit> {
+  var bench = @bench_of(person) else fail Rejection.no_session
+  credits = bench.beat(member_for(person))
+  bench.end(member_for(person))
+  @benches.put(bench.supervisor, bench)
+  credits
+}

@@ -1,0 +1,61 @@
+import ./roster { RosterFile, Supervisor }
+
+const sam = Person { name: "sam", role: :supervisor }
+const sue = Person { name: "sue", role: :supervisor }
+const ann = Person { name: "ann", role: :apprentice }
+
+fn sample_roster() -> Roster {
+  Roster(RosterFile {
+    heartbeat_timeout_seconds: 30,
+    supervisors: [Supervisor { name: "sam", places: 1 }, Supervisor { name: "sue", places: 1 }],
+    apprentices: ["ann", "bob"],
+  })
+}
+
+// Sam and Sue are on duty, and Ann is with Sam, all since time 0.
+fn sample_floor() -> Floor {
+  var floor = Floor.new()
+  for person in [sam, sue] { _ = floor.start(sample_roster(), person, none) }
+  _ = floor.start(sample_roster(), ann, "sam")
+  floor
+}
+
+test "only an apprentice names a supervisor, and it has to be one on the roster" {
+  var floor = Floor.new()
+  expect floor.start(sample_roster(), ann, none) fails :bad_arguments
+  expect floor.start(sample_roster(), sam, "sue") fails :bad_arguments
+  name: Name = each("ann", "bob", "nobody")
+  expect floor.start(sample_roster(), ann, name) fails :no_such_supervisor
+}
+
+test "an apprentice can change supervisors only once their session has ended" {
+  var floor = sample_floor()
+  floor.advance(30)
+  expect floor.start(sample_roster(), ann, "sue") fails :stop_first
+
+  if each(true, false) { _ = floor.stop(ann) } else { floor.advance(31) }
+  _ = floor.start(sample_roster(), ann, "sue")
+  expect floor.bench_of(ann)?.supervisor == "sue"
+}
+
+test "time with an earlier supervisor stays pending until that supervisor's next heartbeat" {
+  var floor = sample_floor()
+  floor.advance(10)
+  expect floor.stop(ann) == []
+  expect floor.start(sample_roster(), ann, "sue") == []
+
+  floor.advance(15)
+  with_sam = Credit { apprentice: "ann", supervisor: "sam", from: 0, until: 10 }
+  with_sue = Credit { apprentice: "ann", supervisor: "sue", from: 10, until: 15 }
+  expect floor.pending_for(ann) == [with_sam, with_sue]
+  expect floor.pending_for(sue) == [with_sue]
+  expect floor.beat(sam) == [with_sam]
+  expect floor.pending_for(ann) == [with_sue]
+}
+
+test "time doesn't go back" {
+  var floor = Floor.new()
+  floor.advance(10)
+  floor.advance(9)
+  expect floor.now == 10
+}
