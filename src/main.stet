@@ -1,4 +1,4 @@
-// workshop-hours --listen HOST:PORT --roster FILE [--data DIR]
+// workshop-hours --listen HOST:PORT --roster FILE [--data DIR] [--test-clock]
 //
 // Credits apprentices with the time that their supervisor vouches for. README.md has the protocol.
 // The variable TOKENS holds each person's token, as in `sam:TOKEN,ann:TOKEN`.
@@ -9,15 +9,31 @@ import system
 import tasks
 import server/config
 import server/listener
+import server/rules
 import server/saved_state
 import ./roster { Roster, RosterFile }
 import ./state { database }
 import ./talk
+import ./timekeeper { ClockKind, Timekeeper }
 
 data Options is cli.Cli {
   listen: net.Address,  // where clients connect
   roster: cli.File,     // the workshop's people and limits, in JSON
   data: cli.File?,      // the folder that holds the hours (data by default)
+  test_clock: Bool,     // time stands still until a client sends ADVANCE
+}
+
+// A test clock lets anyone make up hours, so it's never used on real data, and its data never
+// passes for real.
+fn start_clock(kind: ClockKind) -> Timekeeper {
+  match database.state().clock_kind {
+    none => database.change(rules.no_caller(), (state, _) => state.clock_kind = kind)
+    some(saved) => if saved != kind {
+      fail settings.invalid("--test-clock", "this data was saved with the {saved.name} clock")
+    }
+  }
+
+  Timekeeper(kind, database.state().floor.now)
 }
 
 fn serve(address: net.Address, setup: talk.Setup) {
@@ -43,6 +59,7 @@ fn main() {
 
   data: Path = options.data?.path() else "data"
   with saved_state.Store = database.open_in(data, saved_state.Options {}) {
-    database.upkeep().run(() => serve(options.listen, talk.Setup { roster, tokens }))
+    timekeeper = start_clock(if options.test_clock { :test } else { :real })
+    database.upkeep().run(() => serve(options.listen, talk.Setup { roster, tokens, timekeeper }))
   }
 }

@@ -1,5 +1,7 @@
 // These tests run the real main on a simulated network, disk and clock.
-import server/scenarios { checkpoint, run_command, send_sigterm, write_bytes, write_file }
+import server/scenarios {
+  checkpoint, run_command, send_sigterm, start, wait, write_bytes, write_file,
+}
 
 with scenarios
 
@@ -17,11 +19,16 @@ fn tokens_for(names: [Str]) -> Text {
   "TOKENS={names.map(name => "{name}:{token_of(name)}").join(",")}"
 }
 
-fn with_server(scenario: fn()) {
+const real_clock = "--listen 127.0.0.1:8090 --roster roster.json"
+const test_clock = "--listen 127.0.0.1:8090 --roster roster.json --test-clock"
+
+fn with_server(scenario: fn()) { with_server_on(test_clock, scenario) }
+
+fn with_server_on(arguments: Str, scenario: fn()) {
   tokens = tokens_for(["sam", "sue", "ann", "bob", "cat"])
   scenarios.run(
     main,
-    settings: [tokens, "--listen", "127.0.0.1:8090", "--roster", "roster.json"],
+    settings: [tokens[..]] + arguments.words().list(),
     files: [("roster.json", roster_json)],
     scenario,
   )
@@ -96,9 +103,41 @@ test "a roster or tokens that can't be right stop the server" {
       (`"places": 1`, `"places": -1`, "places"),
     )
     write_file("roster.json", roster_json.replace(before, after))
-    result = run_command("--listen 127.0.0.1:8090 --roster roster.json")
+    result = run_command(test_clock)
     expect result.exit_code == 2
     expect result.stderr.contains(complaint)
+  })
+}
+
+// ## The clock
+
+test "the test clock moves only by ADVANCE, and keeps its time through a restart" {
+  with_server(() => {
+    sign_in(["sam"])
+    expect send("sam", "ADVANCE 5") == "OK 5"
+    wait(1m)
+    expect send("sam", "ADVANCE 253402300799") == "ERR bad_arguments"
+
+    start([])
+    sign_in(["ann"])
+    expect send("ann", "ADVANCE 2") == "OK 7"
+  })
+}
+
+test "the real clock can't be moved" {
+  with_server_on(real_clock, () => {
+    sign_in(["sam"])
+    expect send("sam", "ADVANCE 5") == "ERR not_allowed"
+  })
+}
+
+test "data is only ever used with one kind of clock" {
+  (first, second) = each((real_clock, test_clock), (test_clock, real_clock))
+  with_server_on(first, () => {
+    send_sigterm()
+    result = run_command(second)
+    expect result.exit_code == 2
+    expect result.stderr.contains("this data was saved with")
   })
 }
 

@@ -2,7 +2,9 @@
 import ./rejection { Rejection }
 import ./units { Name, Second }
 
-pub type Request = hello(token: Text) | query(Query)
+pub type Request = hello(token: Text) | command(Command) | query(Query)
+
+pub type Command = advance(seconds: Second)
 
 pub type Query = total(apprentice: Name?) | log(apprentice: Name, from: Second)
 
@@ -10,11 +12,12 @@ pub fn parse(line: [u8]) -> Request {
   text = line.utf8() else fail Rejection.unknown_command
   match text.words().list() {
     ["HELLO", token] => :hello(token)
+    ["ADVANCE", seconds] => :command(:advance(parse_seconds(seconds)))
     ["TOTAL"] => :query(:total(none))
     ["TOTAL", apprentice] => :query(:total(parse_name(apprentice)))
     ["LOG", apprentice] => :query(:log(parse_name(apprentice), 0))
     ["LOG", apprentice, from] => :query(:log(parse_name(apprentice), parse_seconds(from)))
-    ["HELLO" | "TOTAL" | "LOG", ..] => fail Rejection.bad_arguments
+    ["HELLO" | "ADVANCE" | "TOTAL" | "LOG", ..] => fail Rejection.bad_arguments
     else => fail Rejection.unknown_command
   }
 }

@@ -3,8 +3,13 @@ import server/saved_state
 import server/store
 import ./floor { Floor }
 import ./ledger { Ledger }
+import ./timekeeper { ClockKind }
 
-pub type State { pub floor: Floor = Floor.new(), pub ledger: Ledger = Ledger.new() }
+pub type State {
+  pub floor: Floor = Floor.new(),
+  pub ledger: Ledger = Ledger.new(),
+  pub clock_kind: ClockKind? = none,  // set when the data is first used
+}
 
 pub State is store.Tables
 

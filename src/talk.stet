@@ -1,13 +1,18 @@
-// Handles one connection: it reads each line, carries it out, and sends the reply.
+// Handles one connection: it reads each line, carries it out, and sends the reply. A command gets
+// its reply only once its change is on disk.
+import error
 import net
 import server/auth_throttle
 import server/config
 import server/listener
+import server/rules
+import ./commands
 import ./protocol
 import ./queries
 import ./rejection { Rejection }
 import ./roster { Person, Roster }
 import ./state { database }
+import ./timekeeper { Timekeeper }
 
 const max_line_size = 1_024
 const idle_allowance = 5m
@@ -19,7 +24,7 @@ pub const options: listener.Options = listener.Options {
 }
 
 // What every connection is served with.
-pub data Setup { roster: Roster, tokens: config.Tokens }
+pub data Setup { roster: Roster, tokens: config.Tokens, timekeeper: Timekeeper }
 
 pub fn handle_connection(edit connection: listener.Connection, setup: Setup) {
   person = sign_in(edit connection, setup) catch Rejection(reason) {
@@ -32,9 +37,17 @@ pub fn handle_connection(edit connection: listener.Connection, setup: Setup) {
   connection.idle_timeout = Duration.from_seconds(setup.roster.timeout) + idle_allowance
   loop {
     line = next_line(edit connection)
-    reply = respond(setup, person, protocol.parse(line)) catch reason {
-      if reason.ends_connection { return connection.send("ERR {reason.name}\n") }
-      "ERR {reason.name}"
+    reply = respond(setup, person, protocol.parse(line)) catch e {
+      match e {
+        Rejection(reason) => {
+          if reason.ends_connection { return connection.send("ERR {reason.name}\n") }
+          "ERR {reason.name}"
+        }
+        error.Error(failure) => {
+          Log.line("can't save a change: {failure}")
+          "ERR down"
+        }
+      }
     }
 
     connection.send("{reply}\n")
@@ -56,8 +69,13 @@ fn sign_in(edit connection: listener.Connection, setup: Setup) -> Person {
 }
 
 fn respond(setup: Setup, person: Person, request: protocol.Request) -> Text {
+  received_at = setup.timekeeper.now()
   match request {
     :hello(_) => fail Rejection.already_signed_in
+    :command(command) => database.change(rules.no_caller(), (state, _) => {
+      state.floor.advance(received_at)
+      commands.run(edit state, command)
+    })
     :query(query) => queries.run(database.state(), setup.roster, person, query)
   }
 }
