@@ -19,6 +19,8 @@ pub data Session { last_beat: Second }
 // and the supervisor is on duty.
 pub data Apprentice { name: Name, session: Session, covered_from: Second? }
 
+pub fn Apprentice.is_covered(self) -> Bool { @covered_from is not none }
+
 // Time that one person vouched for before their session ended, and that the other has yet to.
 data HalfSigned { credit: Credit, awaits: Member }
 
@@ -34,7 +36,7 @@ pub type Bench {
   // While the supervisor is on duty, the first in line are covered, one for each place. Nobody else
   // ever is.
   claim every index, apprentice in @line {
-    (apprentice.covered_from is not none) == (@duty is not none and index < @places)
+    apprentice.is_covered() == (@duty is not none and index < @places)
   }
 
 pub fn Bench.new(supervisor: Name, places: Size, timeout: Timeout) -> Bench {
@@ -137,7 +139,7 @@ fn Bench.cut_back(edit self, member: Member) {
   session = @session_of(member) else return
   @half_signed.retain(each => each.awaits != member)
   for edit apprentice in @line {
-    if apprentice.covered_from is none { continue }
+    if not apprentice.is_covered() { continue }
     other: Member = match member {
       :supervisor => :apprentice(apprentice.name)
       :apprentice(name) if name == apprentice.name => :supervisor
@@ -163,9 +165,7 @@ pub fn Bench.end(edit self, member: Member) {
     }
     :apprentice(name) => {
       leaver = @line.remove(@position_of(name) else return)
-      if leaver.covered_from is not none and @line.size >= @places {
-        @line[@places - 1].covered_from = @now
-      }
+      if leaver.is_covered() and @line.size >= @places { @line[@places - 1].covered_from = @now }
     }
   }
 }

@@ -1,6 +1,6 @@
 // These tests run the real main on a simulated network, disk and clock.
 import server/scenarios {
-  checkpoint, run_command, send_sigterm, start, wait, write_bytes, write_file,
+  checkpoint, move_clock, run_command, send_sigterm, start, wait, write_bytes, write_file,
 }
 
 with scenarios
@@ -55,6 +55,18 @@ fn sign_in(connections: [Str]) {
   }
 }
 
+// Plays a transcript. Each line is a connection, a request and, after `->`, its reply, whose own
+// lines are separated by ` | `.
+fn play(transcript: Str) {
+  for line in transcript.lines() {
+    if line.is_blank() { continue }
+    (connection, some(exchange)) = line.cut(':') else panic("{line} has no connection")
+    (request, some(reply)) = exchange.cut_text("->") else panic("{line} has no reply")
+    actual = send(connection, request.trim()).replace("\n", " | ")
+    expect (line, actual) == (line, copy reply.trim())
+  }
+}
+
 // ## Signing in
 
 test "a token says who someone is, for the whole of their connection" {
@@ -77,9 +89,9 @@ test "nothing can be done without a token" {
 test "an apprentice sees their own hours, and a supervisor sees anyone's" {
   with_server(() => {
     sign_in(["sam", "ann"])
-    for request in ["TOTAL", "TOTAL ann"] { expect send("ann", request) == "OK 0" }
+    for request in ["TOTAL", "TOTAL ann"] { expect send("ann", request) == "OK 0 0" }
     expect send("ann", "TOTAL nobody") == "ERR not_allowed"
-    expect send("sam", "TOTAL ann") == "OK 0"
+    expect send("sam", "TOTAL ann") == "OK 0 0"
     expect send("sam", "TOTAL nobody") == "ERR no_such_person"
     expect send("sam", "TOTAL ann bob") == "ERR bad_arguments"
 
@@ -109,7 +121,100 @@ test "a roster or tokens that can't be right stop the server" {
   })
 }
 
+// ## Sessions
+
+test "time that both vouch for is credited, with who supervised it" {
+  with_server(() => {
+    sign_in(["sam", "sue", "ann"])
+    play("""
+      ann: BEAT       -> ERR no_session
+      ann: START sam  -> OK unsupervised sam
+      ann: ADVANCE 10 -> OK 10
+      sam: START      -> OK supervising earning=ann waiting=
+      sue: START      -> OK supervising earning= waiting=
+      ann: ADVANCE 20 -> OK 30
+      ann: BEAT       -> OK earning sam
+      ann: TOTAL      -> OK 0 20
+      sam: BEAT       -> OK supervising earning=ann waiting=
+      ann: TOTAL      -> OK 20 0 sam=20
+
+      ann: ADVANCE 5  -> OK 35
+      ann: START sue  -> ERR stop_first
+      ann: STOP       -> OK off
+      ann: STOP       -> ERR no_session
+      ann: START sue  -> OK earning sue
+      ann: ADVANCE 5  -> OK 40
+      sue: STOP       -> OK off
+      sam: STOP       -> OK off
+      ann: BEAT       -> OK unsupervised sue
+      ann: TOTAL      -> OK 30 0 sam=25 sue=5
+      sue: TOTAL      -> OK 5 0 ann=5
+      sue: LOG ann    -> OK 2 | 10 35 sam | 35 40 sue
+      sue: LOG ann 35 -> OK 1 | 35 40 sue
+      """)
+  })
+}
+
+test "when a supervisor's heartbeats stop, the time after their last one goes" {
+  with_server(() => {
+    sign_in(["sam", "ann"])
+    play("""
+      sam: START      -> OK supervising earning= waiting=
+      ann: START sam  -> OK earning sam
+      ann: ADVANCE 10 -> OK 10
+      sam: BEAT       -> OK supervising earning=ann waiting=
+      ann: ADVANCE 20 -> OK 30
+      ann: BEAT       -> OK earning sam
+      ann: ADVANCE 10 -> OK 40
+      ann: TOTAL      -> OK 10 30 sam=10
+      ann: ADVANCE 1  -> OK 41
+      ann: TOTAL      -> OK 10 0 sam=10
+      ann: STATUS     -> OK unsupervised sam
+      sam: STATUS     -> OK off
+      sam: BEAT       -> ERR no_session
+      """)
+  })
+}
+
+test "extras wait in arrival order, and earn nothing until a place opens" {
+  with_server(() => {
+    sign_in(["sam", "ann", "bob", "cat"])
+    play("""
+      sam: START      -> OK supervising earning= waiting=
+      ann: START sam  -> OK earning sam
+      cat: START sam  -> OK waiting sam 1
+      bob: START sam  -> OK waiting sam 2
+      sam: ADVANCE 20 -> OK 20
+      cat: START sam  -> OK waiting sam 1
+      bob: BEAT       -> OK waiting sam 2
+      sam: BEAT       -> OK supervising earning=ann waiting=cat,bob
+      sam: ADVANCE 20 -> OK 40
+      sam: BEAT       -> OK supervising earning=cat waiting=bob
+      cat: STOP       -> OK off
+      bob: STATUS     -> OK earning sam
+      sam: TOTAL      -> OK 10 0 cat=10
+      sam: LOG cat    -> OK 1 | 30 40 sam
+      """)
+  })
+}
+
 // ## The clock
+
+test "the real clock credits the time that passes, however the machine's date is set" {
+  with_server_on(real_clock, () => {
+    sign_in(["sam", "ann"])
+    change = each(0s, -1h, 10s, 1h)
+    for request in ["START", "BEAT", "STOP"] {
+      began_ms = checkpoint().at
+      expect send("sam", request).starts_with("OK ")
+      expect send("ann", if request == "START" { "START sam" } else { request }).starts_with("OK ")
+      wait(20s - Duration.from_ms(checkpoint().at - began_ms))
+      move_clock(change)
+    }
+
+    expect send("ann", "TOTAL") == "OK 40 0 sam=40"
+  })
+}
 
 test "the test clock moves only by ADVANCE, and keeps its time through a restart" {
   with_server(() => {

@@ -4,20 +4,26 @@ import ./units { Name, Second }
 
 pub type Request = hello(token: Text) | command(Command) | query(Query)
 
-pub type Command = advance(seconds: Second)
+pub type Command = start(supervisor: Name?) | beat | stop | advance(seconds: Second)
 
-pub type Query = total(apprentice: Name?) | log(apprentice: Name, from: Second)
+pub type Query = status | total(apprentice: Name?) | log(apprentice: Name, from: Second)
 
 pub fn parse(line: [u8]) -> Request {
   text = line.utf8() else fail Rejection.unknown_command
   match text.words().list() {
     ["HELLO", token] => :hello(token)
+    ["START"] => :command(:start(none))
+    ["START", supervisor] => :command(:start(parse_name(supervisor)))
+    ["BEAT"] => :command(:beat)
+    ["STOP"] => :command(:stop)
     ["ADVANCE", seconds] => :command(:advance(parse_seconds(seconds)))
+    ["STATUS"] => :query(:status)
     ["TOTAL"] => :query(:total(none))
     ["TOTAL", apprentice] => :query(:total(parse_name(apprentice)))
     ["LOG", apprentice] => :query(:log(parse_name(apprentice), 0))
     ["LOG", apprentice, from] => :query(:log(parse_name(apprentice), parse_seconds(from)))
-    ["HELLO" | "ADVANCE" | "TOTAL" | "LOG", ..] => fail Rejection.bad_arguments
+    ["HELLO" | "START" | "BEAT" | "STOP" | "ADVANCE" | "STATUS" | "TOTAL" | "LOG", ..] =>
+      fail Rejection.bad_arguments
     else => fail Rejection.unknown_command
   }
 }

@@ -74,9 +74,9 @@ fn respond(setup: Setup, person: Person, request: protocol.Request) -> Text {
     :hello(_) => fail Rejection.already_signed_in
     :command(command) => database.change(rules.no_caller(), (state, _) => {
       state.floor.advance(received_at)
-      commands.run(edit state, command)
+      commands.run(edit state, setup.roster, person, command)
     })
-    :query(query) => queries.run(database.state(), setup.roster, person, query)
+    :query(query) => queries.run(database.state(), setup.roster, person, query, received_at)
   }
 }
 
