@@ -6,6 +6,7 @@
 // once both people have vouched for it. Until then it's pending, and stays here. So to cut a
 // session back is just to drop pending time, and a credit is never taken back.
 import ./credit { Credit }
+import ./presence { VisitId }
 import ./rejection { Rejection }
 import ./units { Name, Second, Timeout }
 
@@ -13,7 +14,7 @@ pub type Member = supervisor | apprentice(Name)
 
 fn Member.is_apprentice(self, name: Name) -> Bool { self is :apprentice(own) and own == name }
 
-pub data Session { last_beat: Second }
+pub data Session { last_beat: Second, visit: VisitId }
 
 // `covered_from` is where the apprentice's pending time begins. It's none unless they have a place
 // and the supervisor is on duty.
@@ -95,9 +96,9 @@ fn Bench.quietest(self) -> (Member, Second)? {
 // ## Sessions
 
 // Starts a session, unless the member already has one.
-pub fn Bench.start(edit self, member: Member) {
+pub fn Bench.start(edit self, member: Member, visit: VisitId) {
   if @session_of(member) is not none { return }
-  session = Session { last_beat: @now }
+  session = Session { last_beat: @now, visit }
   match member {
     :supervisor => {
       @duty = session
@@ -113,12 +114,16 @@ pub fn Bench.start(edit self, member: Member) {
 }
 
 // Takes a heartbeat, and returns the time that's now credited.
-pub fn Bench.beat(edit self, member: Member) -> List<Credit> {
-  if @session_of(member) is none { fail Rejection.no_session }
+pub fn Bench.beat(edit self, member: Member, visit: VisitId) -> List<Credit> {
+  previous = @session_of(member) else fail Rejection.no_session
+
+  // Someone who was disconnected keeps their place, but can't vouch for the gap.
+  if visit != previous.visit { @cut_back(member) }
+
   var credits = @half_signed.filter(each => each.awaits == member).map(each => each.credit)
   @half_signed.retain(each => each.awaits != member)
 
-  session = Session { last_beat: @now }
+  session = Session { last_beat: @now, visit }
   if member is :supervisor { @duty = session }
   for edit apprentice in @line {
     if member.is_apprentice(apprentice.name) { apprentice.session = session }

@@ -2,11 +2,12 @@ const sam = Member.supervisor
 const ann = Member.apprentice("ann")
 const bob = Member.apprentice("bob")
 const cat = Member.apprentice("cat")
+const first_visit = VisitId(1)
 
 // Sam's bench has a timeout of 30 seconds, and these members start at time 0.
 fn bench_with(places: Size, members: [Member]) -> Bench {
   var bench = Bench("sam", places, 30)
-  for member in members { bench.start(member) }
+  for member in members { bench.start(member, first_visit) }
   bench
 }
 
@@ -18,7 +19,7 @@ fn spans(credits: [Credit]) -> List<(Name, Second, Second)> {
 fn Bench.beat_at(edit self, now: Second, members: [Member]) -> List<(Name, Second, Second)> {
   @advance(now)
   var credits = List<Credit>()
-  for member in members { credits.append(@beat(member)) }
+  for member in members { credits.append(@beat(member, first_visit)) }
   spans(credits)
 }
 
@@ -34,7 +35,7 @@ test "a place that opens goes to the first who waits, and one who comes back goe
 
   bench.advance(10)
   bench.end(ann)
-  bench.start(ann)
+  bench.start(ann, first_visit)
   expect bench.coverage() == [("bob", 10), ("cat", none), ("ann", none)]
 }
 
@@ -54,7 +55,7 @@ test "the line keeps its order while the supervisor is away" {
   expect bench.coverage() == [("cat", none), ("ann", none), ("bob", none)]
 
   bench.advance(5)
-  bench.start(sam)
+  bench.start(sam, first_visit)
   expect bench.coverage() == [("cat", 5), ("ann", 5), ("bob", none)]
 }
 
@@ -68,7 +69,7 @@ test "a session lasts for exactly the timeout after its last heartbeat" {
   expect bench.session_of(member) is not none
   bench.advance(61)
   expect bench.session_of(member) is none
-  expect bench.beat(member) fails :no_session
+  expect bench.beat(member, first_visit) fails :no_session
 }
 
 test "a silent apprentice's place opens when their timeout runs out, whenever that's noticed" {
@@ -101,7 +102,7 @@ test "time after a last heartbeat is pending, and is dropped at the timeout" {
   expect bench.beat_at(41, [other]) == []
   expect bench.pending() == []
 
-  bench.start(silent)
+  bench.start(silent, first_visit)
   expect bench.beat_at(50, [silent, other]) == [("ann", 41, 50)]
 }
 
@@ -115,7 +116,7 @@ test "the time up to someone's leaving depends on the other's next heartbeat" {
   expect bench.beat_at(30, [other]) == [("ann", 0, 10)]
 
   abandoned.advance(31)
-  abandoned.start(other)
+  abandoned.start(other, first_visit)
   expect abandoned.beat_at(32, [other]) == []
 }
 
@@ -124,4 +125,16 @@ test "an apprentice earns nothing for the time that they waited" {
   expect bench.beat_at(10, [sam, ann, bob]) == [("ann", 0, 10)]
   expect bench.beat_at(30, [sam, bob]) == []
   expect bench.beat_at(50, [sam, bob]) == [("bob", 40, 50)]
+}
+
+test "someone who reconnects keeps their place, but the gap isn't credited" {
+  (returner, other) = each((sam, ann), (ann, sam))
+  var bench = bench_with(1, [sam, ann, bob])
+  expect bench.beat_at(10, [returner]) == []
+  bench.advance(20)
+  expect bench.beat(returner, VisitId(2)) == []
+
+  bench.advance(30)
+  expect bench.beat(returner, VisitId(2)) == []
+  expect bench.beat_at(30, [other]) == [("ann", 0, 10), ("ann", 20, 30)]
 }

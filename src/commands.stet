@@ -1,4 +1,5 @@
 // The requests that write. Each edits a draft of the State, which is discarded if it's rejected.
+import ./presence { VisitId }
 import ./protocol { Command }
 import ./queries
 import ./rejection { Rejection }
@@ -7,11 +8,17 @@ import ./state { State }
 import ./units { Second }
 
 // Returns the reply.
-pub fn run(edit state: State, roster: Roster, sender: Person, command: Command) -> Text {
+pub fn run(
+  edit state: State,
+  roster: Roster,
+  sender: Person,
+  visit: VisitId,
+  command: Command,
+) -> Text {
   credits = match command {
-    :start(supervisor) => state.floor.start(roster, sender, supervisor)
-    :beat => state.floor.beat(sender)
-    :stop => state.floor.stop(sender)
+    :start(supervisor) => state.floor.start(roster, sender, visit, supervisor)
+    :beat => state.floor.beat(sender, visit)
+    :stop => state.floor.stop(sender, visit)
     :advance(seconds) => return advance_test_clock(edit state, seconds)
   }
 

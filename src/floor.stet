@@ -2,6 +2,7 @@
 import server/store
 import ./bench { Bench, Member }
 import ./credit { Credit }
+import ./presence { VisitId }
 import ./rejection { Rejection }
 import ./roster { Person, Roster }
 import ./units { Name, Second }
@@ -61,7 +62,13 @@ pub fn Floor.pending_for(self, person: Person) -> List<Credit> {
 // Each counts as a heartbeat, and returns the time that it credits.
 
 // An apprentice names a supervisor, and a supervisor names nobody.
-pub fn Floor.start(edit self, roster: Roster, person: Person, named: Name?) -> List<Credit> {
+pub fn Floor.start(
+  edit self,
+  roster: Roster,
+  person: Person,
+  visit: VisitId,
+  named: Name?,
+) -> List<Credit> {
   supervisor = match (person.role, named) {
     (:supervisor, none) => person.name
     (:apprentice, some(name)) => name
@@ -75,22 +82,22 @@ pub fn Floor.start(edit self, roster: Roster, person: Person, named: Name?) -> L
 
   var bench = @benches.get(supervisor) else Bench(supervisor, places, roster.timeout)
   bench.advance(@now)
-  bench.start(member_for(person))
+  bench.start(member_for(person), visit)
   @benches.put(supervisor, bench)
   if person.role is :apprentice { @last_named.put(person.name, supervisor) }
-  @beat(person)
+  @beat(person, visit)
 }
 
-pub fn Floor.beat(edit self, person: Person) -> List<Credit> {
+pub fn Floor.beat(edit self, person: Person, visit: VisitId) -> List<Credit> {
   var bench = @bench_of(person) else fail Rejection.no_session
-  credits = bench.beat(member_for(person))
+  credits = bench.beat(member_for(person), visit)
   @benches.put(bench.supervisor, bench)
   credits
 }
 
-pub fn Floor.stop(edit self, person: Person) -> List<Credit> {
+pub fn Floor.stop(edit self, person: Person, visit: VisitId) -> List<Credit> {
   var bench = @bench_of(person) else fail Rejection.no_session
-  credits = bench.beat(member_for(person))
+  credits = bench.beat(member_for(person), visit)
   bench.end(member_for(person))
   @benches.put(bench.supervisor, bench)
   credits

@@ -3,6 +3,7 @@ import ./roster { RosterFile, Supervisor }
 const sam = Person { name: "sam", role: :supervisor }
 const sue = Person { name: "sue", role: :supervisor }
 const ann = Person { name: "ann", role: :apprentice }
+const first_visit = VisitId(1)
 
 fn sample_roster() -> Roster {
   Roster(RosterFile {
@@ -15,41 +16,41 @@ fn sample_roster() -> Roster {
 // Sam and Sue are on duty, and Ann is with Sam, all since time 0.
 fn sample_floor() -> Floor {
   var floor = Floor.new()
-  for person in [sam, sue] { _ = floor.start(sample_roster(), person, none) }
-  _ = floor.start(sample_roster(), ann, "sam")
+  for person in [sam, sue] { _ = floor.start(sample_roster(), person, first_visit, none) }
+  _ = floor.start(sample_roster(), ann, first_visit, "sam")
   floor
 }
 
 test "only an apprentice names a supervisor, and it has to be one on the roster" {
   var floor = Floor.new()
-  expect floor.start(sample_roster(), ann, none) fails :bad_arguments
-  expect floor.start(sample_roster(), sam, "sue") fails :bad_arguments
+  expect floor.start(sample_roster(), ann, first_visit, none) fails :bad_arguments
+  expect floor.start(sample_roster(), sam, first_visit, "sue") fails :bad_arguments
   name: Name = each("ann", "bob", "nobody")
-  expect floor.start(sample_roster(), ann, name) fails :no_such_supervisor
+  expect floor.start(sample_roster(), ann, first_visit, name) fails :no_such_supervisor
 }
 
 test "an apprentice can change supervisors only once their session has ended" {
   var floor = sample_floor()
   floor.advance(30)
-  expect floor.start(sample_roster(), ann, "sue") fails :stop_first
+  expect floor.start(sample_roster(), ann, first_visit, "sue") fails :stop_first
 
-  if each(true, false) { _ = floor.stop(ann) } else { floor.advance(31) }
-  _ = floor.start(sample_roster(), ann, "sue")
+  if each(true, false) { _ = floor.stop(ann, first_visit) } else { floor.advance(31) }
+  _ = floor.start(sample_roster(), ann, first_visit, "sue")
   expect floor.bench_of(ann)?.supervisor == "sue"
 }
 
 test "time with an earlier supervisor stays pending until that supervisor's next heartbeat" {
   var floor = sample_floor()
   floor.advance(10)
-  expect floor.stop(ann) == []
-  expect floor.start(sample_roster(), ann, "sue") == []
+  expect floor.stop(ann, first_visit) == []
+  expect floor.start(sample_roster(), ann, first_visit, "sue") == []
 
   floor.advance(15)
   with_sam = Credit { apprentice: "ann", supervisor: "sam", from: 0, until: 10 }
   with_sue = Credit { apprentice: "ann", supervisor: "sue", from: 10, until: 15 }
   expect floor.pending_for(ann) == [with_sam, with_sue]
   expect floor.pending_for(sue) == [with_sue]
-  expect floor.beat(sam) == [with_sam]
+  expect floor.beat(sam, first_visit) == [with_sam]
   expect floor.pending_for(ann) == [with_sue]
 }
 

@@ -11,6 +11,7 @@ import server/config
 import server/listener
 import server/rules
 import server/saved_state
+import ./presence { Presence, Visits }
 import ./roster { Roster, RosterFile }
 import ./state { database }
 import ./talk
@@ -58,7 +59,7 @@ fn main() {
   roster.check_tokens(tokens)
 
   data: Path = options.data?.path() else "data"
-  with saved_state.Store = database.open_in(data, saved_state.Options {}) {
+  with saved_state.Store = database.open_in(data, saved_state.Options {}), Presence = Visits.new() {
     timekeeper = start_clock(if options.test_clock { :test } else { :real })
     database.upkeep().run(() => serve(options.listen, talk.Setup { roster, tokens, timekeeper }))
   }

@@ -1,6 +1,6 @@
 // These tests run the real main on a simulated network, disk and clock.
 import server/scenarios {
-  checkpoint, move_clock, run_command, send_sigterm, start, wait, write_bytes, write_file,
+  checkpoint, close, move_clock, run_command, send_sigterm, start, wait, write_bytes, write_file,
 }
 
 with scenarios
@@ -247,6 +247,64 @@ test "data is only ever used with one kind of clock" {
 }
 
 // ## Connections
+
+// Sam and Ann have been at work since time 0, it's now 10, and Bob is waiting.
+fn begin_work() {
+  sign_in(["sam", "ann", "bob"])
+  play("""
+    sam: START      -> OK supervising earning= waiting=
+    ann: START sam  -> OK earning sam
+    bob: START sam  -> OK waiting sam 1
+    bob: ADVANCE 10 -> OK 10
+    sam: BEAT       -> OK supervising earning=ann waiting=bob
+    ann: BEAT       -> OK earning sam
+    """)
+}
+
+test "a second connection shares the session, and can take over from the first with no loss" {
+  with_server(() => {
+    begin_work()
+    expect send("bob", "ADVANCE 5") == "OK 15"
+    sign_in(["ann/2", "sam/2"])
+    play("""
+      ann/2: START sam -> OK earning sam
+      ann/2: START sue -> ERR stop_first
+      sam/2: START     -> OK supervising earning=ann waiting=bob
+      bob: ADVANCE 5   -> OK 20
+      ann: BEAT        -> OK earning sam
+      ann/2: BEAT      -> OK earning sam
+      sam: BEAT        -> OK supervising earning=ann waiting=bob
+      """)
+
+    for connection in ["ann", "sam"] { close(connection) }
+    play("""
+      bob: ADVANCE 5 -> OK 25
+      ann/2: STOP    -> OK off
+      sam/2: STOP    -> OK off
+      ann/2: TOTAL   -> OK 25 0 sam=25
+      """)
+  })
+}
+
+test "time isn't credited across a dropped connection, however it dropped" {
+  with_server(() => {
+    begin_work()
+    name = each("sam", "ann")
+    if each(true, false) { expect send_last(name, "x".repeat(2_000)) == "ERR too_long" }
+    close(name)
+    expect send("bob", "ADVANCE 10") == "OK 20"
+
+    sign_in([name])
+    play("""
+      sam: BEAT       -> OK supervising earning=ann waiting=bob
+      ann: BEAT       -> OK earning sam
+      bob: ADVANCE 10 -> OK 30
+      sam: STOP       -> OK off
+      ann: STOP       -> OK off
+      ann: LOG ann    -> OK 2 | 0 10 sam | 20 30 sam
+      """)
+  })
+}
 
 test "a line that isn't a command closes the connection, and the lines after it aren't run" {
   with_server(() => {

@@ -7,6 +7,7 @@ import server/config
 import server/listener
 import server/rules
 import ./commands
+import ./presence { Presence, VisitId }
 import ./protocol
 import ./queries
 import ./rejection { Rejection }
@@ -31,13 +32,14 @@ pub fn handle_connection(edit connection: listener.Connection, setup: Setup) {
     return connection.send("ERR {reason.name}\n")
   }
 
+  attendance = Presence.arrive(person.name)
   connection.send("OK {person.name} {person.role.name} {setup.roster.timeout}\n")
 
   // A client that sends its heartbeats in time is never taken for idle.
   connection.idle_timeout = Duration.from_seconds(setup.roster.timeout) + idle_allowance
   loop {
     line = next_line(edit connection)
-    reply = respond(setup, person, protocol.parse(line)) catch e {
+    reply = respond(setup, person, attendance.visit, protocol.parse(line)) catch e {
       match e {
         Rejection(reason) => {
           if reason.ends_connection { return connection.send("ERR {reason.name}\n") }
@@ -68,13 +70,13 @@ fn sign_in(edit connection: listener.Connection, setup: Setup) -> Person {
   }
 }
 
-fn respond(setup: Setup, person: Person, request: protocol.Request) -> Text {
+fn respond(setup: Setup, person: Person, visit: VisitId, request: protocol.Request) -> Text {
   received_at = setup.timekeeper.now()
   match request {
     :hello(_) => fail Rejection.already_signed_in
     :command(command) => database.change(rules.no_caller(), (state, _) => {
       state.floor.advance(received_at)
-      commands.run(edit state, setup.roster, person, command)
+      commands.run(edit state, setup.roster, person, visit, command)
     })
     :query(query) => queries.run(database.state(), setup.roster, person, query, received_at)
   }
