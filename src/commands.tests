@@ -1,0 +1,204 @@
+// Compares the commands with a model that's written from the spec, and goes one second at a time.
+// It keeps the whole history, and works each total out afresh.
+import server/saved_state
+import ./protocol { Query }
+import ./roster { RosterFile, Supervisor }
+import ./units { Name }
+
+const timeout = 3
+
+// For a supervisor, `places` is how many they may oversee.
+table Who | places: Int? {
+  sam     | 1
+  sue     | 2
+  ann     | none
+  bob     | none
+  cat     | none
+  dan     | none
+}
+
+fn Who.person(self) -> Person {
+  Person { name: Name(@name), role: if @places is none { :apprentice } else { :supervisor } }
+}
+
+type Step =
+  | start(Who, names_sue: Bool)
+  | beat(Who)
+  | stop(Who)
+  | reconnect(Who)
+  | tick
+  | tick_and_beat(silent: Who?)  // This keeps sessions alive, so that long runs are worth making.
+
+// ## The model
+
+data ModelSession { who: Who, supervisor: Who, last_beat: Int, has_dropped: Bool = false }
+
+type Model {
+  now: Int = 0,
+  sessions: List<ModelSession> = [],   // in arrival order
+  placed: List<(Who, Who, Int)> = [],  // an apprentice, their supervisor, and a second
+  vouched: Set<(Who, Int)> = Set(),    // a person, and a second between two of their heartbeats
+}
+
+fn Model.find(self, who: Who) -> Size? { @sessions.find_where(session => session.who == who) }
+
+// The apprentices who have a place with this supervisor.
+fn Model.covered_by(self, supervisor: Who) -> List<Who> {
+  if @find(supervisor) is none { return [] }
+  line = @sessions.filter(each => each.supervisor == supervisor and each.who != supervisor)
+  line.first_items(supervisor.places else 0).map(each => each.who)
+}
+
+fn Model.tick(edit self) {
+  now = @now
+  @sessions.retain(session => now + 1 - session.last_beat <= timeout)
+  for supervisor in [Who.sam, :sue] {
+    for apprentice in @covered_by(supervisor) { @placed.push((apprentice, supervisor, now)) }
+  }
+
+  @now += 1
+}
+
+// These return whether the command is accepted.
+fn Model.beat(edit self, who: Who) -> Bool {
+  edit session = @sessions[@find(who) else return false]
+  if not session.has_dropped {
+    for second in session.last_beat..@now { @vouched.add((who, second)) }
+  }
+
+  session.last_beat = @now
+  session.has_dropped = false
+  true
+}
+
+fn Model.start(edit self, who: Who, supervisor: Who) -> Bool {
+  if @find(who) is some(index) {
+    return @sessions[index].supervisor == supervisor and @beat(who)
+  }
+
+  @sessions.push(ModelSession { who, supervisor, last_beat: @now })
+  true
+}
+
+fn Model.stop(edit self, who: Who) -> Bool {
+  if not @beat(who) { return false }
+  @sessions.retain(session => session.who != who)
+  true
+}
+
+fn Model.credited(self) -> List<(Who, Who, Int)> {
+  @placed.filter(((apprentice, supervisor, second)) => {
+    @vouched.has((apprentice, second)) and @vouched.has((supervisor, second))
+  })
+}
+
+// What TOTAL should say.
+fn Model.total(self, who: Who) -> Text {
+  var hopeful = copy self
+  for edit session in hopeful.sessions { session.has_dropped = false }
+  for other in Who.all { _ = hopeful.beat(other) }
+
+  own = @credited().filter(each => each.0 == who or each.1 == who)
+  pending = hopeful.credited().count(each => each.0 == who or each.1 == who) - own.size
+  var reply = "OK {own.size} {pending}"
+  for other in Who.all.sorted_by(each => each.name) {
+    seconds = own.count(each => each.0 == other or each.1 == other)
+    if other != who and seconds > 0 { reply.add(" {other.name}={seconds}") }
+  }
+
+  reply
+}
+
+// ## The real thing
+
+type Server { state: State, roster: Roster, visits: Map<Who, Int> = Map() }
+
+fn Server.new() -> Server {
+  roster = Roster(RosterFile {
+    heartbeat_timeout_seconds: timeout,
+    supervisors: [Supervisor { name: "sam", places: 1 }, Supervisor { name: "sue", places: 2 }],
+    apprentices: ["ann", "bob", "cat", "dan"],
+  })
+
+  Server { state: State { clock_kind: :test }, roster }
+}
+
+// Runs a command as the store would. Returns whether it was accepted.
+fn Server.accepts(edit self, who: Who, command: Command) -> Bool {
+  var draft = copy @state, tx = saved_state.fake_tx("", Moment.epoch())
+  visit = VisitId(@visits.get(who) else 0)
+  _ = run(edit draft, @roster, who.person(), visit, command) catch _ { return false }
+  saved_state.run_rules(@state, draft, edit tx)
+  expect tx.broken_rule is none
+  @state = draft
+  true
+}
+
+fn Server.ask(self, who: Who, query: Query) -> Text {
+  queries.run(@state, @roster, who.person(), query, 0)
+}
+
+// Each second in the ledger, as an apprentice, a supervisor and the second.
+fn Server.credited(self) -> List<(Who, Who, Int)> {
+  var seconds = List<(Who, Who, Int)>()
+  for who in Who.all {
+    for entry in @state.ledger.entries_from(who.person().name, 0, 1_000) {
+      supervisor = Who.from_name(entry.supervisor) else panic("an unknown supervisor")
+      for second in entry.from..entry.until { seconds.push((who, supervisor, second)) }
+    }
+  }
+
+  seconds
+}
+
+// ## Comparing them
+
+fn take_step(edit server: Server, edit model: Model, step: Step) {
+  match step {
+    :start(who, names_sue) => {
+      supervisor: Who = if who.places is not none { who } else if names_sue { :sue } else { :sam }
+      named: Name? = if who == supervisor { none } else { supervisor.person().name }
+      expect server.accepts(who, :start(named)) == model.start(who, supervisor)
+    }
+    :beat(who) => expect server.accepts(who, :beat) == model.beat(who)
+    :stop(who) => expect server.accepts(who, :stop) == model.stop(who)
+    :reconnect(who) => {
+      server.visits.increment(who)
+      if model.find(who) is some(index) { model.sessions[index].has_dropped = true }
+    }
+    :tick => {
+      expect server.accepts(:sam, :advance(1))
+      model.tick()
+    }
+    :tick_and_beat(silent) => {
+      take_step(edit server, edit model, :tick)
+      for who in Who.all {
+        if silent != who { take_step(edit server, edit model, :beat(who)) }
+      }
+    }
+  }
+}
+
+fn check_steps(steps: [Step]) {
+  var server = Server.new(), model = Model {}
+  for step in steps {
+    take_step(edit server, edit model, step)
+    for who in Who.all { expect server.ask(who, :total(none)) == model.total(who) }
+  }
+
+  credited = server.credited()
+  expect Set.of(credited) == Set.of(model.credited())
+
+  // The harms, checked on the ledger alone.
+  for (apprentice, supervisor, second) in credited {
+    expect credited.count(each => each.0 == apprentice and each.2 == second) == 1
+    expect credited.count(each => each.1 == supervisor and each.2 == second)
+      <= (supervisor.places else 0)
+  }
+}
+
+test "the commands agree with the model" (steps: List<Step>) { check_steps(steps) }
+
+test "the commands agree with the model in a busy workshop" (names_sue: Bool, steps: List<Step>) {
+  check_steps(Who.all.map(who => Step.start(who, names_sue)) + steps)
+}
