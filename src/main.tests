@@ -1,6 +1,8 @@
 // These tests run the real main on a simulated network, disk and clock.
+import tasks
 import server/scenarios {
-  checkpoint, close, move_clock, run_command, send_sigterm, start, wait, write_bytes, write_file,
+  checkpoint, close, move_clock, power_loss, run_command, send_sigterm, set_disk_fault, start, wait,
+  write_bytes, write_file,
 }
 
 with scenarios
@@ -314,6 +316,19 @@ test "a line that isn't a command closes the connection, and the lines after it 
   })
 }
 
+test "a client may be quiet for as long as its heartbeat timeout, however long that is" {
+  with_server_on(real_clock, () => {
+    write_file("roster.json", roster_json.replace("30", "1200"))
+    start([])
+    sign_in(["ann"])
+    expect send("ann", "START sam") == "OK unsupervised sam"
+    wait(1_195s, jumps: 5)
+    expect send("ann", "BEAT") == "OK unsupervised sam"
+    wait(1_202s, jumps: 5)
+    expect send("ann", "BEAT") == "ERR no_session"
+  })
+}
+
 test "a shutdown doesn't wait for an idle client" {
   with_server(() => {
     sign_in(["ann"])
@@ -321,5 +336,124 @@ test "a shutdown doesn't wait for an idle client" {
     send_sigterm()
     expect since.exit_codes() == [0]
     expect checkpoint().at - since.at < 1000
+  })
+}
+
+// ## Clients that act at once
+
+test "of apprentices who start at once, one gets the only place and the rest are in line" {
+  with_server(() => {
+    sign_in(["sam", "ann", "bob", "cat"])
+    expect send("sam", "START").starts_with("OK ")
+    replies =
+      simulate(only: [], () => tasks.map(["ann", "bob", "cat"], name => send(name, "START sam")))
+    expect replies.sorted() == ["OK earning sam", "OK waiting sam 1", "OK waiting sam 2"]
+  })
+}
+
+test "an apprentice who names two supervisors at once gets only one" {
+  with_server(() => {
+    sign_in(["ann", "ann/2"])
+    replies = simulate(only: [], () => {
+      tasks.all(() => send("ann", "START sam"), () => send("ann/2", "START sue"))
+    })
+
+    expect replies == ("OK unsupervised sam", "ERR stop_first")
+      or replies == ("ERR stop_first", "OK unsupervised sue")
+  })
+}
+
+test "heartbeats on several connections at once credit the time once" {
+  with_server(() => {
+    begin_work()
+    sign_in(["ann/2", "sam/2"])
+    expect send("bob", "ADVANCE 10") == "OK 20"
+    _ = simulate(
+      only: [],
+      () => tasks.map(["ann", "ann/2", "sam", "sam/2"], name => send(name, "BEAT")),
+    )
+    expect send("ann", "TOTAL") == "OK 20 0 sam=20"
+  })
+}
+
+// ## Restarts and failures
+
+test "a restart keeps the credit, and ends every session at its last heartbeat" {
+  with_server(() => {
+    begin_work()
+    expect send("bob", "ADVANCE 10") == "OK 20"
+    expect send("ann", "BEAT") == "OK earning sam"
+    if each(true, false) { power_loss() } else { send_sigterm() }
+
+    start([])
+    sign_in(["sam/2", "ann/2"])
+    play("""
+      ann/2: TOTAL -> OK 10 0 sam=10
+      ann/2: BEAT  -> ERR no_session
+      sam/2: START -> OK supervising earning= waiting=
+      """)
+  })
+}
+
+test "a restart with the machine's date set back doesn't count any time twice, or stop the count" {
+  with_server_on(real_clock, () => {
+    for round in 1..=2 {
+      (sam, ann) = ("sam/{round}", "ann/{round}")
+      sign_in([sam, ann])
+      began_ms = checkpoint().at
+      expect send(sam, "START").starts_with("OK ")
+      expect send(ann, "START sam") == "OK earning sam"
+      wait(20s - Duration.from_ms(checkpoint().at - began_ms))
+      for connection in [sam, ann] { expect send(connection, "STOP") == "OK off" }
+      expect send(ann, "TOTAL") == "OK {20 * round} 0 sam={20 * round}"
+
+      send_sigterm()
+      move_clock(-15s)
+      start([])
+    }
+  })
+}
+
+test "hours outlast a change of roster" {
+  with_server(() => {
+    begin_work()
+    write_file("roster.json", roster_json.replace(`"ann", `, "").replace("sam", "sid"))
+    start([tokens_for(["sid", "sue", "bob", "cat"])])
+    sign_in(["sid"])
+    expect send("sid", "TOTAL ann") == "OK 10 0 sam=10"
+    expect send_last("ann/2", "HELLO {token_of("ann")}") == "ERR bad_token"
+  })
+}
+
+test "a heartbeat that can't be saved doesn't count, and the next one makes up for it" {
+  with_server(() => {
+    begin_work()
+    expect send("bob", "ADVANCE 10") == "OK 20"
+    expect send("sam", "BEAT").starts_with("OK ")
+    set_disk_fault(:full)
+    expect send("ann", "BEAT") == "ERR down"
+    expect send("ann", "TOTAL") == "OK 10 10 sam=10"
+
+    set_disk_fault(:ok)
+    expect send("ann", "BEAT") == "OK earning sam"
+    expect send("ann", "TOTAL") == "OK 20 0 sam=20"
+  })
+}
+
+// This runs many times, each with a different fault: a crash, a power loss, a full disk or a failed
+// sync, at each write and sync in turn.
+test "whatever fails, a heartbeat's credit is saved whole or not at all, and kept if confirmed" {
+  with_server(() => {
+    begin_work()
+    expect send("bob", "ADVANCE 10") == "OK 20"
+    expect send("sam", "BEAT").starts_with("OK ")
+    reply = simulate(() => send("ann", "STOP"))
+
+    sign_in(["ann/2"])
+    log = send("ann/2", "LOG ann")
+    total = send("ann/2", "TOTAL")
+    was_saved = log == "OK 1\n0 20 sam" and total == "OK 20 0 sam=20"
+    was_dropped = log == "OK 1\n0 10 sam" and total.starts_with("OK 10 ")
+    expect was_saved or (was_dropped and reply != "OK off")
   })
 }
