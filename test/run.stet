@@ -1,0 +1,129 @@
+// Runs the built server on real sockets: a large workshop that's killed, a log of several pages,
+// and the real clock. Tests of behavior, races and failures are in src/main.tests.
+//
+// This runs in an empty folder, with the program's path in PROGRAM and a free port in PORT.
+import exec
+import io
+import net
+import settings
+import tasks
+import server/listener
+
+const apprentice_count = 500
+const places = 200
+
+type Client { socket: net.Conn, lines: listener.Connection }
+
+fn server_port() -> net.Port { settings.port("PORT") else panic("PORT isn't set") }
+fn token_of(name: Str) -> Text { "the-secret-token-of-{name}" }
+fn apprentices() -> List<Text> { List.filled_by(apprentice_count, i => "a{i}") }
+
+fn Client.new(name: Str) -> Client {
+  socket = net.connect("127.0.0.1", server_port())
+  lines = listener.wrap_outgoing(socket.id(), 60s)
+  var client = Client { socket, lines }
+  client.check("HELLO {token_of(name)}", "OK {name} ")
+  client
+}
+
+fn Client.send(edit self, request: Str) {
+  @lines.send("{request}\n")
+  @lines.flush()
+}
+
+fn Client.receive(edit self) -> Text { @lines.read_line(1 << 20).utf8_lossy() }
+
+// The reply has to be `expected`, or only to begin with it if that ends in a space.
+fn Client.check_reply(edit self, expected: Str) {
+  reply = @receive()
+  matches = if expected.ends_with(" ") { reply.starts_with(expected) } else { reply == expected }
+  if not matches { panic("expected {expected}, but got {reply}") }
+}
+
+fn Client.check(edit self, request: Str, expected: Str) {
+  @send(request)
+  @check_reply(expected)
+}
+
+fn start_server(timeout: Int, options: [Text]) -> exec.Child {
+  names = apprentices().map(name => "\"{name}\"").join(",")
+  io.save(
+    "roster.json",
+    """
+      \{
+        "heartbeat_timeout_seconds": {timeout},
+        "supervisors": [\{"name": "sam", "places": {places}}],
+        "apprentices": [{names}]
+      }
+      """,
+  )
+
+  program = Env.get("PROGRAM") else panic("PROGRAM isn't set")
+  var arguments: List<Text> = ["--listen", "127.0.0.1:{server_port()}", "--roster", "roster.json"]
+  arguments.extend(options)
+  tokens = (apprentices() + ["sam"]).map(name => "{name}:{token_of(name)}").join(",")
+  start = exec.Start { output: :pipe, error: :inherit, settings: [exec.any_env("TOKENS", tokens)] }
+  :started(server) =
+    exec.start(exec.any_program(program, arguments), start) else panic("the server didn't start")
+  if Exec.stream(server, :output)?.next() is none { panic("the server didn't start") }
+  server
+}
+
+// Everyone starts at once, and works for 100 seconds.
+fn work_in_a_crowd() {
+  var sam = Client("sam"), crowd = apprentices().map(name => Client(name))
+  sam.check("START", "OK supervising ")
+  for edit client in crowd { client.send("START sam") }
+  for edit client in crowd { client.check_reply("OK ") }
+
+  for round in 1..=5 {
+    sam.check("ADVANCE 20", "OK {20 * round}")
+    for edit client in crowd { client.send("BEAT") }
+    sam.check("BEAT", "OK supervising ")
+    for edit client in crowd { client.check_reply("OK ") }
+  }
+}
+
+// From time 100, an apprentice works every other second, 1,001 times.
+fn read_a_long_log() {
+  var sam = Client("sam"), apprentice = Client("a0")
+  sam.check("START", "OK supervising ")
+  for _ in 0..1_001 {
+    for request in ["ADVANCE 1", "START sam", "ADVANCE 1", "STOP"] {
+      apprentice.check(request, "OK ")
+    }
+  }
+
+  sam.check("STOP", "OK off")
+  apprentice.check("LOG a0 100", "OK 1000")
+  for i in 0..1_000 { apprentice.check_reply("{101 + 2 * i} {102 + 2 * i} sam") }
+  apprentice.check("LOG a0 2100", "OK 1")
+  apprentice.check_reply("2101 2102 sam")
+}
+
+fn time_out_on_the_real_clock() {
+  var sam = Client("sam")
+  sam.check("START", "OK supervising ")
+  _ = tasks.sleep(2.1s)
+  sam.check("BEAT", "ERR no_session")
+}
+
+fn stop_cleanly(server: exec.Child) {
+  if exec.stop(server, :term, 10s) is not :exited(0) { panic("the server didn't stop cleanly") }
+}
+
+fn main() {
+  killed = start_server(30, ["--test-clock"])
+  work_in_a_crowd()
+  _ = exec.stop(killed, :kill, 10s)
+
+  restarted = start_server(3_600, ["--test-clock"])
+  var sam = Client("sam")
+  sam.check("TOTAL", "OK {places * 100} 0 ")
+  read_a_long_log()
+  stop_cleanly(restarted)
+
+  real = start_server(1, ["--data", "real"])
+  time_out_on_the_real_clock()
+  stop_cleanly(real)
+}
