@@ -40,6 +40,17 @@ pub type Bench {
     apprentice.is_covered() == (@duty is not none and index < @places)
   }
 
+  // Nobody is in line twice.
+  claim every i, first in @line {
+    every j, second in @line { i == j or first.name != second.name }
+  }
+
+spec fn Bench.names(self) -> [Name] { @line.map(apprentice => apprentice.name) }
+
+spec fn Bench.last_beats(self) -> [(Name, Second)] {
+  @line.map(apprentice => (apprentice.name, apprentice.session.last_beat))
+}
+
 pub fn Bench.new(supervisor: Name, places: Size, timeout: Timeout) -> Bench {
   Bench { supervisor, places, timeout }
 }
@@ -74,7 +85,19 @@ fn Apprentice.covered_until(self, supervisor: Name, until: Second) -> Credit? {
 pub fn Bench.advance(edit self, now: Second) {
   require now >= @now
 
+  // Exactly those sessions end that have been silent for longer than the timeout, and the rest keep
+  // their order.
+  spec cutoff = now - (old @timeout)
+  claim @duty == if old @duty is some(duty) and duty.last_beat >= cutoff { duty } else { none }
+  claim @last_beats() == (old self).last_beats().filter(each => each.1 >= cutoff)
+
   while @quietest() is some((member, last_beat)) and last_beat + @timeout < now {
+    invariant @timeout == old @timeout and @now <= now
+    invariant @duty == old @duty
+      or (@duty is none and old @duty is some(duty) and duty.last_beat < cutoff)
+    invariant @last_beats().filter(each => each.1 >= cutoff)
+      == (old self).last_beats().filter(each => each.1 >= cutoff)
+
     @now = max(@now, last_beat + @timeout)
     @end(member)
   }
@@ -97,6 +120,14 @@ fn Bench.quietest(self) -> (Member, Second)? {
 
 // Starts a session, unless the member already has one.
 pub fn Bench.start(edit self, member: Member, visit: VisitId) {
+  // A newcomer joins the end of the line, and nobody else moves.
+  claim @names()
+    == if member is :apprentice(name) and not (old self).names().has(name) {
+      (old self).names() + [name]
+    } else {
+      (old self).names()
+    }
+
   if @session_of(member) is not none { return }
   session = Session { last_beat: @now, visit }
   match member {
@@ -115,6 +146,8 @@ pub fn Bench.start(edit self, member: Member, visit: VisitId) {
 
 // Takes a heartbeat, and returns the time that's now credited.
 pub fn Bench.beat(edit self, member: Member, visit: VisitId) -> List<Credit> {
+  claim @names() == (old self).names()
+
   previous = @session_of(member) else fail Rejection.no_session
 
   // Someone who was disconnected keeps their place, but can't vouch for the gap.
@@ -141,6 +174,8 @@ pub fn Bench.beat(edit self, member: Member, visit: VisitId) -> List<Credit> {
 // Gives up the pending time that the member hasn't vouched for. What they have vouched for can
 // still be credited, by the other person's next heartbeat.
 fn Bench.cut_back(edit self, member: Member) {
+  claim @last_beats() == (old self).last_beats()
+
   session = @session_of(member) else return
   @half_signed.retain(each => each.awaits != member)
   for edit apprentice in @line {
@@ -162,6 +197,17 @@ fn Bench.cut_back(edit self, member: Member) {
 // Ends the member's session at its last heartbeat, if they have one. When a supervisor leaves, the
 // line keeps its order.
 pub fn Bench.end(edit self, member: Member) {
+  // Everyone else keeps their order.
+  spec before = (old self).last_beats()
+  claim @last_beats()
+    == if member is :apprentice(name) and (old self).position_of(name) is some(index) {
+      before[..index] + before[index + 1..]
+    } else {
+      before
+    }
+
+  claim @duty == if member is :supervisor { none } else { old @duty }
+
   @cut_back(member)
   match member {
     :supervisor => {
