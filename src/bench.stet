@@ -33,6 +33,7 @@ pub type Bench {
   pub readonly duty: Session? = none,        // the supervisor's session
   pub readonly line: List<Apprentice> = [],  // the apprentices' sessions, in arrival order
   half_signed: List<HalfSigned> = [],
+  credited: ProofOnly<List<Credit>> = proof_only([]),  // all that `beat` has ever returned
 }
   // While the supervisor is on duty, the first in line are covered, one for each place. Nobody else
   // ever is.
@@ -44,6 +45,35 @@ pub type Bench {
   claim every i, first in @line {
     every j, second in @line { i == j or first.name != second.name }
   }
+
+  // No second is ever given to more apprentices than there are places, or twice to one of them.
+  claim every second: Int { @times_given(second, none) <= @places }
+  claim every second: Int {
+    every name: Name { @times_given(second, name) <= 1 }
+  }
+
+  // Nothing is dated in the future.
+  claim every credit in @credited { credit.until <= @now }
+  claim every each in @half_signed { each.credit.until <= @now }
+  claim every each in @line {
+    each.session.last_beat <= @now and (each.covered_from else 0) <= @now
+  }
+  claim if @duty is some(duty) { duty.last_beat <= @now }
+
+// How many times a second has been credited or may still be, to one apprentice or to any.
+spec fn Bench.times_given(self, second: Int, to: Name?) -> Int {
+  @credited.count(credit => gives(credit, second, to))
+    + @half_signed.count(each => gives(each.credit, second, to))
+    + @line.count(apprentice => holds(apprentice, second, to))
+}
+
+spec fn gives(credit: Credit, second: Int, to: Name?) -> Bool {
+  credit.includes(second) and (to is none or to == credit.apprentice)
+}
+
+spec fn holds(apprentice: Apprentice, second: Int, to: Name?) -> Bool {
+  apprentice.covered_from is some(from) and from <= second and (to is none or to == apprentice.name)
+}
 
 spec fn Bench.names(self) -> [Name] { @line.map(apprentice => apprentice.name) }
 
@@ -147,6 +177,7 @@ pub fn Bench.start(edit self, member: Member, visit: VisitId) {
 // Takes a heartbeat, and returns the time that's now credited.
 pub fn Bench.beat(edit self, member: Member, visit: VisitId) -> List<Credit> {
   claim @names() == (old self).names()
+  claim @credited == if succeeds { old @credited + result } else { old @credited }
 
   previous = @session_of(member) else fail Rejection.no_session
 
@@ -159,6 +190,16 @@ pub fn Bench.beat(edit self, member: Member, visit: VisitId) -> List<Credit> {
   session = Session { last_beat: @now, visit }
   if member is :supervisor { @duty = session }
   for edit apprentice in @line {
+    invariant every second: Int {
+      @times_given(second, none) + credits.count(credit => gives(credit, second, none)) <= @places
+    }
+
+    invariant every second: Int {
+      every name: Name {
+        @times_given(second, name) + credits.count(credit => gives(credit, second, name)) <= 1
+      }
+    }
+
     if member.is_apprentice(apprentice.name) { apprentice.session = session }
     duty = @duty else continue
     vouched_until = min(apprentice.session.last_beat, duty.last_beat)
@@ -168,6 +209,7 @@ pub fn Bench.beat(edit self, member: Member, visit: VisitId) -> List<Credit> {
     }
   }
 
+  @credited = proof_only(@credited + credits)
   credits
 }
 

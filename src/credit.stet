@@ -5,3 +5,5 @@ pub data Credit { apprentice: Name, supervisor: Name, from: Second, until: Secon
   where from < until
 
 pub fn Credit.seconds(self) -> Int { @until - @from }
+
+pub spec fn Credit.includes(self, second: Int) -> Bool { @from <= second < @until }
