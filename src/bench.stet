@@ -12,8 +12,6 @@ import ./units { Name, Second, Timeout }
 
 pub type Member = supervisor | apprentice(Name)
 
-fn Member.is_apprentice(self, name: Name) -> Bool { self is :apprentice(own) and own == name }
-
 pub data Session { last_beat: Second, visit: VisitId }
 
 // `covered_from` is where the apprentice's pending time begins. It's none unless they have a place
@@ -25,6 +23,9 @@ pub fn Apprentice.is_covered(self) -> Bool { @covered_from is not none }
 // Time that one person vouched for before their session ended, and that the other has yet to.
 data HalfSigned { credit: Credit, awaits: Member }
 
+// The time between two of a member's heartbeats, in one session and with no dropped connection.
+data Vouch { member: Member, from: Second, until: Second }
+
 pub type Bench {
   pub readonly supervisor: Name,
   pub readonly places: Size,
@@ -34,6 +35,7 @@ pub type Bench {
   pub readonly line: List<Apprentice> = [],  // the apprentices' sessions, in arrival order
   half_signed: List<HalfSigned> = [],
   credited: ProofOnly<List<Credit>> = proof_only([]),  // all that `beat` has ever returned
+  vouches: ProofOnly<List<Vouch>> = proof_only([]),
 }
   // While the supervisor is on duty, the first in line are covered, one for each place. Nobody else
   // ever is.
@@ -52,6 +54,15 @@ pub type Bench {
     every name: Name { @times_given(second, name) <= 1 }
   }
 
+  // Both the apprentice and the supervisor have vouched for every second that's credited.
+  claim every credit in @credited {
+    credit.supervisor == @supervisor and @both_vouched(credit.apprentice, credit.from, credit.until)
+  }
+
+  // Each has vouched for their pending time, up to their last heartbeat.
+  claim every each in @line { @pending_is_vouched(each) }
+  claim every each in @half_signed { @half_is_vouched(each) }
+
   // Nothing is dated in the future.
   claim every credit in @credited { credit.until <= @now }
   claim every each in @half_signed { each.credit.until <= @now }
@@ -59,6 +70,45 @@ pub type Bench {
     each.session.last_beat <= @now and (each.covered_from else 0) <= @now
   }
   claim if @duty is some(duty) { duty.last_beat <= @now }
+
+spec fn Bench.has_vouched(self, member: Member, from: Int, until: Int) -> Bool {
+  every second in from..until {
+    any vouch in @vouches {
+      vouch.member == member and vouch.from <= second < vouch.until
+    }
+  }
+}
+
+spec fn Bench.both_vouched(self, name: Name, from: Int, until: Int) -> Bool {
+  @has_vouched(:apprentice(name), from, until) and @has_vouched(:supervisor, from, until)
+}
+
+spec fn Bench.pending_is_vouched(self, apprentice: Apprentice) -> Bool {
+  if apprentice.covered_from is some(from) and @duty is some(duty) {
+    @has_vouched(:apprentice(apprentice.name), from, apprentice.session.last_beat)
+      and @has_vouched(:supervisor, from, duty.last_beat)
+  } else {
+    true
+  }
+}
+
+spec fn Bench.half_is_vouched(self, half: HalfSigned) -> Bool {
+  credit = half.credit
+  apprentice = Member.apprentice(credit.apprentice)
+  credit.supervisor == @supervisor and match half.awaits {
+    :supervisor => @has_vouched(apprentice, credit.from, credit.until)
+      and @duty is some(duty)
+      and @has_vouched(:supervisor, credit.from, duty.last_beat)
+    :apprentice(name) => name == credit.apprentice
+      and @has_vouched(:supervisor, credit.from, credit.until)
+      and @names().has(name)
+      and every each in @line {
+        if each.name == name {
+          @has_vouched(apprentice, credit.from, each.session.last_beat)
+        }
+      }
+  }
+}
 
 // How many times a second has been credited or may still be, to one apprentice or to any.
 spec fn Bench.times_given(self, second: Int, to: Name?) -> Int {
@@ -180,36 +230,57 @@ pub fn Bench.beat(edit self, member: Member, visit: VisitId) -> List<Credit> {
   claim @credited == if succeeds { old @credited + result } else { old @credited }
 
   previous = @session_of(member) else fail Rejection.no_session
-
-  // Someone who was disconnected keeps their place, but can't vouch for the gap.
-  if visit != previous.visit { @cut_back(member) }
-
-  var credits = @half_signed.filter(each => each.awaits == member).map(each => each.credit)
-  @half_signed.retain(each => each.awaits != member)
-
-  session = Session { last_beat: @now, visit }
-  if member is :supervisor { @duty = session }
-  for edit apprentice in @line {
-    invariant every second: Int {
-      @times_given(second, none) + credits.count(credit => gives(credit, second, none)) <= @places
-    }
-
-    invariant every second: Int {
-      every name: Name {
-        @times_given(second, name) + credits.count(credit => gives(credit, second, name)) <= 1
-      }
-    }
-
-    if member.is_apprentice(apprentice.name) { apprentice.session = session }
-    duty = @duty else continue
-    vouched_until = min(apprentice.session.last_beat, duty.last_beat)
-    if apprentice.covered_until(@supervisor, vouched_until) is some(credit) {
-      credits.push(credit)
-      apprentice.covered_from = vouched_until
-    }
+  if visit == previous.visit {
+    @vouches = proof_only(@vouches + [Vouch { member, from: previous.last_beat, until: @now }])
+    prove @has_vouched(member, previous.last_beat, @now)
+    prove every each in @line { @pending_is_vouched(each) }
+    prove every each in @half_signed { @half_is_vouched(each) }
+  } else {
+    @cut_back(member)  // Someone who was disconnected keeps their place, but loses the gap.
   }
 
+  session = Session { last_beat: @now, visit }
+  match member {
+    :supervisor => @duty = session
+    :apprentice(name) =>
+      @line[@position_of(name) else panic("they have a session")].session = session
+  }
+
+  prove @names() == (old self).names()
+  var credits = @credit_half_signed(member)
+  credits.append(@credit_covered())
+  credits
+}
+
+// Credits the time that was only waiting for this member's heartbeat.
+fn Bench.credit_half_signed(edit self, member: Member) -> List<Credit> {
+  proved require @session_of(member)?.last_beat == @now
+  claim @credited == old @credited + result
+
+  credits = @half_signed.filter(each => each.awaits == member).map(each => each.credit)
+  @half_signed.retain(each => each.awaits != member)
   @credited = proof_only(@credited + credits)
+  credits
+}
+
+// Credits each covered apprentice up to their last heartbeat or the supervisor's, if that's
+// earlier.
+fn Bench.credit_covered(edit self) -> List<Credit> {
+  claim @names() == (old self).names()
+  claim @credited == old @credited + result
+
+  duty = @duty else return []
+  var credits = List<Credit>()
+  for edit apprentice in @line {
+    invariant @credited == old @credited + credits
+
+    vouched_until = min(apprentice.session.last_beat, duty.last_beat)
+    credit = apprentice.covered_until(@supervisor, vouched_until) else continue
+    apprentice.covered_from = vouched_until
+    @credited = proof_only(@credited + [credit])
+    credits.push(credit)
+  }
+
   credits
 }
 
@@ -217,6 +288,13 @@ pub fn Bench.beat(edit self, member: Member, visit: VisitId) -> List<Credit> {
 // still be credited, by the other person's next heartbeat.
 fn Bench.cut_back(edit self, member: Member) {
   claim @last_beats() == (old self).last_beats()
+  claim if (old self).session_of(member) is not none {
+    @half_signed.all(each => each.awaits != member) and every each in @line {
+      if member is :supervisor or member == :apprentice(each.name) {
+        (each.covered_from else @now) == @now
+      }
+    }
+  }
 
   session = @session_of(member) else return
   @half_signed.retain(each => each.awaits != member)
@@ -257,8 +335,14 @@ pub fn Bench.end(edit self, member: Member) {
       for edit apprentice in @line { apprentice.covered_from = none }
     }
     :apprentice(name) => {
-      leaver = @line.remove(@position_of(name) else return)
+      index = @position_of(name) else return
+      spec names = @names()
+      prove names[index] == name
+      prove @half_signed.all(each => each.awaits != member)
+      leaver = @line.remove(index)
       if leaver.is_covered() and @line.size >= @places { @line[@places - 1].covered_from = @now }
+      prove @names() == names[..index] + names[index + 1..]
+      prove every other in names { other == name or @names().has(other) }
     }
   }
 }
