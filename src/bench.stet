@@ -20,7 +20,7 @@ pub data Apprentice { name: Name, session: Session, covered_from: Second? }
 
 pub fn Apprentice.is_covered(self) -> Bool { @covered_from is not none }
 
-// Time that one person vouched for before their session ended, and that the other has yet to.
+// Time that one person vouched for before being cut back, and that the other has yet to.
 data HalfSigned { credit: Credit, awaits: Member }
 
 // The time between two of a member's heartbeats, in one session and with no dropped connection.
@@ -35,7 +35,7 @@ pub type Bench {
   pub readonly line: List<Apprentice> = [],  // the apprentices' sessions, in arrival order
   half_signed: List<HalfSigned> = [],
   credited: ProofOnly<List<Credit>> = proof_only([]),  // all that `beat` has ever returned
-  vouches: ProofOnly<List<Vouch>> = proof_only([]),
+  vouches: ProofOnly<List<Vouch>> = proof_only([]),    // all that `beat` has ever been told
 }
   // While the supervisor is on duty, the first in line are covered, one for each place. Nobody else
   // ever is.
@@ -71,6 +71,8 @@ pub type Bench {
   }
   claim if @duty is some(duty) { duty.last_beat <= @now }
 
+// ## What the claims' terms mean
+
 spec fn Bench.has_vouched(self, member: Member, from: Int, until: Int) -> Bool {
   every second in from..until {
     any vouch in @vouches {
@@ -92,6 +94,8 @@ spec fn Bench.pending_is_vouched(self, apprentice: Apprentice) -> Bool {
   }
 }
 
+// One person has vouched for all of it. The other still has a session, and has vouched for it up to
+// their last heartbeat.
 spec fn Bench.half_is_vouched(self, half: HalfSigned) -> Bool {
   credit = half.credit
   apprentice = Member.apprentice(credit.apprentice)
@@ -131,6 +135,8 @@ spec fn Bench.last_beats(self) -> [(Name, Second)] {
   @line.map(apprentice => (apprentice.name, apprentice.session.last_beat))
 }
 
+// ## Making and reading a bench
+
 pub fn Bench.new(supervisor: Name, places: Size, timeout: Timeout) -> Bench {
   Bench { supervisor, places, timeout }
 }
@@ -146,7 +152,7 @@ pub fn Bench.session_of(self, member: Member) -> Session? {
   }
 }
 
-// The time that will be credited if every live session sends another heartbeat.
+// Covered time that still needs a heartbeat from one or both people.
 pub fn Bench.pending(self) -> List<Credit> {
   @half_signed.map(each => each.credit)
     + @line.filter_map(each => each.covered_until(@supervisor, @now))
