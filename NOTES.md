@@ -18,3 +18,20 @@
 4. Nobody who arrived after me gets a place before me, and I earn nothing while I wait.
 5. Hours that I've been credited are never lost or changed, and they name who supervised them.
 6. Nobody can act in my name without my token.
+
+## Other rules
+- Time is counted in whole seconds. A heartbeat that comes exactly at the timeout is in time.
+- An apprentice may start before their supervisor does. The line keeps its order while the
+  supervisor is away, as long as the apprentices keep up their heartbeats.
+- An apprentice who stops or times out, and starts again, joins the end of the line.
+- A dropped connection costs nothing if the same person has another one signed in.
+- A restart ends every session at its last heartbeat, and the lines form afresh.
+- The roster and the tokens are read at startup, and have to list the same people. Each person has
+  one role, and a name of up to 64 lower-case letters, digits, dots, dashes and underscores.
+- Someone who leaves the roster keeps their hours, which a supervisor can still read. So don't give
+  their name to someone else.
+- The machine's date is read only at startup, and the server's time never goes back past what it has
+  saved. A wrong date therefore shifts the times in LOG, but changes no total.
+- Data that was saved with the test clock can't be opened with the real one, or the other way round.
+- A line may be 1,024 bytes long. A silent connection is closed after a minute if it hasn't signed
+  in, and otherwise after the heartbeat timeout and five more minutes.

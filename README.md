@@ -2,3 +2,96 @@
 
 A TCP server that credits apprentices with workshop hours, but only while their supervisor is also
 connected and has room to oversee them.
+
+A heartbeat vouches for the time since its sender's previous one. Time in which an apprentice has a
+place is *pending* until both they and their supervisor have vouched for it. Then it's *credited*,
+and saved for good. If someone's heartbeats stop, the pending time after their last one is dropped.
+
+## Running it
+Build it with `stet release`. Then write the roster, in which `places` is how many apprentices a
+supervisor may oversee at once, and give each person a secret token:
+
+```sh
+cat > roster.json <<'END'
+{
+  "heartbeat_timeout_seconds": 30,
+  "supervisors": [{"name": "sam", "places": 1}],
+  "apprentices": ["ann", "bob"]
+}
+END
+export TOKENS=sam:sams-example-token,ann:anns-example-token,bob:bobs-example-token
+out/main --listen 127.0.0.1:7000 --roster roster.json --data demo --test-clock
+```
+
+For real use, leave out `--test-clock`, and make each token with `openssl rand -hex 16`. The hours
+are kept in the folder that `--data` names, or else in ./data. Connections aren't encrypted, so use a
+network that you trust, or a TLS proxy.
+
+With three connections, such as from `nc 127.0.0.1 7000`:
+
+```text
+sam: HELLO sams-example-token -> OK sam supervisor 30
+ann: HELLO anns-example-token -> OK ann apprentice 30
+bob: HELLO bobs-example-token -> OK bob apprentice 30
+sam: START                    -> OK supervising earning= waiting=
+ann: START sam                -> OK earning sam
+bob: START sam                -> OK waiting sam 1
+sam: ADVANCE 20               -> OK 20
+sam: BEAT                     -> OK supervising earning=ann waiting=bob
+ann: BEAT                     -> OK earning sam
+sam: ADVANCE 25               -> OK 45
+ann: BEAT                     -> OK earning sam
+ann: TOTAL                    -> OK 20 25 sam=20
+sam: ADVANCE 10               -> OK 55
+ann: STATUS                   -> OK unsupervised sam
+ann: TOTAL                    -> OK 20 0 sam=20
+ann: LOG ann                  -> OK 1
+                                 0 20 sam
+```
+
+## The protocol
+Each request is a line, and gets `OK …` or `ERR reason`. Amounts are in seconds, and times are Unix
+times. A session belongs to a person, and all of their connections share it.
+
+| Request | Reply | |
+|-|-|-|
+| `HELLO token` | `OK name role timeout` | Signs in, and has to come first. |
+| `START`, `START supervisor` | a status | Starts a supervisor's session, or an apprentice's. If that session is already live, it's a heartbeat. |
+| `BEAT` | a status | A heartbeat. Send a few in each timeout. |
+| `STOP` | `OK off` | A last heartbeat, which ends the session. |
+| `STATUS` | a status | Isn't a heartbeat. |
+| `TOTAL [apprentice]` | `OK credited pending name=credited …` | An apprentice's hours, by supervisor. With no name, it's your own, which for a supervisor are the hours supervised, by apprentice. |
+| `LOG apprentice [time]` | `OK n`, and n lines of `from until supervisor` | Credited spans that begin at `time` or later, 1,000 at most. For more, ask again with the last `until`. |
+| `ADVANCE seconds` | `OK time` | Moves the test clock, which starts at 0 and otherwise stands still. |
+
+A status is `OK off`, `OK earning sam`, `OK waiting sam 1` (first of those who wait),
+`OK unsupervised sam` (Sam has no session) or `OK supervising earning=ann waiting=bob,cat`.
+
+| Reason | |
+|-|-|
+| `no_session` | You never started, or you stopped or timed out. Send START. |
+| `stop_first` | You have a session with another supervisor. |
+| `not_allowed` | You asked for another apprentice's hours, or sent ADVANCE to the real clock. |
+| `bad_arguments`, `already_signed_in`, `no_such_supervisor`, `no_such_person` | As they say. |
+| `down` | The command may or may not have been saved. START, BEAT and STOP are safe to send again. |
+| `unknown_command`, `too_long`, `hello_first`, `bad_token`, `try_later`, `full` | These close the connection, as does any error before you've signed in. |
+
+NOTES.md has the finer rules, and the questions that the spec left open.
+
+## What's proved, checked and tested
+**Proved,** for one supervisor's line in one run of the server (src/bench.stet):
+- A second is credited only if both people's heartbeats vouched for it.
+- No second is credited twice to an apprentice, or to more apprentices than there are places.
+- The places are held by the first in line, and only while the supervisor has a session. A newcomer
+  joins at the end, and nobody overtakes.
+- As time passes, exactly those sessions end that have been silent for longer than the timeout.
+
+**Checked on every change,** which isn't saved if it breaks one (src/ledger.stet):
+- No second counts twice for an apprentice, across all supervisors and restarts.
+- Credited time is never removed or given to another supervisor, and each total is the sum of its
+  spans.
+
+**Only tested:** that all the time which should be credited is, and none in which an apprentice
+waited. Those are compared with a second-by-second model. Also only tested are sign-in and who may
+read what, noticing a dropped connection, giving each command to the right line with the right time,
+the replies, clients that act at once, and surviving crashes and disk failures.
