@@ -42,11 +42,20 @@ type Model {
 
 fn Model.find(self, who: Who) -> Size? { @sessions.find_where(session => session.who == who) }
 
+fn Model.line_of(self, supervisor: Who) -> List<Who> {
+  @sessions
+    .filter(each => each.supervisor == supervisor and each.who != supervisor)
+    .map(each => each.who)
+}
+
 // The apprentices who have a place with this supervisor.
 fn Model.covered_by(self, supervisor: Who) -> List<Who> {
   if @find(supervisor) is none { return [] }
-  line = @sessions.filter(each => each.supervisor == supervisor and each.who != supervisor)
-  line.first_items(supervisor.places else 0).map(each => each.who)
+  copy @line_of(supervisor).first_items(supervisor.places else 0)
+}
+
+fn Model.waiting_for(self, supervisor: Who) -> List<Who> {
+  @line_of(supervisor).filter(who => not @covered_by(supervisor).has(who))
 }
 
 fn Model.tick(edit self) {
@@ -59,37 +68,66 @@ fn Model.tick(edit self) {
   @now += 1
 }
 
-// These return whether the command is accepted.
-fn Model.beat(edit self, who: Who) -> Bool {
-  edit session = @sessions[@find(who) else return false]
+// These return the command's reply.
+fn Model.beat(edit self, who: Who) -> Text {
+  edit session = @sessions[@find(who) else return "ERR no_session"]
   if not session.has_dropped {
     for second in session.last_beat..@now { @vouched.add((who, second)) }
   }
 
   session.last_beat = @now
   session.has_dropped = false
-  true
+  @status(who)
 }
 
-fn Model.start(edit self, who: Who, supervisor: Who) -> Bool {
+fn Model.start(edit self, who: Who, supervisor: Who) -> Text {
   if @find(who) is some(index) {
-    return @sessions[index].supervisor == supervisor and @beat(who)
+    return if @sessions[index].supervisor == supervisor { @beat(who) } else { "ERR stop_first" }
   }
 
   @sessions.push(ModelSession { who, supervisor, last_beat: @now })
-  true
+  @status(who)
 }
 
-fn Model.stop(edit self, who: Who) -> Bool {
-  if not @beat(who) { return false }
+fn Model.stop(edit self, who: Who) -> Text {
+  if @find(who) is none { return "ERR no_session" }
+  _ = @beat(who)
   @sessions.retain(session => session.who != who)
-  true
+  "OK off"
 }
 
 fn Model.credited(self) -> List<(Who, Who, Int)> {
   @placed.filter(((apprentice, supervisor, second)) => {
     @vouched.has((apprentice, second)) and @vouched.has((supervisor, second))
   })
+}
+
+// What STATUS should say.
+fn Model.status(self, who: Who) -> Text {
+  supervisor = @sessions[@find(who) else return "OK off"].supervisor
+  if who == supervisor {
+    return "OK supervising earning={names(@covered_by(who))} waiting={names(@waiting_for(who))}"
+  }
+
+  if @find(supervisor) is none { return "OK unsupervised {supervisor.name}" }
+  ahead = @waiting_for(supervisor).find(who) else return "OK earning {supervisor.name}"
+  "OK waiting {supervisor.name} {ahead + 1}"
+}
+
+fn names(people: [Who]) -> Text { people.map(who => who.name).join(",") }
+
+// What LOG should say. Each line is an unbroken run of seconds under one supervisor.
+fn Model.log(self, who: Who) -> Text {
+  own = @credited().filter(each => each.0 == who)
+  var lines = List<Text>()
+  for (_, supervisor, from) in own {
+    if own.has((who, supervisor, from - 1)) { continue }
+    var until = from
+    while own.has((who, supervisor, until)) { until += 1 }
+    lines.push("\n{from} {until} {supervisor.name}")
+  }
+
+  "OK {lines.size}{lines.join("")}"
 }
 
 // What TOTAL should say.
@@ -123,15 +161,18 @@ fn Server.new() -> Server {
   Server { state: State { clock_kind: :test }, roster }
 }
 
-// Runs a command as the store would. Returns whether it was accepted.
-fn Server.accepts(edit self, who: Who, command: Command) -> Bool {
+// Runs a command as the store would. Returns the reply.
+fn Server.send(edit self, who: Who, command: Command) -> Text {
   var draft = copy @state, tx = saved_state.fake_tx("", Moment.epoch())
   visit = VisitId(@visits.get(who) else 0)
-  _ = run(edit draft, @roster, who.person(), visit, command) catch _ { return false }
+  reply = run(edit draft, @roster, who.person(), visit, command) catch Rejection(reason) {
+    return "ERR {reason.name}"
+  }
+
   saved_state.run_rules(@state, draft, edit tx)
   expect tx.broken_rule is none
   @state = draft
-  true
+  reply
 }
 
 fn Server.ask(self, who: Who, query: Query) -> Text {
@@ -158,17 +199,17 @@ fn take_step(edit server: Server, edit model: Model, step: Step) {
     :start(who, names_sue) => {
       supervisor: Who = if who.places is not none { who } else if names_sue { :sue } else { :sam }
       named: Name? = if who == supervisor { none } else { supervisor.person().name }
-      expect server.accepts(who, :start(named)) == model.start(who, supervisor)
+      expect server.send(who, :start(named)) == model.start(who, supervisor)
     }
-    :beat(who) => expect server.accepts(who, :beat) == model.beat(who)
-    :stop(who) => expect server.accepts(who, :stop) == model.stop(who)
+    :beat(who) => expect server.send(who, :beat) == model.beat(who)
+    :stop(who) => expect server.send(who, :stop) == model.stop(who)
     :reconnect(who) => {
       server.visits.increment(who)
       if model.find(who) is some(index) { model.sessions[index].has_dropped = true }
     }
     :tick => {
-      expect server.accepts(:sam, :advance(1))
       model.tick()
+      expect server.send(:sam, :advance(1)) == "OK {model.now}"
     }
     :tick_and_beat(silent) => {
       take_step(edit server, edit model, :tick)
@@ -183,7 +224,14 @@ fn check_steps(steps: [Step]) {
   var server = Server.new(), model = Model {}
   for step in steps {
     take_step(edit server, edit model, step)
-    for who in Who.all { expect server.ask(who, :total(none)) == model.total(who) }
+    for who in Who.all {
+      expect server.ask(who, :status) == model.status(who)
+      expect server.ask(who, :total(none)) == model.total(who)
+    }
+  }
+
+  for who in Who.all {
+    expect server.ask(who, :log(who.person().name, 0)) == model.log(who)
   }
 
   credited = server.credited()

@@ -200,6 +200,20 @@ test "extras wait in arrival order, and earn nothing until a place opens" {
   })
 }
 
+test "a place in line counts only those who wait, however many places there are" {
+  with_server(() => {
+    sign_in(["sue", "ann", "bob", "cat"])
+    play("""
+      sue: START     -> OK supervising earning= waiting=
+      ann: START sue -> OK earning sue
+      bob: START sue -> OK earning sue
+      cat: START sue -> OK waiting sue 1
+      cat: STATUS    -> OK waiting sue 1
+      sue: STATUS    -> OK supervising earning=ann,bob waiting=cat
+      """)
+  })
+}
+
 // ## The clock
 
 test "the real clock credits the time that passes, however the machine's date is set" {
