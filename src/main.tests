@@ -302,6 +302,21 @@ test "a second connection shares the session, and can take over from the first w
   })
 }
 
+test "a dropped connection costs nothing while another is signed in, even to a third" {
+  with_server(() => {
+    begin_work()
+    name = each("sam", "ann")
+    other = if name == "sam" { "ann" } else { "sam" }
+    sign_in(["{name}/2"])
+    close(each(copy name, "{name}/2"))
+    expect send("bob", "ADVANCE 10") == "OK 20"
+
+    sign_in(["{name}/3"])
+    for connection in ["{name}/3", copy other] { expect send(connection, "STOP") == "OK off" }
+    expect send(other, "LOG ann") == "OK 1\n0 20 sam"
+  })
+}
+
 test "time isn't credited across a dropped connection, however it dropped" {
   with_server(() => {
     begin_work()

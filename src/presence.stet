@@ -6,7 +6,24 @@ pub type VisitId = distinct Int
 pub shared port Presence = Visits { arrive, leave }
 
 data Visit { id: VisitId, connections: Int }
+
 pub type Visits { current: Map<Name, Visit> = Map(), begun: Int = 0 }
+  // A visit is over once it has no connection.
+  claim every _, visit in @current { visit.connections > 0 }
+
+  // Ids are given out in order, so one that's over `begun` has never been used.
+  claim every _, visit in @current { Int(visit.id) <= @begun }
+  claim every method { @begun >= old @begun }
+
+spec fn Visits.connections_of(self, name: Name) -> Int { @current.get(name)?.connections else 0 }
+
+spec fn Visits.visit_of(self, name: Name) -> VisitId? { @current.get(name)?.id }
+
+spec fn Visits.differs_only_for(self, was: Visits, name: Name) -> Bool {
+  every other: Name {
+    other == name or @current.get(other) == was.current.get(other)
+  }
+}
 
 pub fn Visits.new() -> Visits { Visits {} }
 
@@ -14,6 +31,17 @@ pub fn Visits.new() -> Visits { Visits {} }
 pub unique type Attendance { name: Name, pub readonly visit: VisitId } cleanup Presence.leave(name)
 
 fn Visits.arrive(edit self, name: Name) -> Attendance {
+  claim @connections_of(name) == (old self).connections_of(name) + 1
+  claim result.name == name and @visit_of(name) == result.visit
+  claim @differs_only_for(old self, name)
+
+  // Someone who's still connected carries on their visit, and anyone else begins a new one.
+  claim if (old self).connections_of(name) > 0 {
+    (old self).visit_of(name) == result.visit
+  } else {
+    Int(result.visit) > old @begun
+  }
+
   if not @current.has(name) { @begun += 1 }
   edit visit = @current.get_or_insert(name, Visit { id: VisitId(@begun), connections: 0 })
   visit.connections += 1
@@ -21,6 +49,10 @@ fn Visits.arrive(edit self, name: Name) -> Attendance {
 }
 
 fn Visits.leave(edit self, name: Name) {
+  claim @connections_of(name) == max((old self).connections_of(name) - 1, 0)
+  claim if @connections_of(name) > 0 { @visit_of(name) == (old self).visit_of(name) }
+  claim @differs_only_for(old self, name)
+
   edit visit = @current.get(name) else return
   visit.connections -= 1
   if visit.connections == 0 { @current.swap_remove(name) }
