@@ -14,7 +14,9 @@ pub fn run(
   sender: Person,
   visit: VisitId,
   command: Command,
+  now: Second,
 ) -> Text {
+  state.floor.advance(now)
   credits = match command {
     :start(supervisor) => state.floor.start(roster, sender, visit, supervisor)
     :beat => state.floor.beat(sender, visit)

@@ -3,6 +3,7 @@
 import server/saved_state
 import ./protocol { Query }
 import ./roster { RosterFile, Supervisor }
+import ./timekeeper { ClockKind }
 import ./units { Name }
 
 const timeout = 3
@@ -149,23 +150,35 @@ fn Model.total(self, who: Who) -> Text {
 
 // ## The real thing
 
-type Server { state: State, roster: Roster, visits: Map<Who, Int> = Map() }
+type Server {
+  state: State,
+  roster: Roster,
+  visits: Map<Who, Int> = Map(),
+  real_time: Second = 0,  // This stays at 0 under the test clock.
+}
 
-fn Server.new() -> Server {
+fn Server.new(clock: ClockKind) -> Server {
   roster = Roster(RosterFile {
     heartbeat_timeout_seconds: timeout,
     supervisors: [Supervisor { name: "sam", places: 1 }, Supervisor { name: "sue", places: 2 }],
     apprentices: ["ann", "bob", "cat", "dan"],
   })
 
-  Server { state: State { clock_kind: :test }, roster }
+  Server { state: State { clock_kind: clock }, roster }
 }
 
 // Runs a command as the store would. Returns the reply.
 fn Server.send(edit self, who: Who, command: Command) -> Text {
   var draft = copy @state, tx = saved_state.fake_tx("", Moment.epoch())
   visit = VisitId(@visits.get(who) else 0)
-  reply = run(edit draft, @roster, who.person(), visit, command) catch Rejection(reason) {
+  reply = run(
+    edit draft,
+    @roster,
+    who.person(),
+    visit,
+    command,
+    @real_time,
+  ) catch Rejection(reason) {
     return "ERR {reason.name}"
   }
 
@@ -176,7 +189,17 @@ fn Server.send(edit self, who: Who, command: Command) -> Text {
 }
 
 fn Server.ask(self, who: Who, query: Query) -> Text {
-  queries.run(@state, @roster, who.person(), query, 0)
+  queries.run(@state, @roster, who.person(), query, @real_time)
+}
+
+// On the real clock, a second passes without any change to the state.
+fn Server.tick(edit self) {
+  if @state.clock_kind == :real {
+    @real_time += 1
+  } else {
+    next = @state.floor.now + 1
+    expect @send(:sam, :advance(1)) == "OK {next}"
+  }
 }
 
 // Each second in the ledger, as an apprentice, a supervisor and the second.
@@ -209,7 +232,7 @@ fn take_step(edit server: Server, edit model: Model, step: Step) {
     }
     :tick => {
       model.tick()
-      expect server.send(:sam, :advance(1)) == "OK {model.now}"
+      server.tick()
     }
     :tick_and_beat(silent) => {
       take_step(edit server, edit model, :tick)
@@ -220,8 +243,8 @@ fn take_step(edit server: Server, edit model: Model, step: Step) {
   }
 }
 
-fn check_steps(steps: [Step]) {
-  var server = Server.new(), model = Model {}
+fn check_steps(clock: ClockKind, steps: [Step]) {
+  var server = Server(clock), model = Model {}
   for step in steps {
     take_step(edit server, edit model, step)
     for who in Who.all {
@@ -245,8 +268,14 @@ fn check_steps(steps: [Step]) {
   }
 }
 
-test "the commands agree with the model" (steps: List<Step>) { check_steps(steps) }
+test "the commands agree with the model" (clock: ClockKind, steps: List<Step>) {
+  check_steps(clock, steps)
+}
 
-test "the commands agree with the model in a busy workshop" (names_sue: Bool, steps: List<Step>) {
-  check_steps(Who.all.map(who => Step.start(who, names_sue)) + steps)
+test "the commands agree with the model in a busy workshop" (
+  clock: ClockKind,
+  names_sue: Bool,
+  steps: List<Step>,
+) {
+  check_steps(clock, Who.all.map(who => Step.start(who, names_sue)) + steps)
 }

@@ -232,6 +232,28 @@ test "the real clock credits the time that passes, however the machine's date is
   })
 }
 
+test "on the real clock, a query sees the time that has passed since the last command" {
+  with_server_on(real_clock, () => {
+    sign_in(["sam", "ann"])
+    began_ms = checkpoint().at
+    expect send("sam", "START").starts_with("OK ")
+    expect send("ann", "START sam") == "OK earning sam"
+
+    wait(20s - Duration.from_ms(checkpoint().at - began_ms))
+    play("""
+      ann: TOTAL  -> OK 0 20
+      ann: STATUS -> OK earning sam
+      """)
+
+    wait(12s)
+    play("""
+      ann: STATUS -> OK off
+      sam: STATUS -> OK off
+      ann: TOTAL  -> OK 0 0
+      """)
+  })
+}
+
 test "the test clock moves only by ADVANCE, and keeps its time through a restart" {
   with_server(() => {
     sign_in(["sam"])

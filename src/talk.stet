@@ -75,8 +75,7 @@ fn respond(setup: Setup, person: Person, visit: VisitId, request: protocol.Reque
   match request {
     :hello(_) => fail Rejection.already_signed_in
     :command(command) => database.change(rules.no_caller(), (state, _) => {
-      state.floor.advance(received_at)
-      commands.run(edit state, setup.roster, person, visit, command)
+      commands.run(edit state, setup.roster, person, visit, command, received_at)
     })
     :query(query) => queries.run(database.state(), setup.roster, person, query, received_at)
   }
