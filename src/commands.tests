@@ -1,25 +1,34 @@
 // Compares the commands with a model that's written from the spec, and goes one second at a time.
 // It keeps the whole history, and works each total out afresh.
 import server/saved_state
+import ./floor { Floor }
 import ./protocol { Query }
-import ./roster { RosterFile, Supervisor }
+import ./roster { Role, RosterFile, Supervisor }
 import ./timekeeper { ClockKind }
 import ./units { Name }
 
 const timeout = 3
 
-// For a supervisor, `places` is how many they may oversee.
-table Who | places: Int? {
-  sam     | 1
-  sue     | 2
-  ann     | none
-  bob     | none
-  cat     | none
-  dan     | none
+table Who | role: Role {
+  sam     | :supervisor
+  sue     | :supervisor
+  ann     | :apprentice
+  bob     | :apprentice
+  cat     | :apprentice
+  dan     | :apprentice
 }
 
-fn Who.person(self) -> Person {
-  Person { name: Name(@name), role: if @places is none { :apprentice } else { :supervisor } }
+fn Who.person(self) -> Person { Person { name: Name(@name), role: @role } }
+
+type Limit = Int where 0 <= it <= 3
+
+// How many apprentices each supervisor may oversee.
+data Places { sam: Limit, sue: Limit }
+
+const first_places = Places { sam: 1, sue: 2 }
+
+fn Places.of(self, supervisor: Who) -> Limit {
+  if supervisor == :sam { @sam } else { @sue }
 }
 
 type Step =
@@ -27,7 +36,9 @@ type Step =
   | beat(Who)
   | stop(Who)
   | reconnect(Who)
+  | restart(Places)  // The workshop may have changed its roster.
   | tick
+  | all_start(names_sue: Bool)   // This fills the workshop, as after a restart.
   | tick_and_beat(silent: Who?)  // This keeps sessions alive, so that long runs are worth making.
 
 // ## The model
@@ -36,6 +47,8 @@ data ModelSession { who: Who, supervisor: Who, last_beat: Int, has_dropped: Bool
 
 type Model {
   now: Int = 0,
+  places: Places = first_places,
+  past_places: List<Places> = [],      // for each second so far
   sessions: List<ModelSession> = [],   // in arrival order
   placed: List<(Who, Who, Int)> = [],  // an apprentice, their supervisor, and a second
   vouched: Set<(Who, Int)> = Set(),    // a person, and a second between two of their heartbeats
@@ -52,7 +65,7 @@ fn Model.line_of(self, supervisor: Who) -> List<Who> {
 // The apprentices who have a place with this supervisor.
 fn Model.covered_by(self, supervisor: Who) -> List<Who> {
   if @find(supervisor) is none { return [] }
-  copy @line_of(supervisor).first_items(supervisor.places else 0)
+  copy @line_of(supervisor).first_items(@places.of(supervisor))
 }
 
 fn Model.waiting_for(self, supervisor: Who) -> List<Who> {
@@ -66,7 +79,13 @@ fn Model.tick(edit self) {
     for apprentice in @covered_by(supervisor) { @placed.push((apprentice, supervisor, now)) }
   }
 
+  @past_places.push(@places)
   @now += 1
+}
+
+fn Model.restart(edit self, places: Places) {
+  @sessions.clear()
+  @places = places
 }
 
 // These return the command's reply.
@@ -157,14 +176,28 @@ type Server {
   real_time: Second = 0,  // This stays at 0 under the test clock.
 }
 
-fn Server.new(clock: ClockKind) -> Server {
-  roster = Roster(RosterFile {
+fn roster_with(places: Places) -> Roster {
+  Roster(RosterFile {
     heartbeat_timeout_seconds: timeout,
-    supervisors: [Supervisor { name: "sam", places: 1 }, Supervisor { name: "sue", places: 2 }],
+    supervisors: [Who.sam, :sue].map(who => Supervisor {
+      name: who.person().name,
+      places: places.of(who),
+    }),
     apprentices: ["ann", "bob", "cat", "dan"],
   })
+}
 
-  Server { state: State { clock_kind: clock }, roster }
+fn Server.new(clock: ClockKind) -> Server {
+  Server { state: State { clock_kind: clock }, roster: roster_with(first_places) }
+}
+
+// Of the floor, only the time is saved. Visits are numbered afresh.
+fn Server.restart(edit self, places: Places) {
+  saved_time = @state.floor.now
+  @state.floor = Floor.new()
+  @state.floor.advance(saved_time)
+  @roster = roster_with(places)
+  @visits.clear()
 }
 
 // Runs a command as the store would. Returns the reply.
@@ -220,7 +253,7 @@ fn Server.credited(self) -> List<(Who, Who, Int)> {
 fn take_step(edit server: Server, edit model: Model, step: Step) {
   match step {
     :start(who, names_sue) => {
-      supervisor: Who = if who.places is not none { who } else if names_sue { :sue } else { :sam }
+      supervisor: Who = if who.role is :supervisor { who } else if names_sue { :sue } else { :sam }
       named: Name? = if who == supervisor { none } else { supervisor.person().name }
       expect server.send(who, :start(named)) == model.start(who, supervisor)
     }
@@ -230,9 +263,16 @@ fn take_step(edit server: Server, edit model: Model, step: Step) {
       server.visits.increment(who)
       if model.find(who) is some(index) { model.sessions[index].has_dropped = true }
     }
+    :restart(places) => {
+      server.restart(places)
+      model.restart(places)
+    }
     :tick => {
       model.tick()
       server.tick()
+    }
+    :all_start(names_sue) => for who in Who.all {
+      take_step(edit server, edit model, :start(who, names_sue))
     }
     :tick_and_beat(silent) => {
       take_step(edit server, edit model, :tick)
@@ -264,7 +304,7 @@ fn check_steps(clock: ClockKind, steps: [Step]) {
   for (apprentice, supervisor, second) in credited {
     expect credited.count(each => each.0 == apprentice and each.2 == second) == 1
     expect credited.count(each => each.1 == supervisor and each.2 == second)
-      <= (supervisor.places else 0)
+      <= model.past_places[second].of(supervisor)
   }
 }
 
@@ -277,5 +317,16 @@ test "the commands agree with the model in a busy workshop" (
   names_sue: Bool,
   steps: List<Step>,
 ) {
-  check_steps(clock, Who.all.map(who => Step.start(who, names_sue)) + steps)
+  check_steps(clock, [Step.all_start(names_sue)] + steps)
+}
+
+test "the commands agree with the model when a busy workshop restarts" (
+  clock: ClockKind,
+  names_sue: Bool,
+  before: List<Step>,
+  places: Places,
+  after: List<Step>,
+) {
+  work: List<Step> = [:all_start(names_sue), :tick_and_beat(none)]
+  check_steps(clock, work + before + [Step.restart(places)] + work + after)
 }
