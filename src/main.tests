@@ -4,6 +4,7 @@ import server/scenarios {
   checkpoint, close, move_clock, power_loss, run_command, send_sigterm, set_disk_fault, start, wait,
   write_bytes, write_file,
 }
+import ./model { Places, Step, Subject, Who, check_steps, first_places, some_work, timeout }
 
 with scenarios
 
@@ -506,5 +507,74 @@ test "whatever fails, a heartbeat's credit is saved whole or not at all, and kep
     was_saved = log == "OK 1\n0 20 sam" and total == "OK 20 0 sam=20"
     was_dropped = log == "OK 1\n0 10 sam" and total.starts_with("OK 10 ")
     expect was_saved or (was_dropped and reply != "OK off")
+  })
+}
+
+// ## The whole server against the model
+
+// Each person has one open connection, which is named for how many they've opened.
+type Clients { opened: Map<Who, Int> = Map() }
+
+fn Clients.connection_of(self, who: Who) -> Text { "{who.name}/{@opened.get(who) else 0}" }
+
+fn Clients.connect(edit self, who: Who) {
+  @opened.increment(who)
+  sign_in([@connection_of(who)])
+}
+
+Clients is Subject {
+  fn ask(edit self, who: Who, request: Str) -> Text { send(@connection_of(who), request) }
+
+  fn reconnect(edit self, who: Who) {
+    close(@connection_of(who))
+    @connect(who)
+  }
+
+  fn hand_over(edit self, who: Who) {
+    first = @connection_of(who)
+    @connect(who)
+    close(first)
+  }
+
+  fn restart(edit self, places: Places) {
+    power_loss()
+    @start_server(places)
+  }
+
+  fn tick(edit self) { expect @ask(:sam, "ADVANCE 1").starts_with("OK ") }
+}
+
+fn Clients.start_server(edit self, places: Places) {
+  write_file(
+    "roster.json",
+    """
+      \{
+        "heartbeat_timeout_seconds": {timeout},
+        "supervisors": [
+          \{"name": "sam", "places": {places.sam}},
+          \{"name": "sue", "places": {places.sue}}
+        ],
+        "apprentices": ["ann", "bob", "cat", "dan"]
+      }
+      """,
+  )
+  start([tokens_for(Who.all.map(who => who.name))])
+  for who in Who.all { @connect(who) }
+}
+
+type FewSteps = List<Step> where it.size <= 6
+
+test "the server agrees with the model, through reconnections and power losses" (
+  names_sue: Bool,
+  before: FewSteps,
+  places: Places,
+  after: FewSteps,
+) {
+  set_time_limit(120s)
+  with_server(() => {
+    var clients = Clients {}
+    clients.start_server(first_places)
+    work = some_work(names_sue)
+    check_steps(edit clients, work + before + [Step.restart(places)] + work + after)
   })
 }

@@ -1,0 +1,252 @@
+// A model that's written from the spec, and goes one second at a time. It keeps the whole history,
+// and works each reply out afresh. `check_steps` compares a server with it.
+import ./roster { Person, Role }
+import ./units { Name }
+
+pub const timeout = 3
+
+pub table Who | role: Role {
+  sam         | :supervisor
+  sue         | :supervisor
+  ann         | :apprentice
+  bob         | :apprentice
+  cat         | :apprentice
+  dan         | :apprentice
+}
+
+pub fn Who.person(self) -> Person { Person { name: Name(@name), role: @role } }
+
+pub type Limit = Int where 0 <= it <= 3
+
+// How many apprentices each supervisor may oversee.
+pub data Places { sam: Limit, sue: Limit }
+
+pub const first_places = Places { sam: 1, sue: 2 }
+
+pub fn Places.of(self, supervisor: Who) -> Limit {
+  if supervisor == :sam { @sam } else { @sue }
+}
+
+pub type Step =
+  | start(Who, names_sue: Bool)
+  | beat(Who)
+  | stop(Who)
+  | reconnect(Who)   // Their only connection drops, and they open another.
+  | hand_over(Who)   // They open a second connection, and close the first.
+  | restart(Places)  // The workshop may have changed its roster.
+  | tick
+  | all_start(names_sue: Bool)   // This fills the workshop, as after a restart.
+  | tick_and_beat(silent: Who?)  // This keeps sessions alive, so that long runs are worth making.
+
+// ## The model
+
+data ModelSession { who: Who, supervisor: Who, last_beat: Int, has_dropped: Bool = false }
+
+type Model {
+  now: Int = 0,
+  places: Places = first_places,
+  past_places: List<Places> = [],      // for each second so far
+  sessions: List<ModelSession> = [],   // in arrival order
+  placed: List<(Who, Who, Int)> = [],  // an apprentice, their supervisor, and a second
+  vouched: Set<(Who, Int)> = Set(),    // a person, and a second between two of their heartbeats
+}
+
+fn Model.find(self, who: Who) -> Size? { @sessions.find_where(session => session.who == who) }
+
+fn Model.line_of(self, supervisor: Who) -> List<Who> {
+  @sessions
+    .filter(each => each.supervisor == supervisor and each.who != supervisor)
+    .map(each => each.who)
+}
+
+// The apprentices who have a place with this supervisor.
+fn Model.covered_by(self, supervisor: Who) -> List<Who> {
+  if @find(supervisor) is none { return [] }
+  copy @line_of(supervisor).first_items(@places.of(supervisor))
+}
+
+fn Model.waiting_for(self, supervisor: Who) -> List<Who> {
+  @line_of(supervisor).filter(who => not @covered_by(supervisor).has(who))
+}
+
+fn Model.tick(edit self) {
+  now = @now
+  @sessions.retain(session => now + 1 - session.last_beat <= timeout)
+  for supervisor in [Who.sam, :sue] {
+    for apprentice in @covered_by(supervisor) { @placed.push((apprentice, supervisor, now)) }
+  }
+
+  @past_places.push(@places)
+  @now += 1
+}
+
+fn Model.restart(edit self, places: Places) {
+  @sessions.clear()
+  @places = places
+}
+
+// These return the command's reply.
+fn Model.beat(edit self, who: Who) -> Text {
+  edit session = @sessions[@find(who) else return "ERR no_session"]
+  if not session.has_dropped {
+    for second in session.last_beat..@now { @vouched.add((who, second)) }
+  }
+
+  session.last_beat = @now
+  session.has_dropped = false
+  @status(who)
+}
+
+fn Model.start(edit self, who: Who, supervisor: Who) -> Text {
+  if @find(who) is some(index) {
+    return if @sessions[index].supervisor == supervisor { @beat(who) } else { "ERR stop_first" }
+  }
+
+  @sessions.push(ModelSession { who, supervisor, last_beat: @now })
+  @status(who)
+}
+
+fn Model.stop(edit self, who: Who) -> Text {
+  if @find(who) is none { return "ERR no_session" }
+  _ = @beat(who)
+  @sessions.retain(session => session.who != who)
+  "OK off"
+}
+
+fn Model.credited(self) -> List<(Who, Who, Int)> {
+  @placed.filter(((apprentice, supervisor, second)) => {
+    @vouched.has((apprentice, second)) and @vouched.has((supervisor, second))
+  })
+}
+
+// What STATUS should say.
+fn Model.status(self, who: Who) -> Text {
+  supervisor = @sessions[@find(who) else return "OK off"].supervisor
+  if who == supervisor {
+    return "OK supervising earning={names(@covered_by(who))} waiting={names(@waiting_for(who))}"
+  }
+
+  if @find(supervisor) is none { return "OK unsupervised {supervisor.name}" }
+  ahead = @waiting_for(supervisor).find(who) else return "OK earning {supervisor.name}"
+  "OK waiting {supervisor.name} {ahead + 1}"
+}
+
+fn names(people: [Who]) -> Text { people.map(who => who.name).join(",") }
+
+// What LOG should say. Each line is an unbroken run of seconds under one supervisor.
+fn Model.log(self, who: Who) -> Text {
+  own = @credited().filter(each => each.0 == who)
+  var lines = List<Text>()
+  for (_, supervisor, from) in own {
+    if own.has((who, supervisor, from - 1)) { continue }
+    var until = from
+    while own.has((who, supervisor, until)) { until += 1 }
+    lines.push("\n{from} {until} {supervisor.name}")
+  }
+
+  "OK {lines.size}{lines.join("")}"
+}
+
+// What TOTAL should say.
+fn Model.total(self, who: Who) -> Text {
+  var hopeful = copy self
+  for edit session in hopeful.sessions { session.has_dropped = false }
+  for other in Who.all { _ = hopeful.beat(other) }
+
+  own = @credited().filter(each => each.0 == who or each.1 == who)
+  pending = hopeful.credited().count(each => each.0 == who or each.1 == who) - own.size
+  var reply = "OK {own.size} {pending}"
+  for other in Who.all.sorted_by(each => each.name) {
+    seconds = own.count(each => each.0 == other or each.1 == other)
+    if other != who and seconds > 0 { reply.add(" {other.name}={seconds}") }
+  }
+
+  reply
+}
+
+// ## Comparing a server with it
+
+pub trait Subject {
+  ask(edit self, who: Who, request: Str) -> Text
+  reconnect(edit self, who: Who)
+  hand_over(edit self, who: Who)
+  restart(edit self, places: Places)
+  tick(edit self)
+}
+
+fn take_step<S: Subject>(edit server: S, edit model: Model, step: Step) {
+  match step {
+    :start(who, names_sue) => {
+      supervisor: Who = if who.role is :supervisor { who } else if names_sue { :sue } else { :sam }
+      named = if who == supervisor { "" } else { supervisor.name }
+      expect server.ask(who, "START {named}") == model.start(who, supervisor)
+    }
+    :beat(who) => expect server.ask(who, "BEAT") == model.beat(who)
+    :stop(who) => expect server.ask(who, "STOP") == model.stop(who)
+    :reconnect(who) => {
+      server.reconnect(who)
+      if model.find(who) is some(index) { model.sessions[index].has_dropped = true }
+    }
+    :hand_over(who) => server.hand_over(who)
+    :restart(places) => {
+      server.restart(places)
+      model.restart(places)
+    }
+    :tick => {
+      server.tick()
+      model.tick()
+    }
+    :all_start(names_sue) => for who in Who.all {
+      take_step(edit server, edit model, :start(who, names_sue))
+    }
+    :tick_and_beat(silent) => {
+      take_step(edit server, edit model, :tick)
+      for who in Who.all {
+        if silent != who { take_step(edit server, edit model, :beat(who)) }
+      }
+    }
+  }
+}
+
+// Each second that LOG lists, as an apprentice, a supervisor and the second.
+fn logged_seconds<S: Subject>(edit server: S) -> List<(Who, Who, Int)> {
+  var seconds = List<(Who, Who, Int)>()
+  for who in Who.all {
+    log = server.ask(who, "LOG {who.name}")
+    for line in log.lines()[1..] {
+      [from, until, name] = line.words().list() else panic("{line} isn't an entry")
+      supervisor = Who.from_name(name) else panic("an unknown supervisor")
+      for second in number(from)..number(until) { seconds.push((who, supervisor, second)) }
+    }
+  }
+
+  seconds
+}
+
+fn number(word: Str) -> Int { word.to_int() else panic("{word} isn't a number") }
+
+// The server has to be new, with `first_places` and `timeout` in its roster.
+pub fn check_steps<S: Subject>(edit server: S, steps: [Step]) {
+  var model = Model {}
+  for step in steps {
+    take_step(edit server, edit model, step)
+    for who in Who.all {
+      expect server.ask(who, "STATUS") == model.status(who)
+      expect server.ask(who, "TOTAL") == model.total(who)
+    }
+  }
+
+  for who in Who.all { expect server.ask(who, "LOG {who.name}") == model.log(who) }
+  credited = logged_seconds(edit server)
+  expect Set.of(credited) == Set.of(model.credited())
+
+  // The harms, checked on the log alone.
+  for (apprentice, supervisor, second) in credited {
+    expect credited.count(each => each.0 == apprentice and each.2 == second) == 1
+    expect credited.count(each => each.1 == supervisor and each.2 == second)
+      <= model.past_places[second].of(supervisor)
+  }
+}
+
+// These make everyone work for a second, so that the steps after them meet a busy workshop.
+pub fn some_work(names_sue: Bool) -> List<Step> { [:all_start(names_sue), :tick_and_beat(none)] }
