@@ -27,10 +27,12 @@ const test_clock = "--listen 127.0.0.1:8090 --roster roster.json --test-clock"
 
 fn with_server(scenario: fn()) { with_server_on(test_clock, scenario) }
 
-fn with_server_on(arguments: Str, scenario: fn()) {
+fn with_server_on(arguments: Str, scenario: fn()) { with_program(main, arguments, scenario) }
+
+fn with_program(program: concurrent fn() -> u8, arguments: Str, scenario: fn()) {
   tokens = tokens_for(["sam", "sue", "ann", "bob", "cat"])
   scenarios.run(
-    main,
+    program,
     settings: [tokens[..]] + arguments.words().list(),
     files: [("roster.json", roster_json)],
     scenario,
@@ -86,6 +88,37 @@ test "nothing can be done without a token" {
     expect send_last("first", "HELLO sam\nTOTAL ann") == "ERR bad_token"
     expect send_last("second", "TOTAL ann") == "ERR hello_first"
     expect send_last("third", "HELLO") == "ERR bad_arguments"
+  })
+}
+
+// Makes every client of the server come from one address on the internet. Local ones aren't
+// limited.
+type FromTheInternet {}
+
+FromTheInternet is Net {
+  fn peer_key(self, _connection: net.Conn) -> net.PeerKey? {
+    net.PeerKey { network: 1, subnet: 1, is_public: true }
+  }
+
+  forward listen, listen_as, accept, connect, connect_public, is_open, keep_open, attach_to_task
+  forward read, read_some, peek, wait_for_any, wait_for_close
+  forward write, write_pieces, write_counted, write_some, bytes_written, unacked_bytes
+  forward cancel_on_close, shutdown, cancel_holder, close, reset_on_close
+}
+
+fn main_on_the_internet() -> u8 {
+  with Net = FromTheInternet {} { main() }
+}
+
+test "someone who keeps guessing tokens is told to try later, and doesn't lock anyone out" {
+  with_program(main_on_the_internet, test_clock, () => {
+    replies = List.filled_by(40, i => send_last("guess/{i}", "HELLO guess-{i}\nTOTAL ann"))
+    expect replies[..30].all(reply => reply == "ERR bad_token")
+    expect replies[39] == "ERR try_later"
+    sign_in(["ann"])
+
+    wait(2s)
+    expect send_last("later", "HELLO another-guess") == "ERR bad_token"
   })
 }
 
@@ -365,6 +398,21 @@ test "a line that isn't a command closes the connection, and the lines after it 
     sign_in(["ann", "bob"])
     expect send_last("ann", "DANCE\nTOTAL ann") == "ERR unknown_command"
     expect send_last("bob", "x".repeat(2_000)) == "ERR too_long"
+
+    sign_in(["cat"])
+    not_text = write_bytes("cat", concat(["START ", [u8(0xff)], "\nSTATUS\n"]), 10s)
+    expect not_text.is_closed() and not_text.bytes() == "ERR unknown_command\n".bytes
+  })
+}
+
+test "a name that nobody could have is refused, and the connection stays open" {
+  with_server(() => {
+    sign_in(["ann"])
+    for command in ["START", "TOTAL", "LOG"] {
+      for name in ["Sam", "sam=1,sue", "s".repeat(65)[..]] {
+        expect send("ann", "{command} {name}") == "ERR bad_arguments"
+      }
+    }
   })
 }
 
