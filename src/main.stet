@@ -11,11 +11,18 @@ import server/config
 import server/listener
 import server/rules
 import server/saved_state
+import ./commands
 import ./presence { Presence, Visits }
+import ./queries
 import ./roster { Roster, RosterFile }
 import ./state { database }
 import ./talk
 import ./timekeeper { ClockKind, Timekeeper }
+
+// The hours are reached only by way of a connection's sign-in, which talk.stet's claims cover.
+claim never uses commands.run except [talk.respond]
+claim never uses queries.run except [talk.respond]
+claim never uses talk.respond except [talk.handle_connection]
 
 data Options is cli.Cli {
   listen: net.Address,  // where clients connect

@@ -28,6 +28,11 @@ pub const options: listener.Options = listener.Options {
 pub data Setup { roster: Roster, tokens: config.Tokens, timekeeper: Timekeeper }
 
 pub fn handle_connection(edit connection: listener.Connection, setup: Setup) {
+  // Whatever a connection does or reads, it's as the person who signed in on it.
+  claim before Presence.arrive(name) { last sign_in returned signed_in and signed_in.name == name }
+  claim before respond(_, sender, _, _) { last sign_in returned signed_in and signed_in == sender }
+  claim sign_in.calls.size <= 1
+
   person = sign_in(edit connection, setup) catch Rejection(reason) {
     return connection.send("ERR {reason.name}\n")
   }
@@ -62,6 +67,16 @@ fn next_line(edit connection: listener.Connection) -> List<u8> {
 }
 
 fn sign_in(edit connection: listener.Connection, setup: Setup) -> Person {
+  // Only a valid token signs anyone in, and then as its owner, in the role that the roster gives.
+  claim if succeeds {
+    any auth_throttle.verify_token_text(_, _, tokens) returned outcome {
+      identical(tokens, setup.tokens)
+        and outcome is :valid(owner)
+        and owner == result.name
+        and setup.roster.find(owner) == result
+    }
+  }
+
   :hello(token) = protocol.parse(next_line(edit connection)) else fail Rejection.hello_first
   match auth_throttle.verify_token_text(connection.socket, token, setup.tokens) {
     :valid(name) => setup.roster.find(name) else panic("main checks that tokens match the roster")
@@ -71,6 +86,9 @@ fn sign_in(edit connection: listener.Connection, setup: Setup) -> Person {
 }
 
 fn respond(setup: Setup, person: Person, visit: VisitId, request: protocol.Request) -> Text {
+  claim before commands.run(_, _, sender, sent_in, _, _) { sender == person and sent_in == visit }
+  claim before queries.run(_, _, asker, _, _) { asker == person }
+
   received_at = setup.timekeeper.now()
   match request {
     :hello(_) => fail Rejection.already_signed_in
