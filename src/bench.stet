@@ -59,6 +59,17 @@ pub type Bench {
     credit.supervisor == @supervisor and @both_vouched(credit.apprentice, credit.from, credit.until)
   }
 
+  // No heartbeat vouches for longer than the timeout, since no session has been silent for longer.
+  claim every vouch in @vouches { vouch.until - vouch.from <= @timeout }
+  claim every each in @line { @now - each.session.last_beat <= @timeout }
+  claim if @duty is some(duty) { @now - duty.last_beat <= @timeout }
+
+  // Only a heartbeat vouches, and a bench's settings never change.
+  claim every method except [beat] { @vouches == old @vouches }
+  claim every method {
+    @supervisor == old @supervisor and @places == old @places and @timeout == old @timeout
+  }
+
   // Each has vouched for their pending time, up to their last heartbeat.
   claim every each in @line { @pending_is_vouched(each) }
   claim every each in @half_signed { @half_is_vouched(each) }
@@ -234,6 +245,21 @@ pub fn Bench.start(edit self, member: Member, visit: VisitId) {
 pub fn Bench.beat(edit self, member: Member, visit: VisitId) -> List<Credit> {
   claim @names() == (old self).names()
   claim @credited == if succeeds { old @credited + result } else { old @credited }
+  claim fails == ((old self).session_of(member) is none)
+
+  // It vouches for its sender's time since their last one, unless they've been disconnected since.
+  claim @vouches
+    == if (old self).session_of(member) is some(last) and last.visit == visit {
+      old @vouches + [Vouch { member, from: last.last_beat, until: @now }]
+    } else {
+      old @vouches
+    }
+
+  // It keeps its sender's session alive, and nobody else's.
+  claim if succeeds { @session_of(member) == Session { last_beat: @now, visit } }
+  claim every other: Member {
+    other == member or @session_of(other) == (old self).session_of(other)
+  }
 
   previous = @session_of(member) else fail Rejection.no_session
   if visit == previous.visit {
