@@ -26,6 +26,10 @@ data HalfSigned { credit: Credit, awaits: Member }
 // The time between two of a member's heartbeats, in one session and with no dropped connection.
 data Vouch { member: Member, from: Second, until: Second }
 
+// Time in which these apprentices were the first in line, one for each place, and the supervisor
+// was on duty.
+spec data Period { from: Int, until: Int, placed: List<Name> }
+
 pub type Bench {
   pub readonly supervisor: Name,
   pub readonly places: Size,
@@ -36,6 +40,7 @@ pub type Bench {
   half_signed: List<HalfSigned> = [],
   credited: ProofOnly<List<Credit>> = proof_only([]),  // all that `beat` has ever returned
   vouches: ProofOnly<List<Vouch>> = proof_only([]),    // all that `beat` has ever been told
+  periods: ProofOnly<List<Period>> = proof_only([]),   // all the time that has passed
 }
   // While the supervisor is on duty, the first in line are covered, one for each place. Nobody else
   // ever is.
@@ -59,13 +64,21 @@ pub type Bench {
     credit.supervisor == @supervisor and @both_vouched(credit.apprentice, credit.from, credit.until)
   }
 
+  // The apprentice had a place in every second that's credited or pending.
+  claim every credit in @credited { @had_place(credit.apprentice, credit.from, credit.until) }
+  claim every each in @half_signed {
+    @had_place(each.credit.apprentice, each.credit.from, each.credit.until)
+  }
+  claim every each in @line { @had_place(each.name, each.covered_from else @now, @now) }
+
   // No heartbeat vouches for longer than the timeout, since no session has been silent for longer.
   claim every vouch in @vouches { vouch.until - vouch.from <= @timeout }
   claim every each in @line { @now - each.session.last_beat <= @timeout }
   claim if @duty is some(duty) { @now - duty.last_beat <= @timeout }
 
-  // Only a heartbeat vouches, and a bench's settings never change.
+  // Only `beat` vouches, only `advance` moves the time, and the settings never change.
   claim every method except [beat] { @vouches == old @vouches }
+  claim every method except [advance, pass_time] { @now == old @now and @periods == old @periods }
   claim every method {
     @supervisor == old @supervisor and @places == old @places and @timeout == old @timeout
   }
@@ -75,6 +88,7 @@ pub type Bench {
   claim every each in @half_signed { @half_is_vouched(each) }
 
   // Nothing is dated in the future.
+  claim every period in @periods { period.until <= @now }
   claim every credit in @credited { credit.until <= @now }
   claim every each in @half_signed { each.credit.until <= @now }
   claim every each in @line {
@@ -94,6 +108,19 @@ spec fn Bench.has_vouched(self, member: Member, from: Int, until: Int) -> Bool {
 
 spec fn Bench.both_vouched(self, name: Name, from: Int, until: Int) -> Bool {
   @has_vouched(:apprentice(name), from, until) and @has_vouched(:supervisor, from, until)
+}
+
+spec fn Bench.had_place(self, name: Name, from: Int, until: Int) -> Bool {
+  every second in from..until {
+    any period in @periods {
+      period.from <= second < period.until and period.placed.has(name)
+    }
+  }
+}
+
+// Who has a place now, going only by the order of the line.
+spec fn Bench.placed(self) -> [Name] {
+  if @duty is none { [] } else { @names()[..min(@places, @line.size)] }
 }
 
 spec fn Bench.pending_is_vouched(self, apprentice: Apprentice) -> Bool {
@@ -181,6 +208,7 @@ fn Apprentice.covered_until(self, supervisor: Name, until: Second) -> Credit? {
 // that moment, so the outcome doesn't depend on how often this is called.
 pub fn Bench.advance(edit self, now: Second) {
   require now >= @now
+  claim @now == now
 
   // Exactly those sessions end that have been silent for longer than the timeout, and the rest keep
   // their order.
@@ -195,11 +223,23 @@ pub fn Bench.advance(edit self, now: Second) {
     invariant @last_beats().filter(each => each.1 >= cutoff)
       == (old self).last_beats().filter(each => each.1 >= cutoff)
 
-    @now = max(@now, last_beat + @timeout)
+    @pass_time(last_beat + @timeout)
     @end(member)
   }
 
-  @now = now
+  @pass_time(now)
+}
+
+// Moves the time on, as long as no session runs out on the way.
+fn Bench.pass_time(edit self, until: Second) {
+  proved require until >= @now
+  proved require every each in @line { until - each.session.last_beat <= @timeout }
+  proved require if @duty is some(duty) { until - duty.last_beat <= @timeout }
+  claim @now == until
+  claim @periods == old @periods + [Period { from: old @now, until, placed: @placed() }]
+
+  @periods = proof_only(@periods + [Period { from: @now, until, placed: @placed() }])
+  @now = until
 }
 
 // The member who has gone longest without a heartbeat, and when that was.
