@@ -71,13 +71,29 @@ pub type Bench {
   }
   claim every each in @line { @had_place(each.name, each.covered_from else @now, @now) }
 
+  // All that's due is credited. See `credits_exactly_what_is_due`.
+  claim every pub method {
+    if (old self).is_fair() { @is_fair() }
+  }
+
+  // Nobody has vouched for any time after their last heartbeat.
+  claim every vouch in @vouches { vouch.until <= @now }
+  claim every vouch in @vouches {
+    if @duty is some(duty) and vouch.member is :supervisor { vouch.until <= duty.last_beat }
+  }
+  claim every vouch in @vouches {
+    every each in @line {
+      if vouch.member == :apprentice(each.name) { vouch.until <= each.session.last_beat }
+    }
+  }
+
   // No heartbeat vouches for longer than the timeout, since no session has been silent for longer.
   claim every vouch in @vouches { vouch.until - vouch.from <= @timeout }
   claim every each in @line { @now - each.session.last_beat <= @timeout }
   claim if @duty is some(duty) { @now - duty.last_beat <= @timeout }
 
-  // Only `beat` vouches, only `advance` moves the time, and the settings never change.
-  claim every method except [beat] { @vouches == old @vouches }
+  // Only a heartbeat vouches, only `advance` moves the time, and the settings never change.
+  claim every method except [beat, renew] { @vouches == old @vouches }
   claim every method except [advance, pass_time] { @now == old @now and @periods == old @periods }
   claim every method {
     @supervisor == old @supervisor and @places == old @places and @timeout == old @timeout
@@ -104,6 +120,13 @@ spec fn Bench.has_vouched(self, member: Member, from: Int, until: Int) -> Bool {
       vouch.member == member and vouch.from <= second < vouch.until
     }
   }
+}
+
+// A heartbeat vouches for its sender's time since their last one, unless they've been disconnected
+// since.
+spec fn Bench.vouched_by_beat(self, member: Member, visit: VisitId) -> [Vouch] {
+  last = @session_of(member) else return []
+  if last.visit == visit { [Vouch { member, from: last.last_beat, until: @now }] } else { [] }
 }
 
 spec fn Bench.both_vouched(self, name: Name, from: Int, until: Int) -> Bool {
@@ -152,6 +175,92 @@ spec fn Bench.half_is_vouched(self, half: HalfSigned) -> Bool {
   }
 }
 
+// No time is dropped while it could still be credited, or left pending once both have vouched.
+pub spec fn Bench.is_fair(self) -> Bool { @drops_nothing() and @delays_nothing() }
+
+spec fn Bench.drops_nothing(self) -> Bool {
+  every name: Name {
+    every second: Int {
+      if @may_earn(name, second) { @keeps(name, second) }
+    }
+  }
+}
+
+// The same, apart from time that's lost for want of this member's heartbeat.
+spec fn Bench.drops_only_unvouched(self, member: Member) -> Bool {
+  every name: Name {
+    every second: Int {
+      if @may_earn(name, second) and not @keeps(name, second) {
+        (member is :supervisor or member == :apprentice(name))
+          and not @has_vouched(member, second, second + 1)
+      }
+    }
+  }
+}
+
+spec fn Bench.may_earn(self, name: Name, second: Int) -> Bool {
+  @had_place(name, second, second + 1)
+    and @may_vouch(:apprentice(name), second)
+    and @may_vouch(:supervisor, second)
+}
+
+// The member has vouched for this second, or their next heartbeat would.
+spec fn Bench.may_vouch(self, member: Member, second: Int) -> Bool {
+  @has_vouched(member, second, second + 1) or match member {
+    :supervisor => @duty is some(duty) and duty.last_beat <= second
+    :apprentice(name) => any each in @line {
+      each.name == name and each.session.last_beat <= second
+    }
+  }
+}
+
+// The second is credited or pending.
+spec fn Bench.keeps(self, name: Name, second: Int) -> Bool {
+  (any credit in @credited { gives(credit, second, name) })
+    or (any each in @half_signed { gives(each.credit, second, name) })
+    or (any each in @line { holds(each, second, name) })
+}
+
+// All pending time comes after the last heartbeat of someone whom it's waiting for.
+spec fn Bench.delays_nothing(self) -> Bool { @delays_no_covered() and @delays_no_half_signed() }
+
+spec fn Bench.delays_no_covered(self) -> Bool {
+  every each in @line {
+    if each.covered_from is some(from) and @duty is some(duty) {
+      from >= min(each.session.last_beat, duty.last_beat)
+    }
+  }
+}
+
+spec fn Bench.delays_no_half_signed(self) -> Bool {
+  every half in @half_signed { @beat_last_by(half.awaits, half.credit.from) }
+}
+
+spec fn Bench.beat_last_by(self, member: Member, time: Int) -> Bool {
+  match member {
+    :supervisor => if @duty is some(duty) { duty.last_beat <= time } else { true }
+    :apprentice(name) => every each in @line {
+      if each.name == name { each.session.last_beat <= time }
+    }
+  }
+}
+
+// A second is credited exactly when the apprentice had a place in it, and both have vouched for it.
+pub proof fn credits_exactly_what_is_due(bench: Bench, name: Name, second: Int) {
+  require bench.is_fair()
+  claim (any credit in bench.credited { gives(credit, second, name) })
+    == (bench.had_place(name, second, second + 1) and bench.both_vouched(name, second, second + 1))
+}
+
+// No pending time is waiting for this member's heartbeat.
+spec fn Bench.is_cut_back(self, member: Member) -> Bool {
+  @half_signed.all(each => each.awaits != member) and every each in @line {
+    if member is :supervisor or member == :apprentice(each.name) {
+      (each.covered_from else @now) == @now
+    }
+  }
+}
+
 // How many times a second has been credited or may still be, to one apprentice or to any.
 spec fn Bench.times_given(self, second: Int, to: Name?) -> Int {
   @credited.count(credit => gives(credit, second, to))
@@ -176,6 +285,8 @@ spec fn Bench.last_beats(self) -> [(Name, Second)] {
 // ## Making and reading a bench
 
 pub fn Bench.new(supervisor: Name, places: Size, timeout: Timeout) -> Bench {
+  claim result.is_fair()
+
   Bench { supervisor, places, timeout }
 }
 
@@ -218,6 +329,7 @@ pub fn Bench.advance(edit self, now: Second) {
 
   while @quietest() is some((member, last_beat)) and last_beat + @timeout < now {
     invariant @timeout == old @timeout and @now <= now
+    invariant if (old self).is_fair() { @is_fair() }
     invariant @duty == old @duty
       or (@duty is none and old @duty is some(duty) and duty.last_beat < cutoff)
     invariant @last_beats().filter(each => each.1 >= cutoff)
@@ -236,6 +348,7 @@ fn Bench.pass_time(edit self, until: Second) {
   proved require every each in @line { until - each.session.last_beat <= @timeout }
   proved require if @duty is some(duty) { until - duty.last_beat <= @timeout }
   claim @now == until
+  claim if (old self).is_fair() { @is_fair() }
   claim @periods == old @periods + [Period { from: old @now, until, placed: @placed() }]
 
   @periods = proof_only(@periods + [Period { from: @now, until, placed: @placed() }])
@@ -265,6 +378,12 @@ pub fn Bench.start(edit self, member: Member, visit: VisitId) {
       (old self).names()
     }
 
+  claim @session_of(member)
+    == ((old self).session_of(member) else Session { last_beat: @now, visit })
+  claim every other: Member {
+    other == member or @session_of(other) == (old self).session_of(other)
+  }
+
   if @session_of(member) is not none { return }
   session = Session { last_beat: @now, visit }
   match member {
@@ -286,14 +405,7 @@ pub fn Bench.beat(edit self, member: Member, visit: VisitId) -> List<Credit> {
   claim @names() == (old self).names()
   claim @credited == if succeeds { old @credited + result } else { old @credited }
   claim fails == ((old self).session_of(member) is none)
-
-  // It vouches for its sender's time since their last one, unless they've been disconnected since.
-  claim @vouches
-    == if (old self).session_of(member) is some(last) and last.visit == visit {
-      old @vouches + [Vouch { member, from: last.last_beat, until: @now }]
-    } else {
-      old @vouches
-    }
+  claim @vouches == old @vouches + (old self).vouched_by_beat(member, visit)
 
   // It keeps its sender's session alive, and nobody else's.
   claim if succeeds { @session_of(member) == Session { last_beat: @now, visit } }
@@ -302,13 +414,33 @@ pub fn Bench.beat(edit self, member: Member, visit: VisitId) -> List<Credit> {
   }
 
   previous = @session_of(member) else fail Rejection.no_session
-  if visit == previous.visit {
-    @vouches = proof_only(@vouches + [Vouch { member, from: previous.last_beat, until: @now }])
-    prove @has_vouched(member, previous.last_beat, @now)
-    prove every each in @line { @pending_is_vouched(each) }
-    prove every each in @half_signed { @half_is_vouched(each) }
-  } else {
-    @cut_back(member)  // Someone who was disconnected keeps their place, but loses the gap.
+
+  // Someone who was disconnected keeps their place, but loses the gap.
+  if visit != previous.visit { @cut_back(member) }
+  @renew(member, visit)
+  var credits = @credit_half_signed(member)
+  credits.append(@credit_covered())
+  credits
+}
+
+// Notes a heartbeat in the member's session.
+fn Bench.renew(edit self, member: Member, visit: VisitId) {
+  spec is_unbroken = (old self).session_of(member)?.visit == visit
+  spec new_vouches = (old self).vouched_by_beat(member, visit)
+  proved require @session_of(member) is some(last) and (last.visit == visit or @is_cut_back(member))
+  claim @names() == (old self).names()
+  claim @vouches == old @vouches + new_vouches
+  claim @session_of(member) == Session { last_beat: @now, visit }
+  claim every other: Member {
+    other == member or @session_of(other) == (old self).session_of(other)
+  }
+
+  claim if is_unbroken and (old self).drops_nothing() { @drops_nothing() }
+  claim if not is_unbroken and (old self).drops_only_unvouched(member) { @drops_nothing() }
+  claim if (old self).delays_no_half_signed() {
+    every half in @half_signed {
+      half.awaits == member or @beat_last_by(half.awaits, half.credit.from)
+    }
   }
 
   session = Session { last_beat: @now, visit }
@@ -318,16 +450,19 @@ pub fn Bench.beat(edit self, member: Member, visit: VisitId) -> List<Credit> {
       @line[@position_of(name) else panic("they have a session")].session = session
   }
 
+  @vouches = proof_only(@vouches + new_vouches)
+  prove every vouch in new_vouches { @has_vouched(member, vouch.from, @now) }
   prove @names() == (old self).names()
-  var credits = @credit_half_signed(member)
-  credits.append(@credit_covered())
-  credits
+  prove every each in @line { @pending_is_vouched(each) }
+  prove every each in @half_signed { @half_is_vouched(each) }
 }
 
 // Credits the time that was only waiting for this member's heartbeat.
 fn Bench.credit_half_signed(edit self, member: Member) -> List<Credit> {
   proved require @session_of(member)?.last_beat == @now
   claim @credited == old @credited + result
+  claim if (old self).drops_nothing() { @drops_nothing() }
+  claim @half_signed == (old @half_signed).filter(each => each.awaits != member)
 
   credits = @half_signed.filter(each => each.awaits == member).map(each => each.credit)
   @half_signed.retain(each => each.awaits != member)
@@ -340,6 +475,9 @@ fn Bench.credit_half_signed(edit self, member: Member) -> List<Credit> {
 fn Bench.credit_covered(edit self) -> List<Credit> {
   claim @names() == (old self).names()
   claim @credited == old @credited + result
+  claim if (old self).drops_nothing() { @drops_nothing() }
+  claim if (old self).delays_no_half_signed() { @delays_no_half_signed() }
+  claim @delays_no_covered()
 
   duty = @duty else return []
   var credits = List<Credit>()
@@ -360,13 +498,10 @@ fn Bench.credit_covered(edit self) -> List<Credit> {
 // still be credited, by the other person's next heartbeat.
 fn Bench.cut_back(edit self, member: Member) {
   claim @last_beats() == (old self).last_beats()
-  claim if (old self).session_of(member) is not none {
-    @half_signed.all(each => each.awaits != member) and every each in @line {
-      if member is :supervisor or member == :apprentice(each.name) {
-        (each.covered_from else @now) == @now
-      }
-    }
-  }
+  claim if (old self).session_of(member) is not none { @is_cut_back(member) }
+
+  // It drops only time that this member would have had to vouch for.
+  claim if (old self).is_fair() { @drops_only_unvouched(member) and @delays_nothing() }
 
   session = @session_of(member) else return
   @half_signed.retain(each => each.awaits != member)
