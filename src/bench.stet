@@ -5,6 +5,10 @@
 // A heartbeat vouches for the time since its sender's previous one, and covered time is credited
 // once both people have vouched for it. Until then it's pending, and stays here. So to cut a
 // session back is just to drop pending time, and a credit is never taken back.
+//
+// bench_terms.stet says what the terms in the claims mean.
+part bench_terms
+
 import ./credit { Credit }
 import ./presence { VisitId }
 import ./rejection { Rejection }
@@ -111,176 +115,6 @@ pub type Bench {
     each.session.last_beat <= @now and (each.covered_from else 0) <= @now
   }
   claim if @duty is some(duty) { duty.last_beat <= @now }
-
-// ## What the claims' terms mean
-
-spec fn Bench.has_vouched(self, member: Member, from: Int, until: Int) -> Bool {
-  every second in from..until {
-    any vouch in @vouches {
-      vouch.member == member and vouch.from <= second < vouch.until
-    }
-  }
-}
-
-// A heartbeat vouches for its sender's time since their last one, unless they've been disconnected
-// since.
-spec fn Bench.vouched_by_beat(self, member: Member, visit: VisitId) -> [Vouch] {
-  last = @session_of(member) else return []
-  if last.visit == visit { [Vouch { member, from: last.last_beat, until: @now }] } else { [] }
-}
-
-spec fn Bench.both_vouched(self, name: Name, from: Int, until: Int) -> Bool {
-  @has_vouched(:apprentice(name), from, until) and @has_vouched(:supervisor, from, until)
-}
-
-spec fn Bench.had_place(self, name: Name, from: Int, until: Int) -> Bool {
-  every second in from..until {
-    any period in @periods {
-      period.from <= second < period.until and period.placed.has(name)
-    }
-  }
-}
-
-// Who has a place now, going only by the order of the line.
-spec fn Bench.placed(self) -> [Name] {
-  if @duty is none { [] } else { @names()[..min(@places, @line.size)] }
-}
-
-spec fn Bench.pending_is_vouched(self, apprentice: Apprentice) -> Bool {
-  if apprentice.covered_from is some(from) and @duty is some(duty) {
-    @has_vouched(:apprentice(apprentice.name), from, apprentice.session.last_beat)
-      and @has_vouched(:supervisor, from, duty.last_beat)
-  } else {
-    true
-  }
-}
-
-// One person has vouched for all of it. The other still has a session, and has vouched for it up to
-// their last heartbeat.
-spec fn Bench.half_is_vouched(self, half: HalfSigned) -> Bool {
-  credit = half.credit
-  apprentice = Member.apprentice(credit.apprentice)
-  credit.supervisor == @supervisor and match half.awaits {
-    :supervisor => @has_vouched(apprentice, credit.from, credit.until)
-      and @duty is some(duty)
-      and @has_vouched(:supervisor, credit.from, duty.last_beat)
-    :apprentice(name) => name == credit.apprentice
-      and @has_vouched(:supervisor, credit.from, credit.until)
-      and @names().has(name)
-      and every each in @line {
-        if each.name == name {
-          @has_vouched(apprentice, credit.from, each.session.last_beat)
-        }
-      }
-  }
-}
-
-// No time is dropped while it could still be credited, or left pending once both have vouched.
-pub spec fn Bench.is_fair(self) -> Bool { @drops_nothing() and @delays_nothing() }
-
-spec fn Bench.drops_nothing(self) -> Bool {
-  every name: Name {
-    every second: Int {
-      if @may_earn(name, second) { @keeps(name, second) }
-    }
-  }
-}
-
-// The same, apart from time that's lost for want of this member's heartbeat.
-spec fn Bench.drops_only_unvouched(self, member: Member) -> Bool {
-  every name: Name {
-    every second: Int {
-      if @may_earn(name, second) and not @keeps(name, second) {
-        (member is :supervisor or member == :apprentice(name))
-          and not @has_vouched(member, second, second + 1)
-      }
-    }
-  }
-}
-
-spec fn Bench.may_earn(self, name: Name, second: Int) -> Bool {
-  @had_place(name, second, second + 1)
-    and @may_vouch(:apprentice(name), second)
-    and @may_vouch(:supervisor, second)
-}
-
-// The member has vouched for this second, or their next heartbeat would.
-spec fn Bench.may_vouch(self, member: Member, second: Int) -> Bool {
-  @has_vouched(member, second, second + 1) or match member {
-    :supervisor => @duty is some(duty) and duty.last_beat <= second
-    :apprentice(name) => any each in @line {
-      each.name == name and each.session.last_beat <= second
-    }
-  }
-}
-
-// The second is credited or pending.
-spec fn Bench.keeps(self, name: Name, second: Int) -> Bool {
-  (any credit in @credited { gives(credit, second, name) })
-    or (any each in @half_signed { gives(each.credit, second, name) })
-    or (any each in @line { holds(each, second, name) })
-}
-
-// All pending time comes after the last heartbeat of someone whom it's waiting for.
-spec fn Bench.delays_nothing(self) -> Bool { @delays_no_covered() and @delays_no_half_signed() }
-
-spec fn Bench.delays_no_covered(self) -> Bool {
-  every each in @line {
-    if each.covered_from is some(from) and @duty is some(duty) {
-      from >= min(each.session.last_beat, duty.last_beat)
-    }
-  }
-}
-
-spec fn Bench.delays_no_half_signed(self) -> Bool {
-  every half in @half_signed { @beat_last_by(half.awaits, half.credit.from) }
-}
-
-spec fn Bench.beat_last_by(self, member: Member, time: Int) -> Bool {
-  match member {
-    :supervisor => if @duty is some(duty) { duty.last_beat <= time } else { true }
-    :apprentice(name) => every each in @line {
-      if each.name == name { each.session.last_beat <= time }
-    }
-  }
-}
-
-// A second is credited exactly when the apprentice had a place in it, and both have vouched for it.
-pub proof fn credits_exactly_what_is_due(bench: Bench, name: Name, second: Int) {
-  require bench.is_fair()
-  claim (any credit in bench.credited { gives(credit, second, name) })
-    == (bench.had_place(name, second, second + 1) and bench.both_vouched(name, second, second + 1))
-}
-
-// No pending time is waiting for this member's heartbeat.
-spec fn Bench.is_cut_back(self, member: Member) -> Bool {
-  @half_signed.all(each => each.awaits != member) and every each in @line {
-    if member is :supervisor or member == :apprentice(each.name) {
-      (each.covered_from else @now) == @now
-    }
-  }
-}
-
-// How many times a second has been credited or may still be, to one apprentice or to any.
-spec fn Bench.times_given(self, second: Int, to: Name?) -> Int {
-  @credited.count(credit => gives(credit, second, to))
-    + @half_signed.count(each => gives(each.credit, second, to))
-    + @line.count(apprentice => holds(apprentice, second, to))
-}
-
-spec fn gives(credit: Credit, second: Int, to: Name?) -> Bool {
-  credit.includes(second) and (to is none or to == credit.apprentice)
-}
-
-spec fn holds(apprentice: Apprentice, second: Int, to: Name?) -> Bool {
-  apprentice.covered_from is some(from) and from <= second and (to is none or to == apprentice.name)
-}
-
-spec fn Bench.names(self) -> [Name] { @line.map(apprentice => apprentice.name) }
-
-spec fn Bench.last_beats(self) -> [(Name, Second)] {
-  @line.map(apprentice => (apprentice.name, apprentice.session.last_beat))
-}
 
 // ## Making and reading a bench
 
