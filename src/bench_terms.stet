@@ -103,8 +103,8 @@ spec fn Bench.may_vouch(self, member: Member, second: Int) -> Bool {
 
 // The second is credited or pending.
 spec fn Bench.keeps(self, name: Name, second: Int) -> Bool {
-  (any credit in @credited { gives(credit, second, name) })
-    or (any each in @half_signed { gives(each.credit, second, name) })
+  (any credit in @credited { credit.gives(second, name) })
+    or (any each in @half_signed { each.credit.gives(second, name) })
     or (any each in @line { holds(each, second, name) })
 }
 
@@ -135,7 +135,7 @@ spec fn Bench.beat_last_by(self, member: Member, time: Int) -> Bool {
 // A second is credited exactly when the apprentice had a place in it, and both have vouched for it.
 pub proof fn credits_exactly_what_is_due(bench: Bench, name: Name, second: Int) {
   require bench.is_fair()
-  claim (any credit in bench.credited { gives(credit, second, name) })
+  claim (any credit in bench.credited { credit.gives(second, name) })
     == (bench.had_place(name, second, second + 1) and bench.both_vouched(name, second, second + 1))
 }
 
@@ -150,13 +150,9 @@ spec fn Bench.is_cut_back(self, member: Member) -> Bool {
 
 // How many times a second has been credited or may still be, to one apprentice or to any.
 spec fn Bench.times_given(self, second: Int, to: Name?) -> Int {
-  @credited.count(credit => gives(credit, second, to))
-    + @half_signed.count(each => gives(each.credit, second, to))
+  @credited.count(credit => credit.gives(second, to))
+    + @half_signed.count(each => each.credit.gives(second, to))
     + @line.count(apprentice => holds(apprentice, second, to))
-}
-
-spec fn gives(credit: Credit, second: Int, to: Name?) -> Bool {
-  credit.includes(second) and (to is none or to == credit.apprentice)
 }
 
 spec fn holds(apprentice: Apprentice, second: Int, to: Name?) -> Bool {

@@ -2,7 +2,7 @@
 // ever has to be taken out of it.
 import server/saved_state
 import server/store
-import ./credit { Credit }
+import ./credit { Credit, times_in }
 import ./units { Name, Second }
 
 data Total { seconds: Int }
@@ -24,9 +24,38 @@ pub Ledger is store.Tables
 
 pub fn Ledger.new() -> Ledger { Ledger {} }
 
+// How many entries give a second under this supervisor, to one apprentice or to any.
+pub spec fn Ledger.times_credited(self, supervisor: Name, second: Int, to: Name?) -> Int {
+  @entries.sum(entry => if entry.supervisor == supervisor and entry.gives(second, to) {
+    1
+  } else {
+    0
+  })
+}
+
+pub spec fn Ledger.is_valid(self) -> Bool {
+  every key: (Name, Second) {
+    if @entries.row(key) is some(entry) { key == (entry.apprentice, entry.from) }
+  }
+}
+
+// Whether this is the ledger `was`, with just the seconds of these credits added.
+pub spec fn Ledger.has_gained(self, was: Ledger, credits: [Credit]) -> Bool {
+  every supervisor: Name {
+    every second: Int {
+      every to: Name? {
+        @times_credited(supervisor, second, to)
+          == was.times_credited(supervisor, second, to) + times_in(credits, supervisor, second, to)
+      }
+    }
+  }
+}
+
 // A credit that carries on from an entry extends it, so the ledger doesn't grow with each
 // heartbeat.
 pub fn Ledger.record(edit self, credit: Credit) {
+  claim if (old self).is_valid() { @is_valid() and @has_gained(old self, [credit]) }
+
   if @entry_before(credit.apprentice, credit.from) is some(earlier)
       and earlier.until == credit.from
       and earlier.supervisor == credit.supervisor {
@@ -40,6 +69,10 @@ pub fn Ledger.record(edit self, credit: Credit) {
 }
 
 fn Ledger.entry_before(self, apprentice: Name, time: Second) -> Credit? {
+  claim if @is_valid() and result is some(entry) {
+    entry.apprentice == apprentice and @entries.row((apprentice, entry.from)) == entry
+  }
+
   var earlier = @entries.all().under(apprentice).before((apprentice, time)).reversed()
   earlier.next()?.value()
 }
