@@ -37,8 +37,9 @@ spec data Period { from: Int, until: Int, placed: List<Name> }
 pub type Bench {
   pub readonly supervisor: Name,
   pub readonly places: Size,
-  timeout: Timeout,
-  now: Second = 0,
+  pub readonly timeout: Timeout,
+  pub readonly opened: ProofOnly<Second>,
+  pub readonly now: Second,
   pub readonly duty: Session? = none,        // the supervisor's session
   pub readonly line: List<Apprentice> = [],  // the apprentices' sessions, in arrival order
   half_signed: List<HalfSigned> = [],
@@ -96,20 +97,26 @@ pub type Bench {
   claim every each in @line { @now - each.session.last_beat <= @timeout }
   claim if @duty is some(duty) { @now - duty.last_beat <= @timeout }
 
-  // Only a heartbeat vouches, only `advance` moves the time, and the settings never change.
+  // Only a heartbeat vouches or credits, only `advance` moves the time, and the settings never
+  // change.
   claim every method except [beat, renew] { @vouches == old @vouches }
+  claim every pub method except [beat] { @credited == old @credited }
   claim every method except [advance, pass_time] { @now == old @now and @periods == old @periods }
   claim every method {
-    @supervisor == old @supervisor and @places == old @places and @timeout == old @timeout
+    @supervisor == old @supervisor
+      and @places == old @places
+      and @timeout == old @timeout
+      and @opened == old @opened
   }
 
   // Each has vouched for their pending time, up to their last heartbeat.
   claim every each in @line { @pending_is_vouched(each) }
   claim every each in @half_signed { @half_is_vouched(each) }
 
-  // Nothing is dated in the future.
-  claim every period in @periods { period.until <= @now }
-  claim every credit in @credited { credit.until <= @now }
+  // Nothing is dated before the bench opened, or in the future.
+  claim @opened <= @now
+  claim every period in @periods { @opened <= period.from and period.until <= @now }
+  claim every credit in @credited { @opened <= credit.from and credit.until <= @now }
   claim every each in @half_signed { each.credit.until <= @now }
   claim every each in @line {
     each.session.last_beat <= @now and (each.covered_from else 0) <= @now
@@ -118,10 +125,10 @@ pub type Bench {
 
 // ## Making and reading a bench
 
-pub fn Bench.new(supervisor: Name, places: Size, timeout: Timeout) -> Bench {
+pub fn Bench.new(supervisor: Name, places: Size, timeout: Timeout, now: Second) -> Bench {
   claim result.is_fair()
 
-  Bench { supervisor, places, timeout }
+  Bench { supervisor, places, timeout, opened: proof_only(now), now }
 }
 
 pub fn Bench.position_of(self, name: Name) -> Size? {

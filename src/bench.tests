@@ -6,7 +6,7 @@ const first_visit = VisitId(1)
 
 // Sam's bench has a timeout of 30 seconds, and these members start at time 0.
 fn bench_with(places: Size, members: [Member]) -> Bench {
-  var bench = Bench("sam", places, 30)
+  var bench = Bench("sam", places, 30, 0)
   for member in members { bench.start(member, first_visit) }
   bench
 }

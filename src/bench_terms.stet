@@ -132,13 +132,6 @@ spec fn Bench.beat_last_by(self, member: Member, time: Int) -> Bool {
   }
 }
 
-// A second is credited exactly when the apprentice had a place in it, and both have vouched for it.
-pub proof fn credits_exactly_what_is_due(bench: Bench, name: Name, second: Int) {
-  require bench.is_fair()
-  claim (any credit in bench.credited { credit.gives(second, name) })
-    == (bench.had_place(name, second, second + 1) and bench.both_vouched(name, second, second + 1))
-}
-
 // No pending time is waiting for this member's heartbeat.
 spec fn Bench.is_cut_back(self, member: Member) -> Bool {
   @half_signed.all(each => each.awaits != member) and every each in @line {
@@ -163,4 +156,26 @@ spec fn Bench.names(self) -> [Name] { @line.map(apprentice => apprentice.name) }
 
 spec fn Bench.last_beats(self) -> [(Name, Second)] {
   @line.map(apprentice => (apprentice.name, apprentice.session.last_beat))
+}
+
+// ## What follows from the claims
+
+// How many times a second has been credited here, to one apprentice or to any.
+pub spec fn Bench.times_credited(self, second: Int, to: Name?) -> Int {
+  @credited.count(credit => credit.gives(second, to))
+}
+
+// The apprentice had a place in this second, and both people have vouched for it.
+pub spec fn Bench.is_due(self, name: Name, second: Int) -> Bool {
+  @had_place(name, second, second + 1) and @both_vouched(name, second, second + 1)
+}
+
+// A second that's due has been credited once, and any other hasn't been.
+pub proof fn credits_exactly_what_is_due(bench: Bench, name: Name, second: Second) {
+  require bench.is_fair()
+  claim bench.times_credited(second, name) == if bench.is_due(name, second) { 1 } else { 0 }
+
+  prove bench.times_given(second, name) <= 1
+  prove bench.times_credited(second, name) <= 1
+  prove bench.credited.any(credit => credit.gives(second, name)) == bench.is_due(name, second)
 }

@@ -1,7 +1,7 @@
 // The workshop floor has every supervisor's bench, and keeps each apprentice to one of them.
 import server/store
 import ./bench { Bench, Member }
-import ./credit { Credit }
+import ./credit { Credit, times_in }
 import ./presence { VisitId }
 import ./rejection { Rejection }
 import ./roster { Person, Roster }
@@ -20,7 +20,11 @@ pub Floor is store.Tables
 pub fn Floor.new() -> Floor { Floor {} }
 
 // Requests may get here out of order, and time never goes back.
-pub fn Floor.advance(edit self, now: Second) { @now = max(@now, now) }
+pub fn Floor.advance(edit self, now: Second) {
+  claim @now == max(old @now, now)
+
+  @now = max(@now, now)
+}
 
 pub fn member_for(person: Person) -> Member {
   match person.role {
@@ -58,6 +62,58 @@ pub fn Floor.pending_for(self, person: Person) -> List<Credit> {
   }
 }
 
+// ## What the claims' terms mean
+
+// A supervisor's bench as its last command left it, if there's been one since the server started.
+pub spec fn Floor.stored_bench(self, supervisor: Name) -> Bench? { @benches.row(supervisor) }
+
+// This run of the server credits nothing under this supervisor before this time.
+pub spec fn Floor.opened(self, supervisor: Name) -> Int {
+  if @stored_bench(supervisor) is some(bench) { bench.opened } else { @now }
+}
+
+// How many times this run has credited a second under this supervisor, to one apprentice or to any.
+pub spec fn Floor.times_credited(self, supervisor: Name, second: Int, to: Name?) -> Int {
+  if @stored_bench(supervisor) is some(bench) { bench.times_credited(second, to) } else { 0 }
+}
+
+pub spec fn Floor.is_valid(self) -> Bool {
+  every supervisor: Name {
+    if @stored_bench(supervisor) is some(bench) {
+      bench.supervisor == supervisor and bench.now <= @now and bench.is_fair()
+    }
+  }
+}
+
+// Each bench has the places and the timeout that the workshop asked for.
+pub spec fn Floor.follows(self, roster: Roster) -> Bool {
+  every supervisor: Name {
+    if @stored_bench(supervisor) is some(bench) {
+      roster.places_of(supervisor) == bench.places and roster.timeout == bench.timeout
+    }
+  }
+}
+
+// It has the same benches as `was`, with the same places and timeouts.
+pub spec fn Floor.keeps_settings(self, was: Floor) -> Bool {
+  every supervisor: Name {
+    @stored_bench(supervisor)?.places == was.stored_bench(supervisor)?.places
+      and @stored_bench(supervisor)?.timeout == was.stored_bench(supervisor)?.timeout
+  }
+}
+
+// Whether this is the floor `was`, after a command that credited just these.
+pub spec fn Floor.has_credited(self, was: Floor, credits: [Credit]) -> Bool {
+  @now == was.now and every supervisor: Name {
+    @opened(supervisor) == was.opened(supervisor) and every second: Int {
+      every to: Name? {
+        @times_credited(supervisor, second, to)
+          == was.times_credited(supervisor, second, to) + times_in(credits, supervisor, second, to)
+      }
+    }
+  }
+}
+
 // ## Commands
 // Each counts as a heartbeat, and returns the time that it credits.
 
@@ -69,6 +125,9 @@ pub fn Floor.start(
   visit: VisitId,
   named: Name?,
 ) -> List<Credit> {
+  claim if succeeds and (old self).is_valid() { @is_valid() and @has_credited(old self, result) }
+  claim if succeeds and (old self).is_valid() and (old self).follows(roster) { @follows(roster) }
+
   supervisor = match (person.role, named) {
     (:supervisor, none) => person.name
     (:apprentice, some(name)) => name
@@ -80,7 +139,7 @@ pub fn Floor.start(
     fail Rejection.stop_first
   }
 
-  var bench = @benches.get(supervisor) else Bench(supervisor, places, roster.timeout)
+  var bench = @benches.get(supervisor) else Bench(supervisor, places, roster.timeout, @now)
   bench.advance(@now)
   bench.start(member_for(person), visit)
   @benches.put(supervisor, bench)
@@ -89,6 +148,9 @@ pub fn Floor.start(
 }
 
 pub fn Floor.beat(edit self, person: Person, visit: VisitId) -> List<Credit> {
+  claim if succeeds and (old self).is_valid() { @is_valid() and @has_credited(old self, result) }
+  claim if succeeds and (old self).is_valid() { @keeps_settings(old self) }
+
   var bench = @bench_of(person) else fail Rejection.no_session
   credits = bench.beat(member_for(person), visit)
   @benches.put(bench.supervisor, bench)
@@ -96,6 +158,9 @@ pub fn Floor.beat(edit self, person: Person, visit: VisitId) -> List<Credit> {
 }
 
 pub fn Floor.stop(edit self, person: Person, visit: VisitId) -> List<Credit> {
+  claim if succeeds and (old self).is_valid() { @is_valid() and @has_credited(old self, result) }
+  claim if succeeds and (old self).is_valid() { @keeps_settings(old self) }
+
   var bench = @bench_of(person) else fail Rejection.no_session
   credits = bench.beat(member_for(person), visit)
   bench.end(member_for(person))
