@@ -5,7 +5,7 @@ import ./queries
 import ./rejection { Rejection }
 import ./roster { Person, Roster }
 import ./state { State }
-import ./units { Second }
+import ./units { Name, Second }
 
 // Returns the reply.
 pub fn run(
@@ -16,6 +16,25 @@ pub fn run(
   command: Command,
   now: Second,
 ) -> Text {
+  spec was_sound = (old state).is_valid() and (old state).floor.follows(roster)
+  claim if succeeds and (old state).is_valid() {
+    state.is_valid() and state.keeps_earlier_runs(old state)
+  }
+
+  claim if succeeds and was_sound { state.floor.follows(roster) }
+
+  // It never takes the ledger past a supervisor's places. An earlier roster may have allowed more.
+  claim if succeeds and was_sound {
+    every supervisor: Name {
+      every second: Int {
+        state.ledger.times_credited(supervisor, second, none) <= max(
+          (old state).ledger.times_credited(supervisor, second, none),
+          roster.places_of(supervisor) else 0,
+        )
+      }
+    }
+  }
+
   state.floor.advance(now)
   credits = match command {
     :start(supervisor) => state.floor.start(roster, sender, visit, supervisor)
@@ -24,7 +43,7 @@ pub fn run(
     :advance(seconds) => return advance_test_clock(edit state, seconds)
   }
 
-  for credit in credits { state.ledger.record(credit) }
+  state.ledger.record_all(credits)
   queries.status(state.floor, sender)
 }
 

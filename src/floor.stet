@@ -74,6 +74,9 @@ pub spec fn Floor.opened(self, supervisor: Name) -> Int {
 
 // How many times this run has credited a second under this supervisor, to one apprentice or to any.
 pub spec fn Floor.times_credited(self, supervisor: Name, second: Int, to: Name?) -> Int {
+  claim result >= 0
+  claim if second < @opened(supervisor) { result == 0 }
+
   if @stored_bench(supervisor) is some(bench) { bench.times_credited(second, to) } else { 0 }
 }
 

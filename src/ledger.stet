@@ -51,9 +51,19 @@ pub spec fn Ledger.has_gained(self, was: Ledger, credits: [Credit]) -> Bool {
   }
 }
 
+pub fn Ledger.record_all(edit self, credits: [Credit]) {
+  claim if (old self).is_valid() { @is_valid() and @has_gained(old self, credits) }
+
+  for done, credit in credits {
+    invariant if (old self).is_valid() { @is_valid() and @has_gained(old self, credits[..done]) }
+
+    @record(credit)
+  }
+}
+
 // A credit that carries on from an entry extends it, so the ledger doesn't grow with each
 // heartbeat.
-pub fn Ledger.record(edit self, credit: Credit) {
+fn Ledger.record(edit self, credit: Credit) {
   claim if (old self).is_valid() { @is_valid() and @has_gained(old self, [credit]) }
 
   if @entry_before(credit.apprentice, credit.from) is some(earlier)
