@@ -21,6 +21,7 @@ pub fn run(
     state.is_valid() and state.keeps_earlier_runs(old state)
   }
 
+  claim if succeeds and (old state).is_valid() { state.ledger.has_all_of((old state).ledger) }
   claim if succeeds and was_sound { state.floor.follows(roster) }
 
   // It never takes the ledger past a supervisor's places. An earlier roster may have allowed more.

@@ -33,9 +33,34 @@ pub spec fn Ledger.times_credited(self, supervisor: Name, second: Int, to: Name?
   })
 }
 
-pub spec fn Ledger.is_valid(self) -> Bool {
+pub spec fn Ledger.is_valid(self) -> Bool { @is_keyed_right() and @adds_up() }
+
+spec fn Ledger.is_keyed_right(self) -> Bool {
   every key: (Name, Second) {
     if @entries.row(key) is some(entry) { key == (entry.apprentice, entry.from) }
+  }
+}
+
+// It has every second that `was` has, for the same apprentice and under the same supervisor.
+pub spec fn Ledger.has_all_of(self, was: Ledger) -> Bool {
+  every supervisor: Name {
+    every second: Int {
+      every to: Name? {
+        @times_credited(supervisor, second, to) >= was.times_credited(supervisor, second, to)
+      }
+    }
+  }
+}
+
+// Each total is as many seconds as its entries have.
+spec fn Ledger.adds_up(self) -> Bool {
+  every pair: (Name, Name) {
+    (@totals.row(pair)?.seconds else 0)
+      == @entries.sum(entry => if (entry.apprentice, entry.supervisor) == pair {
+        entry.until - entry.from
+      } else {
+        0
+      })
   }
 }
 
@@ -79,7 +104,7 @@ fn Ledger.record(edit self, credit: Credit) {
 }
 
 fn Ledger.entry_before(self, apprentice: Name, time: Second) -> Credit? {
-  claim if @is_valid() and result is some(entry) {
+  claim if @is_keyed_right() and result is some(entry) {
     entry.apprentice == apprentice and @entries.row((apprentice, entry.from)) == entry
   }
 

@@ -23,6 +23,7 @@ pub State is saved_state.Stored {
     ledger.guard_rules(before.ledger, after.ledger, edit tx)
     if not tx.skips_proof {
       proved require if before.is_valid() { after.is_valid() and after.keeps_earlier_runs(before) }
+      proved require if before.is_valid() { after.ledger.has_all_of(before.ledger) }
     }
   }
 }
