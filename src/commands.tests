@@ -105,3 +105,69 @@ test "the commands agree with the model when a busy workshop restarts" (
   work = some_work(names_sue)
   check_in_memory(clock, work + before + [Step.restart(places)] + work + after)
 }
+
+// ## Privacy
+
+table Line  | text: Str {
+  start     | "START"
+  start_sam | "START sam"
+  start_sue | "START sue"
+  beat      | "BEAT"
+  stop      | "STOP"
+}
+
+type Event = send(Who, Line) | tick | tick_and_beat
+
+// Everything that Ann is told, about herself or when she asks about others.
+fn heard_by_ann(people: [Who], events: [Event]) -> List<Text> {
+  var server = Server(:test), heard = List<Text>()
+
+  // She always has a place, since the line is meant to show who's ahead of her.
+  server.restart(Places { sam: 3, sue: 3 })
+  for event in events {
+    if event is not :send(_, _) { server.tick() }
+    lines: List<(Who, Line)> = match event {
+      :send(who, line) => [(who, line)]
+      :tick => []
+      :tick_and_beat => Who.all.map(who => (who, Line.beat))
+    }
+
+    for (who, line) in lines {
+      if not people.has(who) { continue }
+      reply = server.ask(who, line.text)
+      if who == :ann { heard.push(reply) }
+    }
+
+    heard.append(server.answers_for_ann())
+  }
+
+  // A supervisor can tell whether someone who has left the roster has hours, but she mustn't.
+  server.restart(first_places)
+  server.roster =
+    Roster(RosterFile { heartbeat_timeout_seconds: timeout, supervisors: [], apprentices: ["ann"] })
+  heard + server.answers_for_ann()
+}
+
+fn Server.answers_for_ann(edit self) -> List<Text> {
+  var answers: List<Text> = [@ask(:ann, "STATUS"), @ask(:ann, "TOTAL")]
+  for who in Who.all {
+    for request in ["TOTAL", "LOG"] { answers.push(@ask(:ann, "{request} {who.name}")) }
+  }
+
+  answers
+}
+
+test "an apprentice's replies are the same whether or not others have credited or pending hours" (
+  events: List<Event>,
+) {
+  work: List<Event> = [
+    :send(:sam, :start),
+    :send(:bob, :start_sam),
+    :send(:ann, :start_sam),
+    :tick_and_beat,
+    :tick,
+  ]
+
+  alone = heard_by_ann([:sam, :sue, :ann], work + events)
+  expect heard_by_ann([:sam, :sue, :ann, :bob, :cat], work + events) == alone
+}

@@ -116,6 +116,10 @@ fn Ledger.entry_before(self, apprentice: Name, time: Second) -> Credit? {
 
 // How many seconds an apprentice has been credited under each supervisor.
 pub fn Ledger.earned_by(self, apprentice: Name) -> List<(Name, Int)> {
+  claim every (supervisor, seconds) in result {
+    @totals.row((apprentice, supervisor))?.seconds == seconds
+  }
+
   @totals.all().under(apprentice).map(row => (row.key().1, row.value().seconds))
 }
 
@@ -128,6 +132,8 @@ pub fn Ledger.supervised_by(self, supervisor: Name) -> List<(Name, Int)> {
 
 // An apprentice's first entries that begin at `time` or later, oldest first.
 pub fn Ledger.entries_from(self, apprentice: Name, time: Second, limit: Size) -> List<Credit> {
+  claim if @is_keyed_right() { result.all(entry => entry.apprentice == apprentice) }
+
   @entries.all().under(apprentice).from((apprentice, time)).limit(limit).values()
 }
 

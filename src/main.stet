@@ -13,6 +13,7 @@ import server/rules
 import server/saved_state
 import ./commands
 import ./presence { Presence, Visits }
+import ./privacy
 import ./queries
 import ./roster { Roster, RosterFile }
 import ./state { database }

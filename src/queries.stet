@@ -7,7 +7,7 @@ import ./roster { Person, Roster }
 import ./state { State }
 import ./units { Name, Second }
 
-const max_log_entries = 1_000  // in one reply
+pub const max_log_entries = 1_000  // in one reply
 
 // Returns the reply.
 pub fn run(state: State, roster: Roster, asker: Person, query: Query, now: Second) -> Text {

@@ -1,0 +1,49 @@
+// Proves that an apprentice's queries give away nothing of anyone else's credited hours. Nothing
+// calls this code.
+import ./credit { Credit }
+import ./ledger { Ledger }
+import ./protocol { Query }
+import ./queries
+import ./rejection { Rejection }
+import ./roster { Person, Roster }
+import ./state { State }
+import ./units { Name, Second }
+
+type Outcome = replied(Text) | refused(Rejection)
+
+fn outcome_of(state: State, roster: Roster, asker: Person, query: Query, now: Second) -> Outcome {
+  :replied(queries.run(state, roster, asker, query, now) catch reason { return :refused(reason) })
+}
+
+// An apprentice's own totals, and the page of their own entries that a query asks for.
+data OwnHours { totals: List<(Name, Int)>, entries: List<Credit> }
+
+fn own_hours(ledger: Ledger, apprentice: Name, query: Query) -> OwnHours {
+  from: Second = if query is :log(_, time) { time } else { 0 }
+  OwnHours {
+    totals: ledger.earned_by(apprentice),
+    entries: ledger.entries_from(apprentice, from, queries.max_log_entries),
+  }
+}
+
+// An apprentice gets the same reply or refusal from any other ledger that has the same hours for
+// them.
+pub fn others_hours_change_no_reply(
+  edit state: State,
+  take other: Ledger,
+  roster: Roster,
+  asker: Person,
+  query: Query,
+  now: Second,
+) -> Bool fails nothing {
+  claim result
+
+  if asker.role is :supervisor { return true }
+  if own_hours(state.ledger, asker.name, query) != own_hours(other, asker.name, query) {
+    return true
+  }
+
+  before = outcome_of(state, roster, asker, query, now)
+  state.ledger = other
+  before == outcome_of(state, roster, asker, query, now)
+}
