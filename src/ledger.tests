@@ -60,3 +60,9 @@ test "the rules refuse a total that its entries don't add up to" {
   expect rule_broken_by(ledger => ledger.totals.put(("ann", "sam"), Total { seconds: 201 }))
     == "each total is the sum of its entries"
 }
+
+test "the rules refuse an entry that's filed under another apprentice or time" {
+  key: (Name, Second) = each(("bob", 100), ("ann", 250))
+  expect rule_broken_by(ledger => ledger.entries.put(key, credit_of("ann", "sam", 100, 200)))
+    == "no second counts twice for an apprentice"
+}

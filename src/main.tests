@@ -253,6 +253,7 @@ test "a place in line counts only those who wait, however many places there are"
 test "the real clock credits the time that passes, however the machine's date is set" {
   with_server_on(real_clock, () => {
     sign_in(["sam", "ann"])
+    date = Clock.now().seconds()
     change = each(0s, -1h, 10s, 1h)
     for request in ["START", "BEAT", "STOP"] {
       began_ms = checkpoint().at
@@ -263,6 +264,7 @@ test "the real clock credits the time that passes, however the machine's date is
     }
 
     expect send("ann", "TOTAL") == "OK 40 0 sam=40"
+    expect send("ann", "LOG ann") == "OK 1\n{date} {date + 40} sam"
   })
 }
 
@@ -426,6 +428,23 @@ test "a client may be quiet for as long as its heartbeat timeout, however long t
     expect send("ann", "BEAT") == "OK unsupervised sam"
     wait(1_202s, jumps: 5)
     expect send("ann", "BEAT") == "ERR no_session"
+  })
+}
+
+test "a line may be 1,024 bytes long" {
+  with_server(() => {
+    sign_in(["ann"])
+    expect send("ann", "STATUS".pad_end(1_024)) == "OK off"
+    expect send_last("ann", "STATUS".pad_end(1_025)) == "ERR too_long"
+  })
+}
+
+test "a silent connection lasts a minute, or once signed in, the timeout and five minutes" {
+  with_server(() => {
+    (connection, allowed) = each(("stranger", 1m), ("ann", 30s + 5m))
+    if connection == "ann" { sign_in(["ann"]) }
+    expect not write_bytes(connection, "", allowed - 2s).is_closed()
+    expect write_bytes(connection, "", 4s).is_closed()
   })
 }
 
