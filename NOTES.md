@@ -18,6 +18,7 @@
 4. Nobody who arrived after me gets a place before me, and I earn nothing while I wait.
 5. Hours that I've been credited are never lost or changed, and they name who supervised them.
 6. Nobody can act in my name without my token.
+7. No reply tells another apprentice anything about my hours.
 
 ## Other rules
 - Time is counted in whole seconds. A heartbeat that comes exactly at the timeout is in time.
@@ -28,10 +29,13 @@
 - A restart ends every session at its last heartbeat, and the lines form afresh.
 - The roster and the tokens are read at startup, and have to list the same people. Each person has
   one role, and a name of up to 64 lower-case letters, digits, dots, dashes and underscores.
+- A change to a supervisor's places applies from the restart on, and leaves earlier hours alone.
 - Someone who leaves the roster keeps their hours, which a supervisor can still read. So don't give
   their name to someone else.
 - The machine's date is read only at startup, and the server's time never goes back past what it has
   saved. A wrong date therefore shifts the times in LOG, but changes no total.
 - Data that was saved with the test clock can't be opened with the real one, or the other way round.
+- After 30 wrong tokens, an address on the internet gets one more try every 2 seconds, and otherwise
+  `try_later`. Local addresses, such as a proxy's, and tokens of 16 bytes or more aren't held back.
 - A line may be 1,024 bytes long. A silent connection is closed after a minute if it hasn't signed
   in, and otherwise after the heartbeat timeout and five more minutes.

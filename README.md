@@ -79,19 +79,49 @@ A status is `OK off`, `OK earning sam`, `OK waiting sam 1` (first of those who w
 NOTES.md has the finer rules, and the questions that the spec left open.
 
 ## What's proved, checked and tested
-**Proved,** for one supervisor's line in one run of the server (src/bench.stet):
-- A second is credited only if both people's heartbeats vouched for it.
-- No second is credited twice to an apprentice, or to more apprentices than there are places.
+**Proved, of each supervisor's line** (src/bench.stet):
+- A second is credited exactly when the apprentice had a place in it and both people's heartbeats
+  have vouched for it. So nothing that's due is lost, and nobody earns while they wait.
+- A heartbeat vouches for just its sender's time since their previous one in that session. That's
+  never longer than the timeout, and is nothing if they've been disconnected in between.
 - The places are held by the first in line, and only while the supervisor has a session. A newcomer
   joins at the end, and nobody overtakes.
 - As time passes, exactly those sessions end that have been silent for longer than the timeout.
 
-**Checked on every change,** which isn't saved if it breaks one (src/ledger.stet):
-- No second counts twice for an apprentice, across all supervisors and restarts.
-- Credited time is never removed or given to another supervisor, and each total is the sum of its
-  spans.
+These are about the heartbeats that a line is given. That each command reaches the right line, with
+the right time, is only tested.
 
-**Only tested:** that all the time which should be credited is, and none in which an apprentice
-waited. Those are compared with a second-by-second model. Also only tested are sign-in and who may
-read what, noticing a dropped connection, giving each command to the right line with the right time,
-the replies, clients that act at once, and surviving crashes and disk failures.
+**Proved, of the saved hours,** for every change (src/state.stet and src/commands.stet):
+- The ledger gains each second that a line credits, once, and nothing else.
+- No command gives a second to more apprentices than the roster allows their supervisor. A restart
+  can't get round that, since hours from an earlier run are never added to.
+- No credited second is removed or given to someone else, and each total is the sum of its spans.
+
+These start from empty data, and take it that a restart keeps the ledger and the time and drops the
+lines, which is tested. They trust Stet's store, and say nothing of data that was edited by hand.
+
+**Proved, of connections** (src/talk.stet and src/presence.stet):
+- Every request is carried out as the owner of the token that its connection signed in with. Stet's
+  library is trusted to check the token.
+- Someone counts as disconnected exactly when their last signed-in connection has ended. Noticing
+  that one has ended, and passing that on to their line, is only tested.
+
+**Proved, of privacy** (src/privacy.stet): what STATUS, TOTAL and LOG tell an apprentice, refusals
+included, depends on the ledger only through their own totals and spans. That those lists, their
+pending time and their commands' replies are unaffected by other people's hours is only tested.
+Timing isn't covered, and a place in line does show how many are waiting ahead.
+
+**Checked on every change,** which isn't saved if it breaks one (src/ledger.stet):
+- No second counts twice for an apprentice, across all supervisors and restarts. Under one
+  supervisor that's also proved.
+- Credited time is never removed or changed, and the totals add up, as proved above.
+
+**Only tested,** besides those:
+- The replies, with their totals, pending time and places in line. They're compared with a
+  second-by-second model (src/model.tests), through reconnections, restarts and changes of roster.
+  That's done in memory on both clocks, and against the whole server on the test clock.
+- Keeping an apprentice to one supervisor at a time, reading the roster and the real clock, and the
+  limits on lines, silence and guessing tokens.
+- Clients that act at once, and surviving crashes and disk failures.
+
+No test reaches `ERR full`.
