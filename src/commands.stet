@@ -1,4 +1,5 @@
 // The requests that write. Each edits a draft of the State, which is discarded if it's rejected.
+import ./floor { Floor }
 import ./presence { VisitId }
 import ./protocol { Command }
 import ./queries
@@ -35,6 +36,11 @@ pub fn run(
       }
     }
   }
+
+  // It starts, keeps up or stops only the sender's session.
+  claim before Floor.start(_, _, person, sent_in, _) { person == sender and sent_in == visit }
+  claim before Floor.beat(_, person, sent_in) { person == sender and sent_in == visit }
+  claim before Floor.stop(_, person, sent_in) { person == sender and sent_in == visit }
 
   state.floor.advance(now)
   credits = match command {

@@ -12,6 +12,7 @@ import server/listener
 import server/rules
 import server/saved_state
 import ./commands
+import ./floor { Floor }
 import ./presence { Presence, Visits }
 import ./privacy
 import ./queries
@@ -21,6 +22,9 @@ import ./talk
 import ./timekeeper { ClockKind, Timekeeper }
 
 // The hours are reached only by way of a connection's sign-in, which talk.stet's claims cover.
+claim never uses Floor.start except [commands.run]
+claim never uses Floor.beat except [commands.run]
+claim never uses Floor.stop except [commands.run]
 claim never uses commands.run except [talk.respond]
 claim never uses queries.run except [talk.respond]
 claim never uses talk.respond except [talk.handle_connection]

@@ -69,8 +69,9 @@ fn next_line(edit connection: listener.Connection) -> List<u8> {
 fn sign_in(edit connection: listener.Connection, setup: Setup) -> Person {
   // Only a valid token signs anyone in, and then as its owner, in the role that the roster gives.
   claim if succeeds {
-    any auth_throttle.verify_token_text(_, _, tokens) returned outcome {
-      identical(tokens, setup.tokens)
+    any auth_throttle.verify_token_text(_, checked, tokens) returned outcome {
+      (any protocol.parse(_) returned request { request is :hello(sent) and sent == checked })
+        and identical(tokens, setup.tokens)
         and outcome is :valid(owner)
         and owner == result.name
         and setup.roster.find(owner) == result
