@@ -160,6 +160,7 @@ fn Server.answers_for_ann(edit self) -> List<Text> {
 test "an apprentice's replies are the same whether or not others have credited or pending hours" (
   events: List<Event>,
 ) {
+  set_time_limit(120s)
   work: List<Event> = [
     :send(:sam, :start),
     :send(:bob, :start_sam),
