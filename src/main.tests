@@ -559,6 +559,28 @@ test "a heartbeat that can't be saved doesn't count, and the next one makes up f
   })
 }
 
+test "heartbeats that queue behind a slow disk don't vouch for the time after their sender left" {
+  with_server_on(real_clock, () => {
+    sign_in(["sam", "ann"])
+    expect send("sam", "START").starts_with("OK ")
+    expect send("ann", "START sam") == "OK earning sam"
+
+    set_disk_fault(:slow(2s))
+    wait(1s)
+    _ = write_bytes("sam", "BEAT\n".repeat(40), 10ms)
+    close("sam")
+    for _ in 0..4 {
+      wait(10s)
+      expect send("ann", "BEAT").starts_with("OK ")
+    }
+
+    play("""
+      ann: TOTAL  -> OK 1 0 sam=1
+      ann: STATUS -> OK unsupervised sam
+      """)
+  })
+}
+
 // This runs many times, each with a different fault: a crash, a power loss, a full disk or a failed
 // sync, at each write and sync in turn.
 test "whatever fails, a heartbeat's credit is saved whole or not at all, and kept if confirmed" {
