@@ -581,6 +581,52 @@ test "heartbeats that queue behind a slow disk don't vouch for the time after th
   })
 }
 
+type Milliseconds = Int where 0 <= it <= 4_000
+type Repeats = Int where 1 <= it <= 20
+type Verb = beat | start | stop | status
+
+// Requests that are sent after a pause, with no wait for their replies.
+data Burst { pause: Milliseconds, verb: Verb, repeats: Repeats }
+type FewBursts = List<Burst> where it.size <= 5
+
+test "however far behind the server falls, a session ends within a second of its last request" (
+  sync_time: Milliseconds,
+  supervisor_leaves: Bool,
+  bursts: FewBursts,
+  hangs_up: Bool,
+) {
+  set_time_limit(120s)
+  with_server_on(real_clock, () => {
+    (leaver, stayer) = if supervisor_leaves { ("sam", "ann") } else { ("ann", "sam") }
+    sign_in(["sam", "ann"])
+    began = Clock.now().seconds()
+    expect send("sam", "START").starts_with("OK ")
+    expect send("ann", "START sam") == "OK earning sam"
+    wait(3s)
+
+    set_disk_fault(:slow(Duration.from_ms(sync_time)), optional: true)
+    _ = write_bytes(leaver, "BEAT\n", 1ms)
+    for burst in bursts {
+      wait(Duration.from_ms(burst.pause))
+      named = if burst.verb is :start and leaver == "ann" { "sam" } else { "" }
+      request = "{burst.verb.name.upper_ascii()} {named}\n"
+      _ = write_bytes(leaver, request.repeat(burst.repeats), 1ms)
+    }
+
+    left = Clock.now().seconds()
+    if hangs_up { close(leaver) }
+    while Clock.now().seconds() <= left + 1 + 30 {
+      expect send(stayer, "BEAT").starts_with("OK ")
+      wait(2s)
+    }
+
+    sign_in(["{leaver}/2"])
+    expect send("{leaver}/2", "STATUS") == "OK off"
+    ["OK", credited, "0", _] = send(stayer, "TOTAL").words().list() else panic("time is pending")
+    expect credited.to_int() is some(seconds) and 3 <= seconds <= left + 1 - began
+  })
+}
+
 // This runs many times, each with a different fault: a crash, a power loss, a full disk or a failed
 // sync, at each write and sync in turn.
 test "whatever fails, a heartbeat's credit is saved whole or not at all, and kept if confirmed" {
