@@ -22,6 +22,9 @@
 
 ## Other rules
 - Time is counted in whole seconds. A heartbeat that comes exactly at the timeout is in time.
+- A heartbeat counts from when the server reads it. A command that queued behind others on its
+  connection is refused as `late` if the server's time has moved on by more than a second since the
+  first of them was read. Queries are never refused for that, and nor is anything on the test clock.
 - An apprentice may start before their supervisor does. The line keeps its order while the
   supervisor is away, as long as the apprentices keep up their heartbeats.
 - An apprentice who stops or times out, and starts again, joins the end of the line.

@@ -73,6 +73,7 @@ A status is `OK off`, `OK earning sam`, `OK waiting sam 1` (first of those who w
 | `stop_first` | You have a session with another supervisor. |
 | `not_allowed` | You asked for another apprentice's hours, or sent ADVANCE to the real clock. |
 | `bad_arguments`, `already_signed_in`, `no_such_supervisor`, `no_such_person` | As they say. |
+| `late` | You sent this command without waiting for earlier replies, and those took over a second. It wasn't carried out, so send it again. |
 | `down` | The command may or may not have been saved. START, BEAT and STOP are safe to send again. |
 | `unknown_command`, `too_long`, `hello_first`, `bad_token`, `try_later`, `full` | These close the connection, as does any error before you've signed in. |
 

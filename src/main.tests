@@ -581,6 +581,41 @@ test "heartbeats that queue behind a slow disk don't vouch for the time after th
   })
 }
 
+test "a command that was held up is refused and can be sent again, at no cost in hours" {
+  with_server_on(real_clock, () => {
+    sign_in(["sam", "ann"])
+    began = Clock.now().seconds()
+    expect send("sam", "START").starts_with("OK ")
+    expect send("ann", "START sam") == "OK earning sam"
+    wait(5s)
+
+    // The two commands are sent together, or the second while the first is being saved.
+    set_disk_fault(:slow(3s))
+    is_together = each(true, false)
+    if not is_together { _ = write_bytes("ann", "BEAT\n", 1s) }
+    requests = if is_together { "BEAT\nSTOP\nSTATUS" } else { "STOP\nSTATUS" }
+    expect send("ann", requests) == "OK earning sam\nERR late\nOK earning sam"
+
+    // However slow the disk is, a client that waits for each reply is served.
+    expect send("ann", "BEAT") == "OK earning sam"
+    stopped = Clock.now().seconds()
+    for name in ["ann", "sam"] { expect send(name, "STOP") == "OK off" }
+    expect send("ann", "LOG ann") == "OK 1\n{began} {stopped} sam"
+  })
+}
+
+test "commands that are sent together are all carried out, as long as the server keeps up" {
+  (arguments, sync_time) = each((real_clock, 300ms), (test_clock, 2s))
+  with_server_on(arguments, () => {
+    sign_in(["ann"])
+    wait(1s)
+    set_disk_fault(:slow(sync_time))
+    first = if arguments == test_clock { "ADVANCE 5" } else { "START sam" }
+    replies = send("ann", "{first}\nSTART sam\nBEAT\nSTOP").lines()
+    expect replies[1..] == ["OK unsupervised sam", "OK unsupervised sam", "OK off"]
+  })
+}
+
 type Milliseconds = Int where 0 <= it <= 4_000
 type Repeats = Int where 1 <= it <= 20
 type Verb = beat | start | stop | status

@@ -12,4 +12,5 @@ pub table Rejection  | ends_connection: Bool {
   no_session         | false
   no_such_supervisor | false
   stop_first         | false
+  late               | false
 }

@@ -14,9 +14,14 @@ import ./rejection { Rejection }
 import ./roster { Person, Roster }
 import ./state { database }
 import ./timekeeper { Timekeeper }
+import ./units { Second }
 
 const max_line_size = 1_024
 const idle_allowance = 5m
+
+// A heartbeat vouches for the time up to when it's read. So one that may have waited for longer
+// than this is refused, since its sender could have left in the meantime.
+const max_wait_seconds = 1
 
 pub const options: listener.Options = listener.Options {
   request_read_timeout: 30s,
@@ -27,10 +32,17 @@ pub const options: listener.Options = listener.Options {
 // What every connection is served with.
 pub data Setup { roster: Roster, tokens: config.Tokens, timekeeper: Timekeeper }
 
+// When a request was read, and the earliest that it can have arrived. The two differ if it was
+// waiting behind others on its connection.
+data Arrival { earliest: Second, read_at: Second }
+
 pub fn handle_connection(edit connection: listener.Connection, setup: Setup) {
   // Whatever a connection does or reads, it's as the person who signed in on it.
   claim before Presence.arrive(name) { last sign_in returned signed_in and signed_in.name == name }
-  claim before respond(_, sender, _, _) { last sign_in returned signed_in and signed_in == sender }
+  claim before respond(_, sender, _, _, _) {
+    last sign_in returned signed_in and signed_in == sender
+  }
+
   claim sign_in.calls.size <= 1
 
   person = sign_in(edit connection, setup) catch Rejection(reason) {
@@ -42,9 +54,12 @@ pub fn handle_connection(edit connection: listener.Connection, setup: Setup) {
 
   // A client that sends its heartbeats in time is never taken for idle.
   connection.idle_timeout = Duration.from_seconds(setup.roster.timeout) + idle_allowance
+  var behind_since: Second? = none
   loop {
     line = next_line(edit connection)
-    reply = respond(setup, person, attendance.visit, protocol.parse(line)) catch e {
+    now = setup.timekeeper.now()
+    arrival = Arrival { earliest: behind_since else now, read_at: now }
+    reply = respond(setup, person, attendance.visit, protocol.parse(line), arrival) catch e {
       match e {
         Rejection(reason) => {
           if reason.ends_connection { return connection.send("ERR {reason.name}\n") }
@@ -57,8 +72,14 @@ pub fn handle_connection(edit connection: listener.Connection, setup: Setup) {
       }
     }
 
+    // This comes before the reply, so that a client who waits for each one is never behind.
+    behind_since = if has_request_waiting(connection) { arrival.earliest } else { none }
     connection.send("{reply}\n")
   }
+}
+
+fn has_request_waiting(connection: listener.Connection) -> Bool {
+  connection.buffered().has('\n') or Net.peek(connection.socket) is not :quiet
 }
 
 fn next_line(edit connection: listener.Connection) -> List<u8> {
@@ -86,17 +107,23 @@ fn sign_in(edit connection: listener.Connection, setup: Setup) -> Person {
   }
 }
 
-fn respond(setup: Setup, person: Person, visit: VisitId, request: protocol.Request) -> Text {
+fn respond(
+  setup: Setup,
+  person: Person,
+  visit: VisitId,
+  request: protocol.Request,
+  arrival: Arrival,
+) -> Text {
   claim before commands.run(_, _, sender, sent_in, _, _) { sender == person and sent_in == visit }
   claim before queries.run(_, _, asker, _, _) { asker == person }
 
-  received_at = setup.timekeeper.now()
   match request {
     :hello(_) => fail Rejection.already_signed_in
+    :command(_) if arrival.read_at - arrival.earliest > max_wait_seconds => fail Rejection.late
     :command(command) => database.change(rules.no_caller(), (state, _) => {
-      commands.run(edit state, setup.roster, person, visit, command, received_at)
+      commands.run(edit state, setup.roster, person, visit, command, arrival.read_at)
     })
-    :query(query) => queries.run(database.state(), setup.roster, person, query, received_at)
+    :query(query) => queries.run(database.state(), setup.roster, person, query, arrival.read_at)
   }
 }
 
