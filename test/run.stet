@@ -1,5 +1,6 @@
 // Runs the built server on real sockets: a large workshop that's killed, a log of several pages,
-// and the real clock. Tests of behavior, races and failures are in src/main.tests.
+// the real clock, and a server that runs out of connections. Tests of behavior, races and failures
+// are in src/main.tests.
 //
 // This runs in an empty folder, with the program's path in PROGRAM and a free port in PORT.
 import exec
@@ -18,10 +19,14 @@ fn server_port() -> net.Port { settings.port("PORT") else panic("PORT isn't set"
 fn token_of(name: Str) -> Text { "the-secret-token-of-{name}" }
 fn apprentices() -> List<Text> { List.filled_by(apprentice_count, i => "a{i}") }
 
-fn Client.new(name: Str) -> Client {
+fn connect() -> Client {
   socket = net.connect("127.0.0.1", server_port())
   lines = listener.wrap_outgoing(socket.id(), 60s)
-  var client = Client { socket, lines }
+  Client { socket, lines }
+}
+
+fn Client.new(name: Str) -> Client {
+  var client = connect()
   client.check("HELLO {token_of(name)}", "OK {name} ")
   client
 }
@@ -45,7 +50,7 @@ fn Client.check(edit self, request: Str, expected: Str) {
   @check_reply(expected)
 }
 
-fn start_server(timeout: Int, options: [Text]) -> exec.Child {
+fn start_server(timeout: Int, options: [Text], max_files: Int? = none) -> exec.Child {
   names = apprentices().map(name => "\"{name}\"").join(",")
   io.save(
     "roster.json",
@@ -59,12 +64,14 @@ fn start_server(timeout: Int, options: [Text]) -> exec.Child {
   )
 
   program = Env.get("PROGRAM") else panic("PROGRAM isn't set")
-  var arguments: List<Text> = ["--listen", "127.0.0.1:{server_port()}", "--roster", "roster.json"]
+  limit = if max_files is some(count) { "ulimit -n {count}; " } else { "" }
+  var arguments: List<Text> = ["-c", "{limit}exec \"$0\" \"$@\"", copy Str(program)]
+  arguments.extend(["--listen", "127.0.0.1:{server_port()}", "--roster", "roster.json"])
   arguments.extend(options)
   tokens = (apprentices() + ["sam"]).map(name => "{name}:{token_of(name)}").join(",")
   start = exec.Start { output: :pipe, error: :inherit, settings: [exec.any_env("TOKENS", tokens)] }
   :started(server) =
-    exec.start(exec.any_program(program, arguments), start) else panic("the server didn't start")
+    exec.start(exec.any_program("sh", arguments), start) else panic("the server didn't start")
   if Exec.stream(server, :output)?.next() is none { panic("the server didn't start") }
   server
 }
@@ -108,6 +115,30 @@ fn time_out_on_the_real_clock() {
   sam.check("BEAT", "ERR no_session")
 }
 
+// Opens connections for one person until one is refused. Returns the refusal.
+fn connect_until_refused(name: Str, edit clients: List<Client>) -> Text {
+  loop {
+    var client = connect()
+    client.send("HELLO {token_of(name)}")
+    reply = client.receive()
+    if not reply.starts_with("OK ") { return reply }
+    clients.push(client)
+  }
+}
+
+// One apprentice can't take all the room. It takes several, and those inside are still served.
+fn fill_the_server() {
+  var held = List<Client>()
+  _ = connect_until_refused("a0", edit held)
+  var sam = Client("sam")
+
+  if not apprentices()[1..10].any(name => connect_until_refused(name, edit held) == "ERR full") {
+    panic("the server never filled up")
+  }
+
+  sam.check("START", "OK supervising ")
+}
+
 fn stop_cleanly(server: exec.Child) {
   if exec.stop(server, :term, 10s) is not :exited(0) { panic("the server didn't stop cleanly") }
 }
@@ -126,4 +157,8 @@ fn main() {
   real = start_server(1, ["--data", "real"])
   time_out_on_the_real_clock()
   stop_cleanly(real)
+
+  small = start_server(30, ["--test-clock"], max_files: 256)
+  fill_the_server()
+  stop_cleanly(small)
 }
