@@ -1,6 +1,10 @@
 // Who is connected. A visit lasts from when a person signs in until they have no connection left.
 import ./units { Name }
 
+// How many connections one person may have. It leaves room for those that have dropped unnoticed,
+// which count until they've been idle for too long.
+const max_connections = 64
+
 pub type VisitId = distinct Int
 
 pub shared port Presence = Visits { arrive, leave }
@@ -10,6 +14,9 @@ data Visit { id: VisitId, connections: Int }
 pub type Visits { current: Map<Name, Visit> = Map(), begun: Int = 0 }
   // A visit is over once it has no connection.
   claim every _, visit in @current { visit.connections > 0 }
+
+  // Nobody holds more than their share of the server's connections.
+  claim every _, visit in @current { visit.connections <= max_connections }
 
   // Ids are given out in order, so one that's over `begun` has never been used.
   claim every _, visit in @current { Int(visit.id) <= @begun }
