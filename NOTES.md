@@ -29,6 +29,8 @@
   supervisor is away, as long as the apprentices keep up their heartbeats.
 - An apprentice who stops or times out, and starts again, joins the end of the line.
 - A dropped connection costs nothing if the same person has another one signed in.
+- A person may have 64 connections signed in, counting any that dropped unnoticed and haven't yet
+  been closed for their silence. One more gets `too_many_connections`.
 - A restart ends every session at its last heartbeat, and the lines form afresh.
 - The roster and the tokens are read at startup, and have to list the same people. Each person has
   one role, and a name of up to 64 lower-case letters, digits, dots, dashes and underscores.

@@ -75,7 +75,7 @@ A status is `OK off`, `OK earning sam`, `OK waiting sam 1` (first of those who w
 | `bad_arguments`, `already_signed_in`, `no_such_supervisor`, `no_such_person` | As they say. |
 | `late` | You sent this command without waiting for earlier replies, and those took over a second. It wasn't carried out, so send it again. |
 | `down` | The command may or may not have been saved. START, BEAT and STOP are safe to send again. |
-| `unknown_command`, `too_long`, `hello_first`, `bad_token`, `try_later`, `full` | These close the connection, as does any error before you've signed in. |
+| `unknown_command`, `too_long`, `hello_first`, `bad_token`, `try_later`, `too_many_connections`, `full` | These close the connection, as does any error before you've signed in. |
 
 NOTES.md has the finer rules, and the questions that the spec left open.
 
@@ -106,6 +106,7 @@ lines, which is tested. They trust Stet's store, and say nothing of data that wa
   library is trusted to check the token.
 - Someone counts as disconnected exactly when their last signed-in connection has ended. Noticing
   that one has ended, and passing that on to their line, is only tested.
+- Nobody is counted as having more than 64 connections, and nobody with fewer is refused for that.
 
 **Proved, of privacy** (src/privacy.stet): what STATUS, TOTAL and LOG tell an apprentice, refusals
 included, depends on the ledger only through their own totals and spans. That those lists, their
@@ -122,7 +123,5 @@ Timing isn't covered, and a place in line does show how many are waiting ahead.
   second-by-second model (src/model.tests), through reconnections, restarts and changes of roster.
   That's done in memory on both clocks, and against the whole server on the test clock.
 - Keeping an apprentice to one supervisor at a time, reading the roster and the real clock, and the
-  limits on lines, silence and guessing tokens.
+  limits on lines, silence, guessing tokens and the server's connections in all.
 - Clients that act at once, and surviving crashes and disk failures.
-
-No test reaches `ERR full`.

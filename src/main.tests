@@ -375,6 +375,26 @@ test "a dropped connection costs nothing while another is signed in, even to a t
   })
 }
 
+test "a person may have 64 connections, and one too many costs them nothing" {
+  with_server(() => {
+    begin_work()
+    sign_in(List.filled_by(63, i => "ann/{i}").map(connection => connection[..]))
+    for extra in ["ann/extra", "ann/another"] {
+      expect send_last(extra, "HELLO {token_of("ann")}\nSTOP") == "ERR too_many_connections"
+    }
+
+    sign_in(["cat"])
+    close("ann")
+    expect send("bob", "ADVANCE 10") == "OK 20"
+    sign_in(["ann/last"])
+    play("""
+      ann/last: STOP -> OK off
+      sam: STOP      -> OK off
+      sam: LOG ann   -> OK 1 | 0 20 sam
+      """)
+  })
+}
+
 test "time isn't credited across a dropped connection, however it dropped" {
   with_server(() => {
     begin_work()

@@ -37,18 +37,25 @@ pub fn Visits.new() -> Visits { Visits {} }
 // One signed-in connection. However that ends, even in a panic, this is dropped.
 pub unique type Attendance { name: Name, pub readonly visit: VisitId } cleanup Presence.leave(name)
 
-fn Visits.arrive(edit self, name: Name) -> Attendance {
-  claim @connections_of(name) == (old self).connections_of(name) + 1
-  claim result.name == name and @visit_of(name) == result.visit
+// Returns none if the person has as many connections as they may.
+fn Visits.arrive(edit self, name: Name) -> Attendance? {
+  spec had = (old self).connections_of(name)
+  claim (result is none) == (had == max_connections)
+  claim @connections_of(name) == if result is none { had } else { had + 1 }
+  claim if result is some(attendance) {
+    attendance.name == name and @visit_of(name) == attendance.visit
+  }
+
   claim @differs_only_for(old self, name)
 
   // Someone who's still connected carries on their visit, and anyone else begins a new one.
-  claim if (old self).connections_of(name) > 0 {
-    (old self).visit_of(name) == result.visit
+  claim if had > 0 {
+    @visit_of(name) == (old self).visit_of(name)
   } else {
-    Int(result.visit) > old @begun
+    @visit_of(name) is some(id) and Int(id) > old @begun
   }
 
+  if @current.get(name)?.connections == max_connections { return none }
   if not @current.has(name) { @begun += 1 }
   edit visit = @current.get_or_insert(name, Visit { id: VisitId(@begun), connections: 0 })
   visit.connections += 1

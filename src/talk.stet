@@ -49,7 +49,8 @@ pub fn handle_connection(edit connection: listener.Connection, setup: Setup) {
     return connection.send("ERR {reason.name}\n")
   }
 
-  attendance = Presence.arrive(person.name)
+  attendance =
+    Presence.arrive(person.name) else return connection.send("ERR too_many_connections\n")
   connection.send("OK {person.name} {person.role.name} {setup.roster.timeout}\n")
 
   // A client that sends its heartbeats in time is never taken for idle.

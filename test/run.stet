@@ -129,8 +129,9 @@ fn connect_until_refused(name: Str, edit clients: List<Client>) -> Text {
 // One apprentice can't take all the room. It takes several, and those inside are still served.
 fn fill_the_server() {
   var held = List<Client>()
-  _ = connect_until_refused("a0", edit held)
+  refusal = connect_until_refused("a0", edit held)
   var sam = Client("sam")
+  if refusal != "ERR too_many_connections" { panic("one apprentice was told {refusal}") }
 
   if not apprentices()[1..10].any(name => connect_until_refused(name, edit held) == "ERR full") {
     panic("the server never filled up")
