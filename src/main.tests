@@ -83,6 +83,14 @@ test "a token says who someone is, for the whole of their connection" {
   })
 }
 
+test "a token may be a phrase" {
+  with_server(() => {
+    start(["{tokens_for(["sam", "sue", "bob", "cat"])},ann:correct horse battery staple"])
+    expect send("ann", "HELLO correct horse battery staple") == "OK ann apprentice 30"
+    expect send_last("guess", "HELLO correct horse") == "ERR bad_token"
+  })
+}
+
 test "nothing can be done without a token" {
   with_server(() => {
     expect send_last("first", "HELLO sam\nTOTAL ann") == "ERR bad_token"
