@@ -42,5 +42,6 @@
 - Data that was saved with the test clock can't be opened with the real one, or the other way round.
 - After 30 wrong tokens, an address on the internet gets one more try every 2 seconds, and otherwise
   `try_later`. Local addresses, such as a proxy's, and tokens of 16 bytes or more aren't held back.
-- A line may be 1,024 bytes long. A silent connection is closed after a minute if it hasn't signed
-  in, and otherwise after the heartbeat timeout and five more minutes.
+- A line may be 1,024 bytes long, so a token of over 1,018 bytes can't be used.
+- A silent connection is closed after a minute if it hasn't signed in, and otherwise after the
+  heartbeat timeout and five more minutes.

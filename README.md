@@ -55,7 +55,7 @@ times. A session belongs to a person, and all of their connections share it.
 
 | Request | Reply | |
 |-|-|-|
-| `HELLO token` | `OK name role timeout` | Signs in, and has to come first. |
+| `HELLO token` | `OK name role timeout` | Signs in, and has to come first. The token is the rest of the line. |
 | `START`, `START supervisor` | a status | Starts a supervisor's session, or an apprentice's. If that session is already live, it's a heartbeat. |
 | `BEAT` | a status | A heartbeat. Send a few in each timeout. |
 | `STOP` | `OK off` | A last heartbeat, which ends the session. |

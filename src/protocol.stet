@@ -11,7 +11,7 @@ pub type Query = status | total(apprentice: Name?) | log(apprentice: Name, from:
 pub fn parse(line: [u8]) -> Request {
   text = line.utf8() else fail Rejection.unknown_command
   match text.words().list() {
-    ["HELLO", token] => :hello(token)
+    ["HELLO", _, ..] => :hello(text.trim().trim_prefix("HELLO").trim())  // A token may have spaces.
     ["START"] => :command(:start(none))
     ["START", supervisor] => :command(:start(parse_name(supervisor)))
     ["BEAT"] => :command(:beat)
