@@ -690,21 +690,39 @@ test "however far behind the server falls, a session ends within a second of its
   })
 }
 
-// This runs many times, each with a different fault: a crash, a power loss, a full disk or a failed
-// sync, at each write and sync in turn.
-test "whatever fails, a heartbeat's credit is saved whole or not at all, and kept if confirmed" {
+// Ann sends STOP by `send_stop`, which returns her reply. It would credit her with 10 more seconds.
+fn check_stop_is_saved_whole(send_stop: fn() -> Text) {
   with_server(() => {
     begin_work()
     expect send("bob", "ADVANCE 10") == "OK 20"
     expect send("sam", "BEAT").starts_with("OK ")
-    reply = simulate(() => send("ann", "STOP"))
+    reply = send_stop()
 
     sign_in(["ann/2"])
+
+    // An unanswered STOP may still be on its way to the disk. A later change waits for it, so that
+    // it can't land between the two reads.
+    if reply != "OK off" { expect send("ann/2", "ADVANCE 1") == "OK 21" }
     log = send("ann/2", "LOG ann")
     total = send("ann/2", "TOTAL")
     was_saved = log == "OK 1\n0 20 sam" and total == "OK 20 0 sam=20"
     was_dropped = log == "OK 1\n0 10 sam" and total.starts_with("OK 10 ")
     expect was_saved or (was_dropped and reply != "OK off")
+  })
+}
+
+// This runs many times, each with a different fault: a crash, a power loss, a full disk or a failed
+// sync, at each write and sync in turn.
+test "whatever fails, a heartbeat's credit is saved whole or not at all, and kept if confirmed" {
+  check_stop_is_saved_whole(() => simulate(() => send("ann", "STOP")))
+}
+
+test "a heartbeat's credit is saved whole when its connection drops during a slow sync" {
+  check_stop_is_saved_whole(() => {
+    set_disk_fault(:slow(each(150ms, 250ms, 350ms, 450ms, 700ms)))
+    reply = write_bytes("ann", "STOP\n", 10ms).bytes().utf8_lossy().trim_end()
+    close("ann")
+    reply
   })
 }
 
