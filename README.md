@@ -90,7 +90,7 @@ NOTES.md has the finer rules, and the questions that the spec left open.
 - As time passes, exactly those sessions end that have been silent for longer than the timeout.
 
 These are about the heartbeats that a line is given. That each command reaches the right line, with
-the right time, is only tested.
+the right time, is only tested, and so is the moment at which a silent apprentice's place opens.
 
 **Proved, of the saved hours,** for every change (src/state.stet and src/commands.stet):
 - The ledger gains each second that a line credits, once, and nothing else.
@@ -101,11 +101,13 @@ the right time, is only tested.
 These start from empty data, and take it that a restart keeps the ledger and the time and drops the
 lines, which is tested. They trust Stet's store, and say nothing of data that was edited by hand.
 
-**Proved, of connections** (src/talk.stet and src/presence.stet):
-- Every request is carried out as the owner of the token that its connection signed in with. Stet's
-  library is trusted to check the token.
+**Proved, of connections** (src/talk.stet, src/presence.stet and src/floor.stet):
+- Every request is passed on as from the owner of the token that its connection signed in with, and
+  a line takes each heartbeat as that person's alone. So an apprentice can't countersign. Stet's
+  library is trusted to check the token. That START and STOP begin and end the right session is
+  only tested.
 - Someone counts as disconnected exactly when their last signed-in connection has ended. Noticing
-  that one has ended, and passing that on to their line, is only tested.
+  that one has ended is only tested.
 - Nobody is counted as having more than 64 connections, and nobody with fewer is refused for that.
 
 **Proved, of privacy** (src/privacy.stet): what STATUS, TOTAL and LOG tell an apprentice, refusals
@@ -124,4 +126,5 @@ Timing isn't covered, and a place in line does show how many are waiting ahead.
   That's done in memory on both clocks, and against the whole server on the test clock.
 - Keeping an apprentice to one supervisor at a time, reading the roster and the real clock, and the
   limits on lines, silence, guessing tokens and the server's connections in all.
+- That commands which queue behind a slow disk don't vouch for time after their sender has left.
 - Clients that act at once, and surviving crashes and disk failures.

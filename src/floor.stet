@@ -117,8 +117,17 @@ pub spec fn Floor.has_credited(self, was: Floor, credits: [Credit]) -> Bool {
   }
 }
 
+// Whether this member of the bench is that person.
+spec fn is_person(bench: Bench, member: Member, person: Person) -> Bool {
+  match member {
+    :supervisor => person.role is :supervisor and person.name == bench.supervisor
+    :apprentice(name) => person.role is :apprentice and person.name == name
+  }
+}
+
 // ## Commands
-// Each counts as a heartbeat, and returns the time that it credits.
+// Each counts as a heartbeat, and returns the time that it credits. It's only ever the person's own
+// heartbeat, in the visit that it was sent in, so nobody can countersign for someone else.
 
 // An apprentice names a supervisor, and a supervisor names nobody.
 pub fn Floor.start(
@@ -130,6 +139,9 @@ pub fn Floor.start(
 ) -> List<Credit> {
   claim if succeeds and (old self).is_valid() { @is_valid() and @has_credited(old self, result) }
   claim if succeeds and (old self).is_valid() and (old self).follows(roster) { @follows(roster) }
+  claim before Bench.beat(bench, member, sent_in) {
+    sent_in == visit and if (old self).is_valid() { is_person(bench, member, person) }
+  }
 
   supervisor = match (person.role, named) {
     (:supervisor, none) => person.name
@@ -153,6 +165,9 @@ pub fn Floor.start(
 pub fn Floor.beat(edit self, person: Person, visit: VisitId) -> List<Credit> {
   claim if succeeds and (old self).is_valid() { @is_valid() and @has_credited(old self, result) }
   claim if succeeds and (old self).is_valid() { @keeps_settings(old self) }
+  claim before Bench.beat(bench, member, sent_in) {
+    sent_in == visit and if (old self).is_valid() { is_person(bench, member, person) }
+  }
 
   var bench = @bench_of(person) else fail Rejection.no_session
   credits = bench.beat(member_for(person), visit)
@@ -163,6 +178,9 @@ pub fn Floor.beat(edit self, person: Person, visit: VisitId) -> List<Credit> {
 pub fn Floor.stop(edit self, person: Person, visit: VisitId) -> List<Credit> {
   claim if succeeds and (old self).is_valid() { @is_valid() and @has_credited(old self, result) }
   claim if succeeds and (old self).is_valid() { @keeps_settings(old self) }
+  claim before Bench.beat(bench, member, sent_in) {
+    sent_in == visit and if (old self).is_valid() { is_person(bench, member, person) }
+  }
 
   var bench = @bench_of(person) else fail Rejection.no_session
   credits = bench.beat(member_for(person), visit)

@@ -11,6 +11,7 @@ import server/config
 import server/listener
 import server/rules
 import server/saved_state
+import ./bench { Bench }
 import ./commands
 import ./floor { Floor }
 import ./presence { Presence, Visits }
@@ -22,6 +23,7 @@ import ./talk
 import ./timekeeper { ClockKind, Timekeeper }
 
 // The hours are reached only by way of a connection's sign-in, which talk.stet's claims cover.
+claim never uses Bench.beat except [Floor.start, Floor.beat, Floor.stop]
 claim never uses Floor.start except [commands.run]
 claim never uses Floor.beat except [commands.run]
 claim never uses Floor.stop except [commands.run]

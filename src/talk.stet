@@ -45,6 +45,11 @@ pub fn handle_connection(edit connection: listener.Connection, setup: Setup) {
 
   claim sign_in.calls.size <= 1
 
+  // Its commands belong to the visit that it joined, by which a bench tells that someone has left.
+  claim before respond(_, _, visit, _, _) {
+    any Presence.arrive(_) returned some(attendance) { attendance.visit == visit }
+  }
+
   person = sign_in(edit connection, setup) catch Rejection(reason) {
     return connection.send("ERR {reason.name}\n")
   }
