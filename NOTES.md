@@ -7,7 +7,14 @@
 2. **Does a dropped connection end a session?** Here it doesn't: someone who is back within the
    timeout keeps their place in line. But the spec credits time only while both are connected, so
    the time from their last heartbeat before the drop to their first one after it isn't credited.
-3. **Who may see whose hours?** An apprentice sees their own, and a supervisor sees any apprentice's.
+   Until they're back or time out, STATUS still says `earning`, and TOTAL shows that time as
+   pending. So a client that reconnects for every heartbeat holds a place and earns nothing. Ending
+   the session at the drop would free the place, but send anyone with a flaky network to the back.
+3. **Who may see whose hours?** An apprentice sees their own, and a supervisor sees any
+   apprentice's.
+4. **Should the server's own delays count against people?** Here they do: if the disk stalls for
+   longer than the timeout, sessions end and the lines form afresh. Leaving such time out would keep
+   everyone's place, but the timeout would no longer be in real seconds.
 
 ## Rules that must always hold
 1. I'm credited only for time that both my supervisor and I vouched for with a later heartbeat,
@@ -28,7 +35,9 @@
 - An apprentice may start before their supervisor does. The line keeps its order while the
   supervisor is away, as long as the apprentices keep up their heartbeats.
 - An apprentice who stops or times out, and starts again, joins the end of the line.
-- A dropped connection costs nothing if the same person has another one signed in.
+- A dropped connection costs nothing if the same person has another one signed in. That includes one
+  that they open before the server notices the drop, which a dead network or a slow disk can delay.
+- TOTAL and LOG with a name are always about hours as an apprentice, even if it's a supervisor's.
 - A person may have 64 connections signed in, counting any that dropped unnoticed and haven't yet
   been closed for their silence. One more gets `too_many_connections`.
 - A restart ends every session at its last heartbeat, and the lines form afresh.
