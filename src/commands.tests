@@ -9,7 +9,8 @@ import ./timekeeper { ClockKind }
 type Server {
   state: State,
   roster: Roster,
-  visits: Map<Who, Int> = Map(),
+  visits: Map<Name, VisitId> = Map(),  // of those who are connected
+  visits_begun: Int = 0,
   real_time: Second = 0,  // This stays at 0 under the test clock.
 }
 
@@ -27,13 +28,14 @@ fn roster_with(places: Places) -> Roster {
 }
 
 fn Server.new(clock: ClockKind) -> Server {
-  Server { state: State { clock_kind: clock }, roster: roster_with(first_places) }
+  var server = Server { state: State { clock_kind: clock }, roster: roster_with(first_places) }
+  server.restart(first_places)
+  server
 }
 
 // Runs a command as the store would.
-fn Server.change(edit self, who: Who, command: Command) -> Text {
+fn Server.change(edit self, who: Who, visit: VisitId, command: Command) -> Text {
   var draft = copy @state, tx = saved_state.fake_tx("", Moment.epoch())
-  visit = VisitId(@visits.get(who) else 0)
   reply = run(edit draft, @roster, who.person(), visit, command, @real_time)
   saved_state.run_rules(@state, draft, edit tx)
   expect tx.broken_rule is none
@@ -43,10 +45,11 @@ fn Server.change(edit self, who: Who, command: Command) -> Text {
 
 Server is Subject {
   fn ask(edit self, who: Who, request: Str) -> Text {
+    visit = @visits.get(who.person().name) else panic("{who} has no connection")
     {
       match protocol.parse(request) {
         :hello(_) => panic("nobody signs in here")
-        :command(command) => @change(who, command)
+        :command(command) => @change(who, visit, command)
         :query(query) => queries.run(@state, @roster, who.person(), query, @real_time)
       }
     } catch Rejection(reason) {
@@ -54,7 +57,12 @@ Server is Subject {
     }
   }
 
-  fn reconnect(edit self, who: Who) { @visits.increment(who) }
+  fn hang_up(edit self, who: Who) { @visits.swap_remove(who.person().name) }
+
+  fn sign_in(edit self, who: Who) {
+    @visits_begun += 1
+    @visits[who.person().name] = VisitId(@visits_begun)
+  }
 
   fn hand_over(edit self, _who: Who) {}
 
@@ -64,7 +72,8 @@ Server is Subject {
     @state.floor = Floor.new()
     @state.floor.advance(saved_time)
     @roster = roster_with(places)
-    @visits.clear()
+    @visits_begun = 0
+    for who in Who.all { @sign_in(who) }
   }
 
   // On the real clock, a second passes without any change to the state.
@@ -73,7 +82,7 @@ Server is Subject {
       @real_time += 1
     } else {
       next = @state.floor.now + 1
-      expect @ask(:sam, "ADVANCE 1") == "OK {next}"
+      expect @change(:sam, VisitId(0), :advance(1)) == "OK {next}"
     }
   }
 }
@@ -93,6 +102,17 @@ test "the commands agree with the model in a busy workshop" (
   steps: List<Step>,
 ) {
   check_in_memory(clock, [Step.all_start(names_sue)] + steps)
+}
+
+// Random steps seldom have the same few people drop and return, so this tries every short run.
+test "the commands agree with the model whenever a pair hang up, return and send heartbeats" {
+  set_time_limit(120s)
+  choices = [Who.sam, :ann].flat_map(who => [Step.hang_up(who), :sign_in(who), :beat(who)])
+  steps = List.filled_by(4, _ => each(choices)).flat_map(step => [Step.tick, step])
+  check_in_memory(
+    :real,
+    [Step.start(:sam, false), :start(:ann, false), :start(:bob, false)] + steps,
+  )
 }
 
 test "the commands agree with the model when a busy workshop restarts" (

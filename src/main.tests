@@ -888,8 +888,9 @@ test "a heartbeat's credit is saved whole when its connection drops during a slo
 
 // ## The whole server against the model
 
-// Each person has one open connection, which is named for how many they've opened.
-type Clients { opened: Map<Who, Int> = Map() }
+// Each person has at most one open connection, which is named for how many they've opened. Tim is
+// only there to move the clock, since everyone else may have hung up.
+type Clients { opened: Map<Who, Int> = Map(), starts: Int = 0 }
 
 fn Clients.connection_of(self, who: Who) -> Text { "{who.name}/{@opened.get(who) else 0}" }
 
@@ -901,10 +902,9 @@ fn Clients.connect(edit self, who: Who) {
 Clients is Subject {
   fn ask(edit self, who: Who, request: Str) -> Text { send(@connection_of(who), request) }
 
-  fn reconnect(edit self, who: Who) {
-    close(@connection_of(who))
-    @connect(who)
-  }
+  fn hang_up(edit self, who: Who) { close(@connection_of(who)) }
+
+  fn sign_in(edit self, who: Who) { @connect(who) }
 
   fn hand_over(edit self, who: Who) {
     first = @connection_of(who)
@@ -917,7 +917,7 @@ Clients is Subject {
     @start_server(places)
   }
 
-  fn tick(edit self) { expect @ask(:sam, "ADVANCE 1").starts_with("OK ") }
+  fn tick(edit self) { expect send("tim/{@starts}", "ADVANCE 1").starts_with("OK ") }
 }
 
 fn Clients.start_server(edit self, places: Places) {
@@ -930,11 +930,13 @@ fn Clients.start_server(edit self, places: Places) {
           \{"name": "sam", "places": {places.sam}},
           \{"name": "sue", "places": {places.sue}}
         ],
-        "apprentices": ["ann", "bob", "cat", "dan"]
+        "apprentices": ["ann", "bob", "cat", "dan", "tim"]
       }
       """,
   )
-  start([tokens_for(Who.all.map(who => who.name))])
+  start([tokens_for(Who.all.map(who => who.name) + ["tim"])])
+  @starts += 1
+  sign_in(["tim/{@starts}"])
   for who in Who.all { @connect(who) }
 }
 

@@ -31,27 +31,36 @@ pub type Step =
   | start(Who, names_sue: Bool)
   | beat(Who)
   | stop(Who)
+  | hang_up(Who)     // Their only connection drops.
+  | sign_in(Who)     // They open one if they have none, as they also do to send a command.
   | reconnect(Who)   // Their only connection drops, and they open another.
   | hand_over(Who)   // They open a second connection, and close the first.
   | restart(Places)  // The workshop may have changed its roster.
   | tick
   | all_start(names_sue: Bool)   // This fills the workshop, as after a restart.
-  | tick_and_beat(silent: Who?)  // This keeps sessions alive, so that long runs are worth making.
+  | tick_and_beat(silent: Who?)  // Those who are connected beat, so long runs are worth making.
 
 // ## The model
 
-data ModelSession { who: Who, supervisor: Who, last_beat: Int, has_dropped: Bool = false }
+data ModelSession { who: Who, supervisor: Who, last_beat: Int, is_interrupted: Bool = false }
 
 type Model {
   now: Int = 0,
   places: Places = first_places,
   past_places: List<Places> = [],      // for each second so far
+  away: Set<Who> = Set(),              // those who have no connection
   sessions: List<ModelSession> = [],   // in arrival order
   placed: List<(Who, Who, Int)> = [],  // an apprentice, their supervisor, and a second
   vouched: Set<(Who, Int)> = Set(),    // a person, and a second between two of their heartbeats
 }
 
 fn Model.find(self, who: Who) -> Size? { @sessions.find_where(session => session.who == who) }
+
+fn Model.connected(self) -> List<Who> { Who.all.filter(who => not @away.has(who)) }
+
+fn Model.is_interrupted(self, who: Who) -> Bool {
+  @sessions.any(session => session.who == who and session.is_interrupted)
+}
 
 fn Model.line_of(self, supervisor: Who) -> List<Who> {
   @sessions
@@ -63,6 +72,10 @@ fn Model.line_of(self, supervisor: Who) -> List<Who> {
 fn Model.covered_by(self, supervisor: Who) -> List<Who> {
   if @find(supervisor) is none { return [] }
   copy @line_of(supervisor).first_items(@places.of(supervisor))
+}
+
+fn Model.paused_under(self, supervisor: Who) -> List<Who> {
+  @covered_by(supervisor).filter(who => @is_interrupted(who) or @is_interrupted(supervisor))
 }
 
 fn Model.waiting_for(self, supervisor: Who) -> List<Who> {
@@ -80,21 +93,36 @@ fn Model.tick(edit self) {
   @now += 1
 }
 
+fn Model.hang_up(edit self, who: Who) {
+  @away.add(who)
+  if @find(who) is some(index) { @sessions[index].is_interrupted = true }
+}
+
+// Everyone signs in again.
 fn Model.restart(edit self, places: Places) {
+  @away.clear()
   @sessions.clear()
   @places = places
 }
 
+// What a heartbeat now would add to the end of its reply.
+fn Model.gap(self, who: Who) -> Text {
+  session = @sessions[@find(who) else return ""]
+  seconds = @now - session.last_beat
+  if session.is_interrupted and seconds > 0 { " gap={seconds}" } else { "" }
+}
+
 // These return the command's reply.
 fn Model.beat(edit self, who: Who) -> Text {
+  gap = @gap(who)
   edit session = @sessions[@find(who) else return "ERR no_session"]
-  if not session.has_dropped {
+  if not session.is_interrupted {
     for second in session.last_beat..@now { @vouched.add((who, second)) }
   }
 
   session.last_beat = @now
-  session.has_dropped = false
-  @status(who)
+  session.is_interrupted = false
+  @status(who) + gap
 }
 
 fn Model.start(edit self, who: Who, supervisor: Who) -> Text {
@@ -108,9 +136,10 @@ fn Model.start(edit self, who: Who, supervisor: Who) -> Text {
 
 fn Model.stop(edit self, who: Who) -> Text {
   if @find(who) is none { return "ERR no_session" }
+  gap = @gap(who)
   _ = @beat(who)
   @sessions.retain(session => session.who != who)
-  "OK off"
+  "OK off{gap}"
 }
 
 fn Model.credited(self) -> List<(Who, Who, Int)> {
@@ -122,11 +151,15 @@ fn Model.credited(self) -> List<(Who, Who, Int)> {
 // What STATUS should say.
 fn Model.status(self, who: Who) -> Text {
   supervisor = @sessions[@find(who) else return "OK off"].supervisor
+  paused = @paused_under(supervisor)
   if who == supervisor {
-    return "OK supervising earning={names(@covered_by(who))} waiting={names(@waiting_for(who))}"
+    earning = @covered_by(who).filter(each => not paused.has(each))
+    reply = "OK supervising earning={names(earning)} waiting={names(@waiting_for(who))}"
+    return if paused.is_empty() { reply } else { "{reply} paused={names(paused)}" }
   }
 
   if @find(supervisor) is none { return "OK unsupervised {supervisor.name}" }
+  if paused.has(who) { return "OK paused {supervisor.name}" }
   ahead = @waiting_for(supervisor).find(who) else return "OK earning {supervisor.name}"
   "OK waiting {supervisor.name} {ahead + 1}"
 }
@@ -147,11 +180,10 @@ fn Model.log(self, who: Who) -> Text {
   "OK {lines.size}{lines.join("")}"
 }
 
-// What TOTAL should say.
+// What TOTAL should say. Time is pending if heartbeats from all who are connected would credit it.
 fn Model.total(self, who: Who) -> Text {
   var hopeful = copy self
-  for edit session in hopeful.sessions { session.has_dropped = false }
-  for other in Who.all { _ = hopeful.beat(other) }
+  for other in @connected() { _ = hopeful.beat(other) }
 
   own = @credited().filter(each => each.0 == who or each.1 == who)
   pending = hopeful.credited().count(each => each.0 == who or each.1 == who) - own.size
@@ -168,13 +200,18 @@ fn Model.total(self, who: Who) -> Text {
 
 pub trait Subject {
   ask(edit self, who: Who, request: Str) -> Text
-  reconnect(edit self, who: Who)
+  hang_up(edit self, who: Who)
+  sign_in(edit self, who: Who)
   hand_over(edit self, who: Who)
   restart(edit self, places: Places)
   tick(edit self)
 }
 
 fn take_step<S: Subject>(edit server: S, edit model: Model, step: Step) {
+  if step is :start(who, _) | :beat(who) | :stop(who) | :hand_over(who) {
+    take_step(edit server, edit model, :sign_in(who))
+  }
+
   match step {
     :start(who, names_sue) => {
       supervisor: Who = if who.role is :supervisor { who } else if names_sue { :sue } else { :sam }
@@ -183,9 +220,16 @@ fn take_step<S: Subject>(edit server: S, edit model: Model, step: Step) {
     }
     :beat(who) => expect server.ask(who, "BEAT") == model.beat(who)
     :stop(who) => expect server.ask(who, "STOP") == model.stop(who)
-    :reconnect(who) => {
-      server.reconnect(who)
-      if model.find(who) is some(index) { model.sessions[index].has_dropped = true }
+    :hang_up(who) => if not model.away.has(who) {
+      server.hang_up(who)
+      model.hang_up(who)
+    }
+    :sign_in(who) => if model.away.has(who) {
+      server.sign_in(who)
+      model.away.swap_remove(who)
+    }
+    :reconnect(who) => for half in [Step.hang_up(who), :sign_in(who)] {
+      take_step(edit server, edit model, half)
     }
     :hand_over(who) => server.hand_over(who)
     :restart(places) => {
@@ -201,7 +245,7 @@ fn take_step<S: Subject>(edit server: S, edit model: Model, step: Step) {
     }
     :tick_and_beat(silent) => {
       take_step(edit server, edit model, :tick)
-      for who in Who.all {
+      for who in model.connected() {
         if silent != who { take_step(edit server, edit model, :beat(who)) }
       }
     }
@@ -225,17 +269,55 @@ fn logged_seconds<S: Subject>(edit server: S) -> List<(Who, Who, Int)> {
 
 fn number(word: Str) -> Int { word.to_int() else panic("{word} isn't a number") }
 
+// The credited and the pending seconds in someone's TOTAL.
+fn hours_of<S: Subject>(edit server: S, who: Who) -> (Int, Int) {
+  total = server.ask(who, "TOTAL")
+  ["OK", credited, pending, ..] = total.words().list() else panic("{total} isn't a total")
+  (number(credited), number(pending))
+}
+
+// The harm, checked on the replies alone: nobody is promised time that they then don't get.
+fn check_promises_are_kept<S: Subject>(edit server: S, edit model: Model) {
+  var promised = List<(Who, Int)>()
+  for who in model.connected() {
+    (credited, pending) = hours_of(edit server, who)
+    promised.push((who, credited + pending))
+  }
+
+  for who in model.connected() { take_step(edit server, edit model, :beat(who)) }
+  for (who, seconds) in promised { expect hours_of(edit server, who) == (seconds, 0) }
+
+  // Whoever is now told that they're earning gains the next second.
+  var earners = List<(Who, Int)>()
+  for (who, seconds) in promised {
+    if server.ask(who, "STATUS").starts_with("OK earning ") { earners.push((who, seconds)) }
+  }
+
+  take_step(edit server, edit model, :tick_and_beat(none))
+  for (who, seconds) in earners { expect hours_of(edit server, who).0 == seconds + 1 }
+}
+
 // The server has to be new, with `first_places` and `timeout` in its roster.
 pub fn check_steps<S: Subject>(edit server: S, steps: [Step]) {
   var model = Model {}
   for step in steps {
     take_step(edit server, edit model, step)
-    for who in Who.all {
+    for who in model.connected() {
       expect server.ask(who, "STATUS") == model.status(who)
       expect server.ask(who, "TOTAL") == model.total(who)
     }
+
+    // A supervisor can still ask about an apprentice who has no connection.
+    reader = model.connected().filter(who => who.role is :supervisor).first() else continue
+    for who in model.away {
+      if who.role is :apprentice {
+        expect server.ask(reader, "TOTAL {who.name}") == model.total(who)
+      }
+    }
   }
 
+  check_promises_are_kept(edit server, edit model)
+  for who in Who.all { take_step(edit server, edit model, :sign_in(who)) }
   for who in Who.all { expect server.ask(who, "LOG {who.name}") == model.log(who) }
   credited = logged_seconds(edit server)
   expect Set.of(credited) == Set.of(model.credited())
