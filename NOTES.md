@@ -4,15 +4,9 @@
 1. **When does a silent apprentice's place open?** Their session is cut back to their last heartbeat,
    but the server only learns that once the timeout has run out. The next in line earns from the end
    of the timeout, and not from that last heartbeat, since until then they were told to wait.
-2. **Does a dropped connection end a session?** Here it doesn't: someone who is back within the
-   timeout keeps their place in line. But the spec credits time only while both are connected, so
-   the time from their last heartbeat before the drop to their first one after it isn't credited.
-   Until they're back or time out, STATUS still says `earning`, and TOTAL shows that time as
-   pending. So a client that reconnects for every heartbeat holds a place and earns nothing. Ending
-   the session at the drop would free the place, but send anyone with a flaky network to the back.
-3. **Who may see whose hours?** An apprentice sees their own, and a supervisor sees any
+2. **Who may see whose hours?** An apprentice sees their own, and a supervisor sees any
    apprentice's.
-4. **Should the server's own delays count against people?** Here they do: if the disk stalls for
+3. **Should the server's own delays count against people?** Here they do: if the disk stalls for
    longer than the timeout, sessions end and the lines form afresh. Leaving such time out would keep
    everyone's place, but the timeout would no longer be in real seconds.
 
@@ -26,6 +20,10 @@
 5. Hours that I've been credited are never lost or changed, and they name who supervised them.
 6. Nobody can act in my name without my token.
 7. No reply tells another apprentice anything about my hours.
+8. I'm never told that I'm earning, and my supervisor is never told so, while either of our sessions
+   is interrupted.
+9. All the time that's shown as pending can still be credited: it would be, if those who are
+   connected sent a heartbeat now.
 
 ## Other rules
 - Time is counted in whole seconds. A heartbeat that comes exactly at the timeout is in time.
@@ -35,6 +33,10 @@
 - An apprentice may start before their supervisor does. The line keeps its order while the
   supervisor is away, as long as the apprentices keep up their heartbeats.
 - An apprentice who stops or times out, and starts again, joins the end of the line.
+- A drop doesn't end a session or cost a place, even if its owner reconnects for every heartbeat and
+  so never earns. It counts from when the server notices it.
+- The reply to START, BEAT or STOP shows the line as that command left it, but who is connected once
+  it has been saved. A command that's refused doesn't end an interruption.
 - A dropped connection costs nothing if the same person has another one signed in. That includes one
   that they open before the server notices the drop, which a dead network or a slow disk can delay.
 - TOTAL and LOG with a name are always about hours as an apprentice, even if it's a supervisor's.

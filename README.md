@@ -7,6 +7,9 @@ A heartbeat vouches for the time since its sender's previous one. Time in which 
 place is *pending* until both they and their supervisor have vouched for it. Then it's *credited*,
 and saved for good. If someone's heartbeats stop, the pending time after their last one is dropped.
 
+**If you write a client, keep its connection open.** Time across a dropped connection is never
+credited, so a client that reconnects for each heartbeat holds a place and earns nothing.
+
 ## Running it
 Build it with `stet release`. Then write the roster, in which `places` is how many apprentices a
 supervisor may oversee at once, and give each person a secret token:
@@ -65,7 +68,18 @@ times. A session belongs to a person, and all of their connections share it.
 | `ADVANCE seconds` | `OK time` | Moves the test clock, which starts at 0 and otherwise stands still. |
 
 A status is `OK off`, `OK earning sam`, `OK waiting sam 1` (first of those who wait),
-`OK unsupervised sam` (Sam has no session) or `OK supervising earning=ann waiting=bob,cat`.
+`OK paused sam`, `OK unsupervised sam` (Sam has no session) or
+`OK supervising earning=ann waiting=bob,cat`.
+
+A session is *interrupted* from when its owner's last signed-in connection ends until their next
+heartbeat, or until it times out. Signing in again isn't enough to end that.
+- An apprentice who has a place is *paused* while their session or their supervisor's is
+  interrupted. A supervisor's status then lists them in a last field, in line order, as in
+  `OK supervising earning=cat waiting=bob paused=ann,dan`.
+- The START, BEAT or STOP that ends an interruption adds ` gap=N` at the very end of its reply,
+  unless N is 0. N is the seconds since its sender's previous heartbeat, which it doesn't vouch for.
+- Pending time leaves out whatever comes after an interrupted session's last heartbeat. The time
+  before that stays pending while the other person can still vouch for it.
 
 | Reason | |
 |-|-|

@@ -10,7 +10,7 @@
 part bench_terms
 
 import ./credit { Credit }
-import ./presence { VisitId }
+import ./presence { Connected, VisitId }
 import ./rejection { Rejection }
 import ./units { Name, Second, Timeout }
 
@@ -18,11 +18,19 @@ pub type Member = supervisor | apprentice(Name)
 
 pub data Session { last_beat: Second, visit: VisitId }
 
+// Whether its owner's last connection has ended since their last heartbeat.
+fn Session.is_interrupted(self, owner: Name, connected: Connected) -> Bool {
+  connected.get(owner)?.id != @visit
+}
+
 // `covered_from` is where the apprentice's pending time begins. It's none unless they have a place
 // and the supervisor is on duty.
 pub data Apprentice { name: Name, session: Session, covered_from: Second? }
 
 pub fn Apprentice.is_covered(self) -> Bool { @covered_from is not none }
+
+// An apprentice who has a place is paused while their session or the supervisor's is interrupted.
+pub type Standing = earning | paused | waiting | unsupervised
 
 // Time that one person vouched for before being cut back, and that the other has yet to.
 data HalfSigned { credit: Credit, awaits: Member }
@@ -142,10 +150,52 @@ pub fn Bench.session_of(self, member: Member) -> Session? {
   }
 }
 
-// Covered time that still needs a heartbeat from one or both people.
-pub fn Bench.pending(self) -> List<Credit> {
-  @half_signed.map(each => each.credit)
-    + @line.filter_map(each => each.covered_until(@supervisor, @now))
+pub fn Bench.standing_at(self, position: Size, connected: Connected) -> Standing {
+  apprentice = @line[position]
+  duty = @duty else return :unsupervised
+  if not apprentice.is_covered() { return :waiting }
+  is_paused = duty.is_interrupted(@supervisor, connected)
+    or apprentice.session.is_interrupted(apprentice.name, connected)
+  if is_paused { :paused } else { :earning }
+}
+
+// The seconds since the member's last heartbeat that one in this visit wouldn't vouch for.
+pub fn Bench.gap_of(self, member: Member, visit: VisitId) -> Int {
+  if @session_of(member) is some(last) and last.visit != visit { @now - last.last_beat } else { 0 }
+}
+
+// Covered time that still needs a heartbeat from one or both people, and can still get it. An
+// interrupted session will never vouch for the time after its last heartbeat.
+pub fn Bench.pending(self, connected: Connected) -> List<Credit> {
+  @pending_half_signed(connected) + @pending_covered(connected)
+}
+
+fn Bench.pending_half_signed(self, connected: Connected) -> List<Credit> {
+  if @half_signed.is_empty() { return [] }
+  interrupted = Set.of(
+    @line.filter(each => each.session.is_interrupted(each.name, connected)).map(each => each.name)
+  )
+
+  @half_signed
+    .filter(each => match each.awaits {
+      :supervisor => @duty is some(duty) and not duty.is_interrupted(@supervisor, connected)
+      :apprentice(name) => not interrupted.has(name)
+    })
+    .map(each => each.credit)
+}
+
+fn Bench.pending_covered(self, connected: Connected) -> List<Credit> {
+  duty = @duty else return []
+  supervised_until = @can_vouch_until(duty, @supervisor, connected)
+  @line.filter_map(each => {
+    if not each.is_covered() { return none }
+    until = min(supervised_until, @can_vouch_until(each.session, each.name, connected))
+    each.covered_until(@supervisor, until)
+  })
+}
+
+fn Bench.can_vouch_until(self, session: Session, owner: Name, connected: Connected) -> Second {
+  if session.is_interrupted(owner, connected) { session.last_beat } else { @now }
 }
 
 // The part of the apprentice's pending time that comes before `until`.

@@ -1,8 +1,14 @@
+import ./presence { Visit }
+
 const sam = Member.supervisor
 const ann = Member.apprentice("ann")
 const bob = Member.apprentice("bob")
 const cat = Member.apprentice("cat")
 const first_visit = VisitId(1)
+
+// Nobody has hung up since they started.
+const all_connected: Connected =
+  Map.of_pairs(["sam", "ann"].map(name => (Name(name), Visit { id: first_visit, connections: 1 })))
 
 // Sam's bench has a timeout of 30 seconds, and these members start at time 0.
 fn bench_with(places: Size, members: [Member]) -> Bench {
@@ -89,7 +95,7 @@ test "time is credited once both have vouched for it" {
   expect bench.beat_at(10, [first]) == []
   expect bench.beat_at(15, [second]) == [("ann", 0, 10)]
   expect bench.beat_at(20, [second, second]) == []
-  expect spans(bench.pending()) == [("ann", 10, 20)]
+  expect spans(bench.pending(all_connected)) == [("ann", 10, 20)]
   expect bench.beat_at(25, [first]) == [("ann", 10, 20)]
 }
 
@@ -98,9 +104,9 @@ test "time after a last heartbeat is pending, and is dropped at the timeout" {
   var bench = bench_with(1, [sam, ann])
   expect bench.beat_at(10, [silent, other]) == [("ann", 0, 10)]
   expect bench.beat_at(40, [other]) == []
-  expect spans(bench.pending()) == [("ann", 10, 40)]
+  expect spans(bench.pending(all_connected)) == [("ann", 10, 40)]
   expect bench.beat_at(41, [other]) == []
-  expect bench.pending() == []
+  expect bench.pending(all_connected) == []
 
   bench.start(silent, first_visit)
   expect bench.beat_at(50, [silent, other]) == [("ann", 41, 50)]

@@ -1,6 +1,7 @@
 // The requests that write. Each edits a draft of the State, which is discarded if it's rejected.
+import ./bench { Bench }
 import ./floor { Floor }
-import ./presence { VisitId }
+import ./presence { Connected, VisitId }
 import ./protocol { Command }
 import ./queries
 import ./rejection { Rejection }
@@ -8,7 +9,18 @@ import ./roster { Person, Roster }
 import ./state { State }
 import ./units { Name, Second }
 
-// Returns the reply.
+// What a command did. `bench` is where its sender then had a session.
+pub type Outcome = heartbeat(bench: Bench?, gap: Int) | advanced(now: Second)
+
+// Someone may hang up while a command is being saved, so its reply is worded after that.
+pub fn Outcome.reply(self, sender: Person, connected: Connected) -> Text {
+  match self {
+    :heartbeat(bench, 0) => queries.status(bench, sender, connected)
+    :heartbeat(bench, gap) => "{queries.status(bench, sender, connected)} gap={gap}"
+    :advanced(now) => "OK {now}"
+  }
+}
+
 pub fn run(
   edit state: State,
   roster: Roster,
@@ -16,7 +28,7 @@ pub fn run(
   visit: VisitId,
   command: Command,
   now: Second,
-) -> Text {
+) -> Outcome {
   spec was_sound = (old state).is_valid() and (old state).floor.follows(roster)
   claim if succeeds and (old state).is_valid() {
     state.is_valid() and state.keeps_earlier_runs(old state)
@@ -43,19 +55,19 @@ pub fn run(
   claim before Floor.stop(_, person, sent_in) { person == sender and sent_in == visit }
 
   state.floor.advance(now)
-  credits = match command {
+  heartbeat = match command {
     :start(supervisor) => state.floor.start(roster, sender, visit, supervisor)
     :beat => state.floor.beat(sender, visit)
     :stop => state.floor.stop(sender, visit)
     :advance(seconds) => return advance_test_clock(edit state, seconds)
   }
 
-  state.ledger.record_all(credits)
-  queries.status(state.floor, sender)
+  state.ledger.record_all(heartbeat.credits)
+  :heartbeat(state.floor.bench_of(sender), heartbeat.gap)
 }
 
-fn advance_test_clock(edit state: State, seconds: Second) -> Text {
+fn advance_test_clock(edit state: State, seconds: Second) -> Outcome {
   if state.clock_kind != :test { fail Rejection.not_allowed }
   state.floor.advance(Second.of(state.floor.now + seconds) else fail Rejection.bad_arguments)
-  "OK {state.floor.now}"
+  :advanced(state.floor.now)
 }

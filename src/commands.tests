@@ -3,13 +3,14 @@
 import server/saved_state
 import ./floor { Floor }
 import ./model { Places, Step, Subject, Who, check_steps, first_places, some_work, timeout }
+import ./presence { Visit }
 import ./roster { RosterFile, Supervisor }
 import ./timekeeper { ClockKind }
 
 type Server {
   state: State,
   roster: Roster,
-  visits: Map<Name, VisitId> = Map(),  // of those who are connected
+  connected: Connected = Map(),
   visits_begun: Int = 0,
   real_time: Second = 0,  // This stays at 0 under the test clock.
 }
@@ -36,32 +37,32 @@ fn Server.new(clock: ClockKind) -> Server {
 // Runs a command as the store would.
 fn Server.change(edit self, who: Who, visit: VisitId, command: Command) -> Text {
   var draft = copy @state, tx = saved_state.fake_tx("", Moment.epoch())
-  reply = run(edit draft, @roster, who.person(), visit, command, @real_time)
+  outcome = run(edit draft, @roster, who.person(), visit, command, @real_time)
   saved_state.run_rules(@state, draft, edit tx)
   expect tx.broken_rule is none
   @state = draft
-  reply
+  outcome.reply(who.person(), @connected)
 }
 
 Server is Subject {
   fn ask(edit self, who: Who, request: Str) -> Text {
-    visit = @visits.get(who.person().name) else panic("{who} has no connection")
+    visit = @connected.get(who.person().name)?.id else panic("{who} has no connection")
     {
       match protocol.parse(request) {
         :hello(_) => panic("nobody signs in here")
         :command(command) => @change(who, visit, command)
-        :query(query) => queries.run(@state, @roster, who.person(), query, @real_time)
+        :query(query) => queries.run(@state, @roster, @connected, who.person(), query, @real_time)
       }
     } catch Rejection(reason) {
       "ERR {reason.name}"
     }
   }
 
-  fn hang_up(edit self, who: Who) { @visits.swap_remove(who.person().name) }
+  fn hang_up(edit self, who: Who) { @connected.swap_remove(who.person().name) }
 
   fn sign_in(edit self, who: Who) {
     @visits_begun += 1
-    @visits[who.person().name] = VisitId(@visits_begun)
+    @connected[who.person().name] = Visit { id: VisitId(@visits_begun), connections: 1 }
   }
 
   fn hand_over(edit self, _who: Who) {}

@@ -2,7 +2,7 @@
 import server/store
 import ./bench { Bench, Member }
 import ./credit { Credit, times_in }
-import ./presence { VisitId }
+import ./presence { Connected, VisitId }
 import ./rejection { Rejection }
 import ./roster { Person, Roster }
 import ./units { Name, Second }
@@ -51,14 +51,16 @@ pub fn Floor.bench_of(self, person: Person) -> Bench? {
   if bench.session_of(member_for(person)) is none { none } else { bench }
 }
 
-// A person's time that isn't credited yet. Some may be at benches that an apprentice has left.
-pub fn Floor.pending_for(self, person: Person) -> List<Credit> {
+// A person's time that can still be credited. Some may be at benches that an apprentice has left.
+pub fn Floor.pending_for(self, person: Person, connected: Connected) -> List<Credit> {
   match person.role {
-    :supervisor => @current_bench(person.name)?.pending() else []
+    :supervisor => @current_bench(person.name)?.pending(connected) else []
     :apprentice => @benches.all()
       .keys()
       .filter_map(supervisor => @current_bench(supervisor))
-      .flat_map(bench => bench.pending().filter(credit => credit.apprentice == person.name))
+      .flat_map(
+        bench => bench.pending(connected).filter(credit => credit.apprentice == person.name)
+      )
   }
 }
 
@@ -126,8 +128,11 @@ spec fn is_person(bench: Bench, member: Member, person: Person) -> Bool {
 }
 
 // ## Commands
-// Each counts as a heartbeat, and returns the time that it credits. It's only ever the person's own
-// heartbeat, in the visit that it was sent in, so nobody can countersign for someone else.
+// Each counts as a heartbeat. It's only ever the person's own heartbeat, in the visit that it was
+// sent in, so nobody can countersign for someone else.
+
+// The time that a heartbeat credits, and the seconds that it can't vouch for after an interruption.
+pub data Heartbeat { credits: List<Credit>, gap: Int }
 
 // An apprentice names a supervisor, and a supervisor names nobody.
 pub fn Floor.start(
@@ -136,8 +141,11 @@ pub fn Floor.start(
   person: Person,
   visit: VisitId,
   named: Name?,
-) -> List<Credit> {
-  claim if succeeds and (old self).is_valid() { @is_valid() and @has_credited(old self, result) }
+) -> Heartbeat {
+  claim if succeeds and (old self).is_valid() {
+    @is_valid() and @has_credited(old self, result.credits)
+  }
+
   claim if succeeds and (old self).is_valid() and (old self).follows(roster) { @follows(roster) }
   claim before Bench.beat(bench, member, sent_in) {
     sent_in == visit and if (old self).is_valid() { is_person(bench, member, person) }
@@ -162,29 +170,37 @@ pub fn Floor.start(
   @beat(person, visit)
 }
 
-pub fn Floor.beat(edit self, person: Person, visit: VisitId) -> List<Credit> {
-  claim if succeeds and (old self).is_valid() { @is_valid() and @has_credited(old self, result) }
+pub fn Floor.beat(edit self, person: Person, visit: VisitId) -> Heartbeat {
+  claim if succeeds and (old self).is_valid() {
+    @is_valid() and @has_credited(old self, result.credits)
+  }
+
   claim if succeeds and (old self).is_valid() { @keeps_settings(old self) }
   claim before Bench.beat(bench, member, sent_in) {
     sent_in == visit and if (old self).is_valid() { is_person(bench, member, person) }
   }
 
   var bench = @bench_of(person) else fail Rejection.no_session
+  gap = bench.gap_of(member_for(person), visit)
   credits = bench.beat(member_for(person), visit)
   @benches.put(bench.supervisor, bench)
-  credits
+  Heartbeat { credits, gap }
 }
 
-pub fn Floor.stop(edit self, person: Person, visit: VisitId) -> List<Credit> {
-  claim if succeeds and (old self).is_valid() { @is_valid() and @has_credited(old self, result) }
+pub fn Floor.stop(edit self, person: Person, visit: VisitId) -> Heartbeat {
+  claim if succeeds and (old self).is_valid() {
+    @is_valid() and @has_credited(old self, result.credits)
+  }
+
   claim if succeeds and (old self).is_valid() { @keeps_settings(old self) }
   claim before Bench.beat(bench, member, sent_in) {
     sent_in == visit and if (old self).is_valid() { is_person(bench, member, person) }
   }
 
   var bench = @bench_of(person) else fail Rejection.no_session
+  gap = bench.gap_of(member_for(person), visit)
   credits = bench.beat(member_for(person), visit)
   bench.end(member_for(person))
   @benches.put(bench.supervisor, bench)
-  credits
+  Heartbeat { credits, gap }
 }

@@ -1,9 +1,15 @@
+import ./presence { Visit }
 import ./roster { RosterFile, Supervisor }
 
 const sam = Person { name: "sam", role: :supervisor }
 const sue = Person { name: "sue", role: :supervisor }
 const ann = Person { name: "ann", role: :apprentice }
 const first_visit = VisitId(1)
+
+// Nobody has hung up since they started.
+const all_connected: Connected = Map.of_pairs(
+  ["sam", "sue", "ann"].map(name => (Name(name), Visit { id: first_visit, connections: 1 }))
+)
 
 fn sample_roster() -> Roster {
   Roster(RosterFile {
@@ -42,16 +48,16 @@ test "an apprentice can change supervisors only once their session has ended" {
 test "time with an earlier supervisor stays pending until that supervisor's next heartbeat" {
   var floor = sample_floor()
   floor.advance(10)
-  expect floor.stop(ann, first_visit) == []
-  expect floor.start(sample_roster(), ann, first_visit, "sue") == []
+  expect floor.stop(ann, first_visit).credits == []
+  expect floor.start(sample_roster(), ann, first_visit, "sue").credits == []
 
   floor.advance(15)
   with_sam = Credit { apprentice: "ann", supervisor: "sam", from: 0, until: 10 }
   with_sue = Credit { apprentice: "ann", supervisor: "sue", from: 10, until: 15 }
-  expect floor.pending_for(ann) == [with_sam, with_sue]
-  expect floor.pending_for(sue) == [with_sue]
-  expect floor.beat(sam, first_visit) == [with_sam]
-  expect floor.pending_for(ann) == [with_sue]
+  expect floor.pending_for(ann, all_connected) == [with_sam, with_sue]
+  expect floor.pending_for(sue, all_connected) == [with_sue]
+  expect floor.beat(sam, first_visit).credits == [with_sam]
+  expect floor.pending_for(ann, all_connected) == [with_sue]
 }
 
 test "time doesn't go back" {

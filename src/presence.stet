@@ -7,11 +7,14 @@ const max_connections = 64
 
 pub type VisitId = distinct Int
 
-pub shared port Presence = Visits { arrive, leave }
+pub shared port Presence = Visits { arrive, leave, connected }
 
-data Visit { id: VisitId, connections: Int }
+pub data Visit { id: VisitId, connections: Int }
 
-pub type Visits { current: Map<Name, Visit> = Map(), begun: Int = 0 }
+// Those who are connected at one moment.
+pub type Connected = Map<Name, Visit>
+
+pub type Visits { current: Frozen<Connected> = Frozen.of(Map()), begun: Int = 0 }
   // A visit is over once it has no connection.
   claim every _, visit in @current { visit.connections > 0 }
 
@@ -34,6 +37,9 @@ spec fn Visits.differs_only_for(self, was: Visits, name: Name) -> Bool {
 
 pub fn Visits.new() -> Visits { Visits {} }
 
+// This copies nothing. Don't keep it across a wait, when it would go out of date.
+fn Visits.connected(self) -> Frozen<Connected> { @current }
+
 // One signed-in connection. However that ends, even in a panic, this is dropped.
 pub unique type Attendance { name: Name, pub readonly visit: VisitId } cleanup Presence.leave(name)
 
@@ -55,10 +61,10 @@ fn Visits.arrive(edit self, name: Name) -> Attendance? {
     @visit_of(name) is some(id) and Int(id) > old @begun
   }
 
-  if @current.get(name)?.connections == max_connections { return none }
   if not @current.has(name) { @begun += 1 }
-  edit visit = @current.get_or_insert(name, Visit { id: VisitId(@begun), connections: 0 })
-  visit.connections += 1
+  visit = @current.get(name) else Visit { id: VisitId(@begun), connections: 0 }
+  if visit.connections == max_connections { return none }
+  @current.edit_value(all => all[name] = Visit { ..visit, connections: visit.connections + 1 })
   Attendance { name, visit: visit.id }
 }
 
@@ -67,7 +73,9 @@ fn Visits.leave(edit self, name: Name) {
   claim if @connections_of(name) > 0 { @visit_of(name) == (old self).visit_of(name) }
   claim @differs_only_for(old self, name)
 
-  edit visit = @current.get(name) else return
-  visit.connections -= 1
-  if visit.connections == 0 { @current.swap_remove(name) }
+  @current.edit_value(all => {
+    edit visit = all.get(name) else return
+    visit.connections -= 1
+    if visit.connections == 0 { all.swap_remove(name) }
+  })
 }

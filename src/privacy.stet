@@ -2,6 +2,7 @@
 // calls this code.
 import ./credit { Credit }
 import ./ledger { Ledger }
+import ./presence { Connected }
 import ./protocol { Query }
 import ./queries
 import ./rejection { Rejection }
@@ -11,8 +12,17 @@ import ./units { Name, Second }
 
 type Outcome = replied(Text) | refused(Rejection)
 
-fn outcome_of(state: State, roster: Roster, asker: Person, query: Query, now: Second) -> Outcome {
-  :replied(queries.run(state, roster, asker, query, now) catch reason { return :refused(reason) })
+fn outcome_of(
+  state: State,
+  roster: Roster,
+  connected: Connected,
+  asker: Person,
+  query: Query,
+  now: Second,
+) -> Outcome {
+  :replied(queries.run(state, roster, connected, asker, query, now) catch reason {
+    return :refused(reason)
+  })
 }
 
 // An apprentice's own totals, and the page of their own entries that a query asks for.
@@ -32,6 +42,7 @@ pub fn others_hours_change_no_reply(
   edit state: State,
   take other: Ledger,
   roster: Roster,
+  connected: Connected,
   asker: Person,
   query: Query,
   now: Second,
@@ -43,7 +54,7 @@ pub fn others_hours_change_no_reply(
     return true
   }
 
-  before = outcome_of(state, roster, asker, query, now)
+  before = outcome_of(state, roster, connected, asker, query, now)
   state.ledger = other
-  before == outcome_of(state, roster, asker, query, now)
+  before == outcome_of(state, roster, connected, asker, query, now)
 }

@@ -1,6 +1,8 @@
 // The requests that only read.
+import ./bench { Bench }
 import ./floor { Floor }
 import ./ledger { Ledger }
+import ./presence { Connected }
 import ./protocol { Query }
 import ./rejection { Rejection }
 import ./roster { Person, Roster }
@@ -10,17 +12,24 @@ import ./units { Name, Second }
 pub const max_log_entries = 1_000  // in one reply
 
 // Returns the reply.
-pub fn run(state: State, roster: Roster, asker: Person, query: Query, now: Second) -> Text {
+pub fn run(
+  state: State,
+  roster: Roster,
+  connected: Connected,
+  asker: Person,
+  query: Query,
+  now: Second,
+) -> Text {
   var floor = copy state.floor
 
   // allow(lost-edit): A query shows the timeouts that have run out, and saves nothing.
   floor.advance(now)
   match query {
-    :status => status(floor, asker)
-    :total(none) => total(floor, state.ledger, asker)
+    :status => status(floor.bench_of(asker), asker, connected)
+    :total(none) => total(floor, state.ledger, asker, connected)
     :total(some(apprentice)) => {
       check_may_read(state, roster, asker, apprentice)
-      total(floor, state.ledger, Person { name: apprentice, role: :apprentice })
+      total(floor, state.ledger, Person { name: apprentice, role: :apprentice }, connected)
     }
     :log(apprentice, from) => {
       check_may_read(state, roster, asker, apprentice)
@@ -30,31 +39,43 @@ pub fn run(state: State, roster: Roster, asker: Person, query: Query, now: Secon
   }
 }
 
-pub fn status(floor: Floor, person: Person) -> Text {
-  bench = floor.bench_of(person) else return "OK off"
+// `own_bench` is where the person has a session, if they do.
+pub fn status(own_bench: Bench?, person: Person, connected: Connected) -> Text {
+  bench = own_bench else return "OK off"
   match person.role {
     :supervisor => {
-      earning = bench.line.filter(each => each.is_covered()).map(each => each.name)
-      waiting = bench.line.filter(each => not each.is_covered()).map(each => each.name)
-      "OK supervising earning={earning.join(",")} waiting={waiting.join(",")}"
+      var earning = List<Name>(), waiting = List<Name>(), paused = List<Name>()
+      for position, each in bench.line {
+        match bench.standing_at(position, connected) {
+          :earning => earning.push(each.name)
+          :paused => paused.push(each.name)
+          :waiting | :unsupervised => waiting.push(each.name)
+        }
+      }
+
+      last_field = if paused.is_empty() { "" } else { " paused={paused.join(",")}" }
+      "OK supervising earning={earning.join(",")} waiting={waiting.join(",")}{last_field}"
     }
     :apprentice => {
       position = bench.position_of(person.name) else panic("they have a session at this bench")
-      if bench.duty is none { return "OK unsupervised {bench.supervisor}" }
-      if bench.line[position].is_covered() { return "OK earning {bench.supervisor}" }
-      "OK waiting {bench.supervisor} {position - bench.places + 1}"
+      match bench.standing_at(position, connected) {
+        :earning => "OK earning {bench.supervisor}"
+        :paused => "OK paused {bench.supervisor}"
+        :waiting => "OK waiting {bench.supervisor} {position - bench.places + 1}"
+        :unsupervised => "OK unsupervised {bench.supervisor}"
+      }
     }
   }
 }
 
-fn total(floor: Floor, ledger: Ledger, person: Person) -> Text {
+fn total(floor: Floor, ledger: Ledger, person: Person, connected: Connected) -> Text {
   shares = match person.role {
     :apprentice => ledger.earned_by(person.name)
     :supervisor => ledger.supervised_by(person.name)
   }
 
   credited = shares.sum(((_, seconds)) => seconds)
-  pending = floor.pending_for(person).sum(credit => credit.seconds())
+  pending = floor.pending_for(person, connected).sum(credit => credit.seconds())
   breakdown = shares.map(((name, seconds)) => " {name}={seconds}").join("")
   "OK {credited} {pending}{breakdown}"
 }

@@ -121,15 +121,22 @@ fn respond(
   arrival: Arrival,
 ) -> Text {
   claim before commands.run(_, _, sender, sent_in, _, _) { sender == person and sent_in == visit }
-  claim before queries.run(_, _, asker, _, _) { asker == person }
+  claim before queries.run(_, _, _, asker, _, _) { asker == person }
 
   match request {
     :hello(_) => fail Rejection.already_signed_in
     :command(_) if arrival.read_at - arrival.earliest > max_wait_seconds => fail Rejection.late
-    :command(command) => database.change(rules.no_caller(), (state, _) => {
-      commands.run(edit state, setup.roster, person, visit, command, arrival.read_at)
-    })
-    :query(query) => queries.run(database.state(), setup.roster, person, query, arrival.read_at)
+    :command(command) => {
+      outcome = database.change(rules.no_caller(), (state, _) => {
+        commands.run(edit state, setup.roster, person, visit, command, arrival.read_at)
+      })
+
+      outcome.reply(person, Presence.connected())
+    }
+    :query(query) => {
+      state = database.state()
+      queries.run(state, setup.roster, Presence.connected(), person, query, arrival.read_at)
+    }
   }
 }
 
