@@ -102,9 +102,16 @@ NOTES.md has the finer rules, and the questions that the spec left open.
 - The places are held by the first in line, and only while the supervisor has a session. A newcomer
   joins at the end, and nobody overtakes.
 - As time passes, exactly those sessions end that have been silent for longer than the timeout.
+- An apprentice is earning exactly when they have a place and neither their session nor their
+  supervisor's is interrupted, and only then does their status begin `OK earning`.
+- A second is pending, once, exactly when it isn't credited yet but would be due after a heartbeat
+  from everyone who's connected.
+- A gap is all of the time since a heartbeat that the next one doesn't vouch for.
 
-These are about the heartbeats that a line is given. That each command reaches the right line, with
-the right time, is only tested, and so is the moment at which a silent apprentice's place opens.
+These are about the heartbeats that a line is given, and who it's told is connected. That each
+request reaches the right line, with the right time and the latest connections, is only tested. So
+are the moment at which a silent apprentice's place opens, writing out a supervisor's lists and a
+gap, and adding up the pending time for TOTAL.
 
 **Proved, of the saved hours,** for every change (src/state.stet and src/commands.stet):
 - The ledger gains each second that a line credits, once, and nothing else.
@@ -135,8 +142,8 @@ Timing isn't covered, and a place in line does show how many are waiting ahead.
 - Credited time is never removed or changed, and the totals add up, as proved above.
 
 **Only tested,** besides those:
-- The replies, with their totals, pending time and places in line. They're compared with a
-  second-by-second model (src/model.tests), through reconnections, restarts and changes of roster.
+- The replies, with their totals, pending time, gaps and places in line. They're compared with a
+  second-by-second model (src/model.tests), through drops, restarts and changes of roster.
   That's done in memory on both clocks, and against the whole server on the test clock.
 - Keeping an apprentice to one supervisor at a time, reading the roster and the real clock, and the
   limits on lines, silence, guessing tokens and the server's connections in all.

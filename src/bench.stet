@@ -151,6 +151,18 @@ pub fn Bench.session_of(self, member: Member) -> Session? {
 }
 
 pub fn Bench.standing_at(self, position: Size, connected: Connected) -> Standing {
+  require position < @line.size
+  spec name = @line[position].name
+
+  // Someone is earning just when they have a place, and a heartbeat from each of the two would
+  // vouch for all the time since their last.
+  claim (result is :earning)
+    == (@placed().has(name)
+      and @is_unbroken(:apprentice(name), connected)
+      and @is_unbroken(:supervisor, connected))
+  claim (result is :earning | :paused) == @placed().has(name)
+  claim (result is :unsupervised) == (@duty is none)
+
   apprentice = @line[position]
   duty = @duty else return :unsupervised
   if not apprentice.is_covered() { return :waiting }
@@ -161,16 +173,36 @@ pub fn Bench.standing_at(self, position: Size, connected: Connected) -> Standing
 
 // The seconds since the member's last heartbeat that one in this visit wouldn't vouch for.
 pub fn Bench.gap_of(self, member: Member, visit: VisitId) -> Int {
+  claim if @session_of(member) is some(last) {
+    result + @vouched_by_beat(member, visit).sum(vouch => vouch.until - vouch.from)
+      == @now - last.last_beat
+  } else {
+    result == 0
+  }
+
   if @session_of(member) is some(last) and last.visit != visit { @now - last.last_beat } else { 0 }
 }
 
 // Covered time that still needs a heartbeat from one or both people, and can still get it. An
-// interrupted session will never vouch for the time after its last heartbeat.
+// interrupted session will never vouch for the time after its last heartbeat. See
+// `pending_is_exactly_what_would_be_credited`.
 pub fn Bench.pending(self, connected: Connected) -> List<Credit> {
   @pending_half_signed(connected) + @pending_covered(connected)
 }
 
 fn Bench.pending_half_signed(self, connected: Connected) -> List<Credit> {
+  claim every credit in result { @would_be_due(credit, connected) }
+  claim every half in @half_signed {
+    if @is_unbroken(half.awaits, connected) { result.has(half.credit) }
+  }
+
+  claim every name: Name {
+    every second: Int {
+      result.count(credit => credit.gives(second, name))
+        <= @half_signed.count(each => each.credit.gives(second, name))
+    }
+  }
+
   if @half_signed.is_empty() { return [] }
   interrupted = Set.of(
     @line.filter(each => each.session.is_interrupted(each.name, connected)).map(each => each.name)
@@ -185,13 +217,20 @@ fn Bench.pending_half_signed(self, connected: Connected) -> List<Credit> {
 }
 
 fn Bench.pending_covered(self, connected: Connected) -> List<Credit> {
+  claim @lists_pending_of(@line, result, connected)
+
   duty = @duty else return []
   supervised_until = @can_vouch_until(duty, @supervisor, connected)
-  @line.filter_map(each => {
-    if not each.is_covered() { return none }
+  var credits = List<Credit>()
+  for done, each in @line {
+    invariant @lists_pending_of(@line[..done], credits, connected)
+
+    if not each.is_covered() { continue }
     until = min(supervised_until, @can_vouch_until(each.session, each.name, connected))
-    each.covered_until(@supervisor, until)
-  })
+    credits.push(each.covered_until(@supervisor, until) else continue)
+  }
+
+  credits
 }
 
 fn Bench.can_vouch_until(self, session: Session, owner: Name, connected: Connected) -> Second {

@@ -16,6 +16,44 @@ spec fn Bench.vouched_by_beat(self, member: Member, visit: VisitId) -> [Vouch] {
   if last.visit == visit { [Vouch { member, from: last.last_beat, until: @now }] } else { [] }
 }
 
+// What the member would vouch for with a heartbeat now, which takes a connection.
+spec fn Bench.next_vouches(self, member: Member, connected: Connected) -> [Vouch] {
+  name = if member is :apprentice(apprentice) { apprentice } else { @supervisor }
+  if connected.get(name) is some(visit) { @vouched_by_beat(member, visit.id) } else { [] }
+}
+
+// The member has a session, and has been connected ever since its last heartbeat.
+spec fn Bench.is_unbroken(self, member: Member, connected: Connected) -> Bool {
+  @next_vouches(member, connected).size > 0
+}
+
+// The apprentice had a place for all of it, and both people have vouched for it or would now.
+spec fn Bench.would_be_due(self, credit: Credit, connected: Connected) -> Bool {
+  credit.supervisor == @supervisor
+    and @had_place(credit.apprentice, credit.from, credit.until)
+    and @would_vouch(:apprentice(credit.apprentice), credit.from, credit.until, connected)
+    and @would_vouch(:supervisor, credit.from, credit.until, connected)
+}
+
+spec fn Bench.would_earn(self, name: Name, second: Int, connected: Connected) -> Bool {
+  @had_place(name, second, second + 1)
+    and @would_vouch(:apprentice(name), second, second + 1, connected)
+    and @would_vouch(:supervisor, second, second + 1, connected)
+}
+
+spec fn Bench.would_vouch(
+  self,
+  member: Member,
+  from: Int,
+  until: Int,
+  connected: Connected,
+) -> Bool {
+  every second in from..until {
+    @has_vouched(member, second, second + 1)
+      or any vouch in @next_vouches(member, connected) { vouch.from <= second < vouch.until }
+  }
+}
+
 spec fn Bench.both_vouched(self, name: Name, from: Int, until: Int) -> Bool {
   @has_vouched(:apprentice(name), from, until) and @has_vouched(:supervisor, from, until)
 }
@@ -152,6 +190,37 @@ spec fn holds(apprentice: Apprentice, second: Int, to: Name?) -> Bool {
   apprentice.covered_from is some(from) and from <= second and (to is none or to == apprentice.name)
 }
 
+// The credits have each second that these apprentices hold and both people can vouch for, once.
+spec fn Bench.lists_pending_of(
+  self,
+  apprentices: [Apprentice],
+  credits: [Credit],
+  connected: Connected,
+) -> Bool {
+  every name: Name {
+    every second: Int {
+      credits.count(credit => credit.gives(second, name))
+        == @times_in_reach(apprentices, second, name, connected)
+    }
+  }
+}
+
+spec fn Bench.times_in_reach(
+  self,
+  apprentices: [Apprentice],
+  second: Int,
+  name: Name,
+  connected: Connected,
+) -> Int {
+  apprentices.count(each => holds(each, second, name) and @is_in_reach(each, second, connected))
+}
+
+spec fn Bench.is_in_reach(self, apprentice: Apprentice, second: Int, connected: Connected) -> Bool {
+  @duty is some(duty)
+    and second < @can_vouch_until(duty, @supervisor, connected)
+    and second < @can_vouch_until(apprentice.session, apprentice.name, connected)
+}
+
 spec fn Bench.names(self) -> [Name] { @line.map(apprentice => apprentice.name) }
 
 spec fn Bench.last_beats(self) -> [(Name, Second)] {
@@ -168,6 +237,107 @@ pub spec fn Bench.times_credited(self, second: Int, to: Name?) -> Int {
 // The apprentice had a place in this second, and both people have vouched for it.
 pub spec fn Bench.is_due(self, name: Name, second: Int) -> Bool {
   @had_place(name, second, second + 1) and @both_vouched(name, second, second + 1)
+}
+
+// A second is credited or pending, once, if it would be due after a heartbeat from everyone who's
+// connected. Any other second is neither.
+pub proof fn pending_is_exactly_what_would_be_credited(
+  bench: Bench,
+  connected: Connected,
+  name: Name,
+  second: Second,
+) {
+  require bench.is_fair()
+  claim bench.times_credited(second, name)
+      + bench.pending(connected).count(credit => credit.gives(second, name))
+    == if bench.would_earn(name, second, connected) { 1 } else { 0 }
+
+  prove bench.times_given(second, name) <= 1
+  prove if bench.would_earn(name, second, connected) { bench.may_earn(name, second) }
+  prove if bench.would_earn(name, second, connected) { bench.keeps(name, second) }
+  prove if bench.credited.any(credit => credit.gives(second, name)) {
+    bench.would_earn(name, second, connected)
+  }
+
+  half_signed_time_is_pending(bench, connected, name, second)
+  covered_time_is_pending(bench, connected, name, second)
+  halves = bench.pending_half_signed(connected)
+  covered = bench.pending_covered(connected)
+  prove bench.pending(connected) == halves + covered
+  count_join(halves, covered, credit => credit.gives(second, name))
+  prove halves.count(credit => credit.gives(second, name))
+    <= bench.half_signed.count(each => each.credit.gives(second, name))
+  count_range(halves, credit => credit.gives(second, name))
+  count_range(bench.credited, credit => credit.gives(second, name))
+}
+
+// Time that awaits an interrupted session comes after its last heartbeat, so it would never be due.
+proof fn half_signed_time_is_pending(
+  bench: Bench,
+  connected: Connected,
+  name: Name,
+  second: Second,
+) {
+  require bench.is_fair()
+  claim bench.pending_half_signed(connected).any(credit => credit.gives(second, name))
+    == (bench.half_signed.any(each => each.credit.gives(second, name))
+      and bench.would_earn(name, second, connected))
+
+  prove every half in bench.half_signed {
+    if half.credit.gives(second, name) and bench.would_earn(name, second, connected) {
+      bench.is_unbroken(half.awaits, connected)
+    }
+  } by {
+    prove if half.credit.gives(second, name) {
+      not bench.has_vouched(half.awaits, second, second + 1)
+    }
+  }
+}
+
+proof fn covered_time_is_pending(bench: Bench, connected: Connected, name: Name, second: Second) {
+  claim bench.pending_covered(connected).count(credit => credit.gives(second, name))
+    == if bench.would_earn(name, second, connected) {
+      bench.line.count(each => holds(each, second, name))
+    } else {
+      0
+    }
+
+  prove every position, each in bench.line {
+    if holds(each, second, name) {
+      bench.is_in_reach(each, second, connected) == bench.would_earn(name, second, connected)
+    }
+  } by {
+    reach_is_what_would_be_earned(bench, connected, position, second)
+  }
+
+  covered = bench.pending_covered(connected)
+  prove covered.count(credit => credit.gives(second, name))
+    == bench.times_in_reach(bench.line, second, name, connected)
+}
+
+// Both have vouched for covered time up to their last heartbeats, so it's due if the next ones
+// count.
+proof fn reach_is_what_would_be_earned(
+  bench: Bench,
+  connected: Connected,
+  position: Size,
+  second: Second,
+) {
+  require position < bench.line.size
+
+  spec each = bench.line[position]
+  claim if holds(each, second, each.name) {
+    bench.is_in_reach(each, second, connected) == bench.would_earn(each.name, second, connected)
+  }
+
+  prove bench.session_of(:apprentice(each.name)) == each.session
+  if not holds(each, second, each.name) { return }
+  duty = bench.duty else return
+  prove bench.had_place(each.name, second, second + 1) == (second < bench.now)
+  prove bench.would_vouch(:supervisor, second, second + 1, connected)
+    == (second < bench.can_vouch_until(duty, bench.supervisor, connected))
+  prove bench.would_vouch(:apprentice(each.name), second, second + 1, connected)
+    == (second < bench.can_vouch_until(each.session, each.name, connected))
 }
 
 // A second that's due has been credited once, and any other hasn't been.

@@ -41,6 +41,13 @@ pub fn run(
 
 // `own_bench` is where the person has a session, if they do.
 pub fn status(own_bench: Bench?, person: Person, connected: Connected) -> Text {
+  // An apprentice is told that they're earning just when the bench says so.
+  claim if person.role is :apprentice
+      and own_bench is some(at)
+      and at.position_of(person.name) is some(place) {
+    result.starts_with("OK earning") == (at.standing_at(place, connected) is :earning)
+  }
+
   bench = own_bench else return "OK off"
   match person.role {
     :supervisor => {
