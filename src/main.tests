@@ -147,6 +147,34 @@ test "an apprentice sees their own hours, and a supervisor sees anyone's" {
   })
 }
 
+test "a supervisor's name is refused where an apprentice's is meant, unless they once were one" {
+  with_server(() => {
+    begin_work()
+    sign_in(["sue"])
+    play("""
+      sam: TOTAL sam -> ERR not_an_apprentice
+      sam: LOG sam   -> ERR not_an_apprentice
+      sam: TOTAL     -> OK 10 0 ann=10
+      sue: TOTAL sam -> ERR not_an_apprentice
+      sue: LOG sam   -> ERR not_an_apprentice
+      ann: TOTAL sam -> ERR not_allowed
+      ann: LOG sam   -> ERR not_allowed
+      """)
+
+    promoted = roster_json.replace(`"ann", `, "").replace(`2}`, `2}, {"name": "ann", "places": 1}`)
+    write_file("roster.json", promoted)
+    start([])
+    sign_in(["sam/2", "ann/2"])
+    play("""
+      sam/2: TOTAL ann  -> OK 10 0 sam=10
+      ann/2: TOTAL ann  -> OK 10 0 sam=10
+      ann/2: TOTAL      -> OK 0 0
+      sam/2: LOG ann    -> OK 1 | 0 10 sam
+      sam/2: LOG ann 10 -> OK 0
+      """)
+  })
+}
+
 test "a roster or tokens that can't be right stop the server" {
   with_server(() => {
     send_sigterm()
