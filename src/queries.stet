@@ -20,6 +20,14 @@ pub fn run(
   query: Query,
   now: Second,
 ) -> Text {
+  // Hours are given by name just for those who are apprentices or have hours from when they were,
+  // and only to themselves or a supervisor.
+  claim if query is :total(some(name)) | :log(name, _) {
+    succeeds
+      == ((asker.role is :supervisor or asker.name == name)
+        and (roster.find(name)?.role is :apprentice or state.ledger.earned_by(name).size > 0))
+  }
+
   var floor = copy state.floor
 
   // allow(lost-edit): A query shows the timeouts that have run out, and saves nothing.
