@@ -39,7 +39,8 @@
   it has been saved. A command that's refused doesn't end an interruption.
 - A dropped connection costs nothing if the same person has another one signed in. That includes one
   that they open before the server notices the drop, which a dead network or a slow disk can delay.
-- TOTAL and LOG with a name are always about hours as an apprentice, even if it's a supervisor's.
+- TOTAL and LOG with a name are always about hours as an apprentice. So a supervisor who has some
+  from an earlier roster gets those by name, and the hours supervised from TOTAL alone.
 - A person may have 64 connections signed in, counting any that dropped unnoticed and haven't yet
   been closed for their silence. One more gets `too_many_connections`.
 - A restart ends every session at its last heartbeat, and the lines form afresh.

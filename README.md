@@ -86,6 +86,7 @@ heartbeat, or until it times out. Signing in again isn't enough to end that.
 | `no_session` | You never started, or you stopped or timed out. Send START. |
 | `stop_first` | You have a session with another supervisor. |
 | `not_allowed` | You asked for another apprentice's hours, or sent ADVANCE to the real clock. |
+| `not_an_apprentice` | TOTAL or LOG named a supervisor who has no hours as an apprentice. For the hours that you've supervised, send TOTAL with no name. |
 | `bad_arguments`, `already_signed_in`, `no_such_supervisor`, `no_such_person` | As they say. |
 | `late` | You sent this command without waiting for earlier replies, and those took over a second. It wasn't carried out, so send it again. |
 | `down` | The command may or may not have been saved. START, BEAT and STOP are safe to send again. |
@@ -135,6 +136,10 @@ lines, which is tested. They trust Stet's store, and say nothing of data that wa
 included, depends on the ledger only through their own totals and spans. That those lists, their
 pending time and their commands' replies are unaffected by other people's hours is only tested.
 Timing isn't covered, and a place in line does show how many are waiting ahead.
+
+**Proved, of TOTAL and LOG with a name** (src/queries.stet): they're answered exactly when the asker
+is that person or a supervisor, and that person is an apprentice or has hours as one. Which reason a
+refusal gives is only tested.
 
 **Checked on every change,** which isn't saved if it breaks one (src/ledger.stet):
 - No second counts twice for an apprentice, across all supervisors and restarts. Under one

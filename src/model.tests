@@ -168,6 +168,7 @@ fn names(people: [Who]) -> Text { people.map(who => who.name).join(",") }
 
 // What LOG should say. Each line is an unbroken run of seconds under one supervisor.
 fn Model.log(self, who: Who) -> Text {
+  if who.role is :supervisor { return "ERR not_an_apprentice" }
   own = @credited().filter(each => each.0 == who)
   var lines = List<Text>()
   for (_, supervisor, from) in own {
@@ -255,7 +256,7 @@ fn take_step<S: Subject>(edit server: S, edit model: Model, step: Step) {
 // Each second that LOG lists, as an apprentice, a supervisor and the second.
 fn logged_seconds<S: Subject>(edit server: S) -> List<(Who, Who, Int)> {
   var seconds = List<(Who, Who, Int)>()
-  for who in Who.all {
+  for who in Who.all.filter(each => each.role is :apprentice) {
     log = server.ask(who, "LOG {who.name}")
     for line in log.lines()[1..] {
       [from, until, name] = line.words().list() else panic("{line} isn't an entry")

@@ -100,8 +100,11 @@ fn listing(lines: [Text]) -> Text { "OK {lines.size}{lines.map(line => "\n{line}
 fn check_may_read(state: State, roster: Roster, asker: Person, apprentice: Name) {
   if asker.role is :apprentice and asker.name != apprentice { fail Rejection.not_allowed }
 
-  // Someone who has left the roster keeps their hours.
-  if roster.find(apprentice) is none and state.ledger.earned_by(apprentice).is_empty() {
-    fail Rejection.no_such_person
+  role = roster.find(apprentice)?.role
+  if role is :apprentice { return }
+
+  // Someone who has left the roster or become a supervisor keeps their hours.
+  if state.ledger.earned_by(apprentice).is_empty() {
+    fail if role is none { Rejection.no_such_person } else { Rejection.not_an_apprentice }
   }
 }

@@ -9,6 +9,7 @@ pub table Rejection  | ends_connection: Bool {
   already_signed_in  | false
   not_allowed        | false
   no_such_person     | false
+  not_an_apprentice  | false
   no_session         | false
   no_such_supervisor | false
   stop_first         | false
