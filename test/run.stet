@@ -1,6 +1,6 @@
-// Runs the built server on real sockets: a large workshop that's killed, a log of several pages,
-// the real clock, and a server that runs out of connections. Tests of behavior, races and failures
-// are in src/main.tests.
+// Runs the built server on real sockets: a large workshop that hangs up and is killed, a log of
+// several pages, the real clock, and a server that runs out of connections. Tests of behavior,
+// races and failures are in src/main.tests.
 //
 // This runs in an empty folder, with the program's path in PROGRAM and a free port in PORT.
 import exec
@@ -76,7 +76,7 @@ fn start_server(timeout: Int, options: [Text], max_files: Int? = none) -> exec.C
   server
 }
 
-// Everyone starts at once, and works for 100 seconds.
+// Everyone starts at once, and works for 100 seconds. Then the apprentices hang up.
 fn work_in_a_crowd() {
   var sam = Client("sam"), crowd = apprentices().map(name => Client(name))
   sam.check("START", "OK supervising ")
@@ -89,6 +89,23 @@ fn work_in_a_crowd() {
     sam.check("BEAT", "OK supervising ")
     for edit client in crowd { client.check_reply("OK ") }
   }
+
+  crowd.clear()
+  wait_until_all_are_paused(edit sam)
+}
+
+// The server may take a moment to notice that so many have hung up.
+fn wait_until_all_are_paused(edit sam: Client) {
+  for _ in 0..300 {
+    sam.send("STATUS")
+    if sam.receive().words().list() is ["OK", "supervising", "earning=", _, paused] {
+      if paused.split(',').count() == places { return }
+    }
+
+    _ = tasks.sleep(100ms)
+  }
+
+  panic("those who had a place weren't all paused")
 }
 
 // From time 100, an apprentice works every other second, 1,001 times.
