@@ -1,14 +1,7 @@
 # Notes
 
 ## Open questions
-1. **When does a silent apprentice's place open?** Their session is cut back to their last heartbeat,
-   but the server only learns that once the timeout has run out. The next in line earns from the end
-   of the timeout, and not from that last heartbeat, since until then they were told to wait.
-2. **Who may see whose hours?** An apprentice sees their own, and a supervisor sees any
-   apprentice's.
-3. **Should the server's own delays count against people?** Here they do: if the disk stalls for
-   longer than the timeout, sessions end and the lines form afresh. Leaving such time out would keep
-   everyone's place, but the timeout would no longer be in real seconds.
+None.
 
 ## Rules that must always hold
 1. I'm credited only for time that both my supervisor and I vouched for with a later heartbeat,
@@ -27,14 +20,19 @@
 
 ## Other rules
 - Time is counted in whole seconds. A heartbeat that comes exactly at the timeout is in time.
+- The timeout is in real seconds, even when the delay is the server's. So if the disk stalls for
+  longer than that, sessions end and the lines form afresh.
+- A silent apprentice's place opens when their timeout runs out. The next in line earns from then,
+  and not from the silent one's last heartbeat.
+- An apprentice may read their own hours, and any supervisor may read any apprentice's.
 - A heartbeat counts from when the server reads it. A command that queued behind others on its
   connection is refused as `late` if the server's time has moved on by more than a second since the
   first of them was read. Queries are never refused for that, and nor is anything on the test clock.
 - An apprentice may start before their supervisor does. The line keeps its order while the
   supervisor is away, as long as the apprentices keep up their heartbeats.
 - An apprentice who stops or times out, and starts again, joins the end of the line.
-- A drop doesn't end a session or cost a place, even if its owner reconnects for every heartbeat and
-  so never earns. It counts from when the server notices it.
+- A drop doesn't end a session or cost a place, but the time from the last heartbeat before it to
+  the first one after it is lost. It counts from when the server notices it.
 - The reply to START, BEAT or STOP shows the line as that command left it, but who is connected once
   it has been saved. A command that's refused doesn't end an interruption.
 - A dropped connection costs nothing if the same person has another one signed in. That includes one

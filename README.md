@@ -92,7 +92,7 @@ heartbeat, or until it times out. Signing in again isn't enough to end that.
 | `down` | The command may or may not have been saved. START, BEAT and STOP are safe to send again. |
 | `unknown_command`, `too_long`, `hello_first`, `bad_token`, `try_later`, `too_many_connections`, `full` | These close the connection, as does any error before you've signed in. |
 
-NOTES.md has the finer rules, and the questions that the spec left open.
+NOTES.md has the finer rules.
 
 ## What's proved, checked and tested
 **Proved, of each supervisor's line** (src/bench.stet):
