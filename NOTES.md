@@ -10,13 +10,17 @@ None.
 2. No second counts twice for me, however many connections or supervisors I use.
 3. A supervisor never covers more apprentices than permitted, at any moment.
 4. Nobody who arrived after me gets a place before me, and I earn nothing while I wait.
-5. Hours that I've been credited are never lost or changed, and they name who supervised them.
+5. Every second that I was ever credited is on my sheet exactly once, and names who supervised it.
+   It stops counting only if that supervisor strikes it, and I can read why.
 6. Nobody can act in my name without my token.
 7. No reply tells another apprentice anything about my hours.
 8. I'm never told that I'm earning, and my supervisor is never told so, while either of our sessions
    is interrupted.
 9. All the time that's shown as pending can still be credited: it would be, if those who are
    connected sent a heartbeat now.
+10. Once my supervisor has signed up to a time, my hours under them before it never change, up or
+    down.
+11. SHEET, REPORT, LOG and both people's TOTAL always agree on which seconds count.
 
 ## Other rules
 - Time is counted in whole seconds. A heartbeat that comes exactly at the timeout is in time.
@@ -39,6 +43,15 @@ None.
   that they open before the server notices the drop, which a dead network or a slow disk can delay.
 - TOTAL and LOG with a name are always about hours as an apprentice. So a supervisor who has some
   from an earlier roster gets those by name, and the hours supervised from TOTAL alone.
+- SIGN closes all the time before its `until` to that supervisor's strikes, even if it signs no
+  seconds. Neither a signature nor a strike can be undone.
+- STRIKE and SIGN go by the server's time, and by who is connected, when they're read. Time that an
+  interruption has lost isn't pending, so it doesn't hold them up.
+- REPORT adds up an apprentice's time under all supervisors, whoever asks.
+- A reason is trimmed of Unicode spaces too, and keeps the spaces inside it. A tab inside it is a
+  control character. A line that isn't UTF-8 is an `unknown_command`, even if it begins with STRIKE.
+- The clock's range is the years 1970 to 9999 in UTC. So `1970-01-01` is refused east of Greenwich,
+  and a local time may be in 1969 or on `10000-01-01`.
 - A person may have 64 connections signed in, counting any that dropped unnoticed and haven't yet
   been closed for their silence. One more gets `too_many_connections`.
 - A restart ends every session at its last heartbeat, and the lines form afresh.
