@@ -30,6 +30,10 @@ For real use, leave out `--test-clock`, and make each token with `openssl rand -
 are kept in the folder that `--data` names, or else in ./data. Connections aren't encrypted, so use a
 network that you trust, or a TLS proxy.
 
+The roster may also have `utc_offset_minutes`, a whole number from -720 to 840 that says how far
+local time is ahead of UTC. It defaults to 0. **There's no daylight saving:** the one offset applies
+to every date, so changing it also changes how earlier hours are shown.
+
 With three connections, such as from `nc 127.0.0.1 7000`:
 
 ```text

@@ -193,6 +193,23 @@ test "a roster or tokens that can't be right stop the server" {
   })
 }
 
+fn roster_with_offset(minutes: Str) -> Text {
+  roster_json.replace(`"apprentices"`, "\"utc_offset_minutes\": {minutes}, \"apprentices\"")
+}
+
+test "an offset that isn't a whole number from -720 to 840 stops the server" {
+  with_server(() => {
+    send_sigterm()
+    write_file(
+      "roster.json",
+      roster_with_offset(each("-721", "841", "1.5", `"60"`, "null", "true")),
+    )
+    result = run_command(test_clock)
+    expect result.exit_code == 2
+    expect result.stderr.contains("utc_offset_minutes")
+  })
+}
+
 // ## Sessions
 
 test "time that both vouch for is credited, with who supervised it" {

@@ -2,6 +2,7 @@
 import json { Json }
 import settings
 import server/config
+import ./local_time { UtcOffset }
 import ./units { Name, Timeout }
 
 pub type Role = apprentice | supervisor
@@ -16,9 +17,15 @@ pub data RosterFile is Json {
   heartbeat_timeout_seconds: Timeout,
   supervisors: List<Supervisor>,
   apprentices: List<Name>,
+  utc_offset_minutes: UtcOffset = 0,
 }
 
-pub type Roster { pub readonly timeout: Timeout, roles: Map<Name, Role>, places: Map<Name, Size> }
+pub type Roster {
+  pub readonly timeout: Timeout,
+  pub readonly utc_offset: UtcOffset,
+  roles: Map<Name, Role>,
+  places: Map<Name, Size>,
+}
 
 // Each person has one role, so nobody can supervise themselves.
 pub fn Roster.new(file: RosterFile) -> Roster fails settings.Invalid {
@@ -34,7 +41,12 @@ pub fn Roster.new(file: RosterFile) -> Roster fails settings.Invalid {
   }
 
   places = Map.of(file.supervisors, each => (each.name, each.places))
-  Roster { timeout: file.heartbeat_timeout_seconds, roles, places }
+  Roster {
+    timeout: file.heartbeat_timeout_seconds,
+    utc_offset: file.utc_offset_minutes,
+    roles,
+    places,
+  }
 }
 
 // A name that's only in one of the two is most likely a typing mistake, so it stops the server.
