@@ -48,7 +48,7 @@ Server is Subject {
   fn ask(edit self, who: Who, request: Str) -> Text {
     visit = @connected.get(who.person().name)?.id else panic("{who} has no connection")
     {
-      match protocol.parse(request) {
+      match protocol.parse(request, @roster.utc_offset) {
         :hello(_) => panic("nobody signs in here")
         :command(command) => @change(who, visit, command)
         :query(query) => queries.run(@state, @roster, @connected, who.person(), query, @real_time)
@@ -173,6 +173,7 @@ fn Server.answers_for_ann(edit self) -> List<Text> {
   var answers: List<Text> = [@ask(:ann, "STATUS"), @ask(:ann, "TOTAL")]
   for who in Who.all {
     for request in ["TOTAL", "LOG"] { answers.push(@ask(:ann, "{request} {who.name}")) }
+    answers.push(@ask(:ann, "SHEET {who.name} 0 2027-01-01"))
   }
 
   answers

@@ -1,10 +1,22 @@
-import ./units { Name, Second }
+import ./units { Name, Period, Second }
 
 // Time that an apprentice spent under a supervisor. It includes `from`, but not `until`.
 pub data Credit { apprentice: Name, supervisor: Name, from: Second, until: Second }
   where from < until
 
 pub fn Credit.seconds(self) -> Int { @until - @from }
+
+// The part of this that's in the period.
+pub fn Credit.within(self, period: Period) -> Credit? {
+  from = max(@from, period.from)
+  until = min(@until, period.until)
+  if from < until { Credit { ..self, from, until } } else { none }
+}
+
+// Whether this begins where an earlier credit of the apprentice's ends, under the same supervisor.
+pub fn Credit.carries_on(self, earlier: Credit) -> Bool {
+  earlier.until == @from and earlier.supervisor == @supervisor
+}
 
 pub spec fn Credit.includes(self, second: Int) -> Bool { @from <= second < @until }
 

@@ -1,9 +1,11 @@
 // The saved record of credited time. It holds only what both people have vouched for, so nothing
 // ever has to be taken out of it.
+part ledger_sheet
+
 import server/saved_state
 import server/store
 import ./credit { Credit, times_in }
-import ./units { Name, Second }
+import ./units { Name, Period, Second }
 
 data Total { seconds: Int }
 data TotalIndexes { supervisor: store.Index<Name> }
@@ -91,9 +93,7 @@ pub fn Ledger.record_all(edit self, credits: [Credit]) {
 fn Ledger.record(edit self, credit: Credit) {
   claim if (old self).is_valid() { @is_valid() and @has_gained(old self, [credit]) }
 
-  if @entry_before(credit.apprentice, credit.from) is some(earlier)
-      and earlier.until == credit.from
-      and earlier.supervisor == credit.supervisor {
+  if @entry_before(credit.apprentice, credit.from) is some(earlier) and credit.carries_on(earlier) {
     @entries.put((earlier.apprentice, earlier.from), Credit { ..earlier, until: credit.until })
   } else {
     @entries.insert((credit.apprentice, credit.from), credit)
@@ -135,6 +135,16 @@ pub fn Ledger.entries_from(self, apprentice: Name, time: Second, limit: Size) ->
   claim if @is_keyed_right() { result.all(entry => entry.apprentice == apprentice) }
 
   @entries.all().under(apprentice).from((apprentice, time)).limit(limit).values()
+}
+
+// An apprentice's entries that begin in the period, and the one before, which may reach into it.
+fn Ledger.entries_near(
+  self,
+  apprentice: Name,
+  period: Period,
+) -> store.Iter<(Name, Second), Credit> {
+  first = @entry_before(apprentice, period.from)?.from else period.from
+  @entries.all().under(apprentice).from((apprentice, first)).before((apprentice, period.until))
 }
 
 // ## Rules

@@ -61,9 +61,10 @@ fn sign_in(connections: [Str]) {
 }
 
 // Plays a transcript. Each line is a connection, a request and, after `->`, its reply, whose own
-// lines are separated by ` | `.
+// lines are separated by ` | `. A long reply may go on below, indented by two spaces.
 fn play(transcript: Str) {
-  for line in transcript.lines() {
+  unfolded = transcript.replace("\n  | ", " | ")
+  for line in unfolded.lines() {
     if line.is_blank() { continue }
     (connection, some(exchange)) = line.cut(':') else panic("{line} has no connection")
     (request, some(reply)) = exchange.cut_text("->") else panic("{line} has no reply")
@@ -688,6 +689,78 @@ test "a heartbeat that's refused doesn't end an interruption" {
     expect send("ann", "START sue") == "ERR stop_first"
     expect send("ann", "STATUS") == "OK paused sam"
     expect send("ann", "BEAT") == "OK earning sam gap=5"
+  })
+}
+
+// ## Timesheets
+
+// Kills the server, and starts it with a timeout of over a day. Everyone signs in.
+fn restart_with(apprentices: [Str], utc_offset: Int = 0) {
+  names = ["sam", "sue"] + apprentices
+  write_file(
+    "roster.json",
+    """
+      \{
+        "heartbeat_timeout_seconds": 100000,
+        "utc_offset_minutes": {utc_offset},
+        "supervisors": [\{"name": "sam", "places": 1}, \{"name": "sue", "places": 1}],
+        "apprentices": [{apprentices.map(name => "\"{name}\"").join(", ")}]
+      }
+      """,
+  )
+  power_loss()
+  start([tokens_for(names)])
+  for name in names { close(name) }
+  sign_in(names)
+}
+
+// Ann has been credited under Sam for the 24 hours from 2027-01-04T08:00:00, while Bob waited.
+fn with_a_day_credited(scenario: fn()) {
+  with_server(() => {
+    sign_in(["sam", "sue", "ann", "bob"])
+    restart_with(["bob", "ann"])
+    play("""
+      sam: ADVANCE 1799049600 -> OK 1799049600
+      sam: START              -> OK supervising earning= waiting=
+      ann: START sam          -> OK earning sam
+      bob: START sam          -> OK waiting sam 1
+      sam: ADVANCE 86400      -> OK 1799136000
+      sam: BEAT               -> OK supervising earning=ann waiting=bob
+      ann: BEAT               -> OK earning sam
+      bob: BEAT               -> OK waiting sam 1
+      """)
+    scenario()
+  })
+}
+
+test "a sheet shows credited time, cut to the period, to whoever may read the log" {
+  with_a_day_credited(() => {
+    play("""
+      ann: ADVANCE 20                      -> OK 1799136020
+      ann: SHEET ann 2027-01-05 2027-01-06 -> OK 1
+        | 2027-01-05T00:00:00 2027-01-05T08:00:00 sam unsigned
+      sue: SHEET ann 1799049601 2027-01-04T09:00:00 -> OK 1
+        | 2027-01-04T08:00:01 2027-01-04T09:00:00 sam unsigned
+      ann: SHEET ann 2027-01-05 2027-01-05 -> OK 0
+      ann: SHEET ann 0 1799049600          -> OK 0
+      ann: SHEET ann 1799136000 2028-01-01 -> OK 0
+      bob: SHEET ann 2027-01-05 2027-01-04 -> ERR bad_arguments
+      bob: SHEET ann 2027-01-04            -> ERR bad_arguments
+      bob: SHEET ann 2027-01-04 2027-01-05 -> ERR not_allowed
+      bob: SHEET zed 2027-01-04 2027-01-05 -> ERR not_allowed
+      sam: SHEET zed 2027-01-04 2027-01-05 -> ERR no_such_person
+      sam: SHEET sue 2027-01-04 2027-01-05 -> ERR not_an_apprentice
+      """)
+  })
+}
+
+test "a sheet's dates are local" {
+  with_a_day_credited(() => {
+    (offset, from) = each((-720, "00:00:00"), (330, "13:30:00"), (840, "22:00:00"))
+    restart_with(["ann", "bob"], offset)
+    until = if offset == -720 { "2027-01-04T20:00:00" } else { "2027-01-05T00:00:00" }
+    expect send("ann", "SHEET ann 2027-01-04 2027-01-05")
+      == "OK 1\n2027-01-04T{from} {until} sam unsigned"
   })
 }
 

@@ -1,14 +1,14 @@
 // Proves that an apprentice's queries give away nothing of anyone else's credited hours. Nothing
 // calls this code.
 import ./credit { Credit }
-import ./ledger { Ledger }
+import ./ledger { Ledger, SheetLine }
 import ./presence { Connected }
 import ./protocol { Query }
 import ./queries
 import ./rejection { Rejection }
 import ./roster { Person, Roster }
 import ./state { State }
-import ./units { Name, Second }
+import ./units { Name, Period, Second }
 
 type Outcome = replied(Text) | refused(Rejection)
 
@@ -25,14 +25,16 @@ fn outcome_of(
   })
 }
 
-// An apprentice's own totals, and the page of their own entries that a query asks for.
-data OwnHours { totals: List<(Name, Int)>, entries: List<Credit> }
+// An apprentice's own totals, and the part of their own hours that a query asks for.
+data OwnHours { totals: List<(Name, Int)>, entries: List<Credit>, sheet: List<SheetLine> }
 
 fn own_hours(ledger: Ledger, apprentice: Name, query: Query) -> OwnHours {
   from: Second = if query is :log(_, time) { time } else { 0 }
+  period = if query is :sheet(_, asked) { asked } else { Period { from: 0, until: 0 } }
   OwnHours {
     totals: ledger.earned_by(apprentice),
     entries: ledger.entries_from(apprentice, from, queries.max_log_entries),
+    sheet: ledger.sheet(apprentice, period, queries.max_sheet_lines),
   }
 }
 

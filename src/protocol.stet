@@ -1,14 +1,19 @@
 // Parses a line into a request. README.md lists the commands.
+import ./local_time { UtcOffset }
 import ./rejection { Rejection }
-import ./units { Name, Second }
+import ./units { Name, Period, Second }
 
 pub type Request = hello(token: Text) | command(Command) | query(Query)
 
 pub type Command = start(supervisor: Name?) | beat | stop | advance(seconds: Second)
 
-pub type Query = status | total(apprentice: Name?) | log(apprentice: Name, from: Second)
+pub type Query =
+  | status
+  | total(apprentice: Name?)
+  | log(apprentice: Name, from: Second)
+  | sheet(apprentice: Name, period: Period)
 
-pub fn parse(line: [u8]) -> Request {
+pub fn parse(line: [u8], offset: UtcOffset) -> Request {
   text = line.utf8() else fail Rejection.unknown_command
   match text.words().list() {
     ["HELLO", _, ..] => :hello(text.trim().trim_prefix("HELLO").trim())  // A token may have spaces.
@@ -22,7 +27,9 @@ pub fn parse(line: [u8]) -> Request {
     ["TOTAL", apprentice] => :query(:total(parse_name(apprentice)))
     ["LOG", apprentice] => :query(:log(parse_name(apprentice), 0))
     ["LOG", apprentice, from] => :query(:log(parse_name(apprentice), parse_seconds(from)))
-    ["HELLO" | "START" | "BEAT" | "STOP" | "ADVANCE" | "STATUS" | "TOTAL" | "LOG", ..] =>
+    ["SHEET", apprentice, from, until] =>
+      :query(:sheet(parse_name(apprentice), parse_period(from, until, offset)))
+    ["HELLO" | "START" | "BEAT" | "STOP" | "ADVANCE" | "STATUS" | "TOTAL" | "LOG" | "SHEET", ..] =>
       fail Rejection.bad_arguments
     else => fail Rejection.unknown_command
   }
@@ -33,4 +40,14 @@ fn parse_name(word: Str) -> Name { Name.of(word) else fail Rejection.bad_argumen
 fn parse_seconds(word: Str) -> Second {
   number = word.parse_digits(10) else fail Rejection.bad_arguments
   Second.of(number) else fail Rejection.bad_arguments
+}
+
+fn parse_time(word: Str, offset: UtcOffset) -> Second {
+  local_time.parse(word, offset) else fail Rejection.bad_arguments
+}
+
+fn parse_period(first: Str, second: Str, offset: UtcOffset) -> Period {
+  (from, until) = (parse_time(first, offset), parse_time(second, offset))
+  if from > until { fail Rejection.bad_arguments }
+  Period { from, until }
 }

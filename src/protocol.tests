@@ -4,5 +4,5 @@ test "any token that someone can be given comes through HELLO unchanged" (words:
   if token.is_empty() { return }
 
   padding = each("", " ")
-  expect parse("{padding}HELLO {padding}{token}{padding}") == :hello(token)
+  expect parse("{padding}HELLO {padding}{token}{padding}", 0) == :hello(token)
 }

@@ -1,7 +1,8 @@
 // The requests that only read.
 import ./bench { Bench }
 import ./floor { Floor }
-import ./ledger { Ledger }
+import ./ledger { Ledger, SheetLine }
+import ./local_time { UtcOffset }
 import ./presence { Connected }
 import ./protocol { Query }
 import ./rejection { Rejection }
@@ -10,6 +11,7 @@ import ./state { State }
 import ./units { Name, Second }
 
 pub const max_log_entries = 1_000  // in one reply
+pub const max_sheet_lines = 1_000
 
 // Returns the reply.
 pub fn run(
@@ -22,7 +24,7 @@ pub fn run(
 ) -> Text {
   // Hours are given by name just for those who are apprentices or have hours from when they were,
   // and only to themselves or a supervisor.
-  claim if query is :total(some(name)) | :log(name, _) {
+  claim if query is :total(some(name)) | :log(name, _) | :sheet(name, _) {
     succeeds
       == ((asker.role is :supervisor or asker.name == name)
         and (roster.find(name)?.role is :apprentice or state.ledger.earned_by(name).size > 0))
@@ -43,6 +45,11 @@ pub fn run(
       check_may_read(state, roster, asker, apprentice)
       entries = state.ledger.entries_from(apprentice, from, max_log_entries)
       listing(entries.map(entry => "{entry.from} {entry.until} {entry.supervisor}"))
+    }
+    :sheet(apprentice, period) => {
+      check_may_read(state, roster, asker, apprentice)
+      lines = state.ledger.sheet(apprentice, period, max_sheet_lines)
+      listing(lines.map(line => sheet_line(line, roster.utc_offset)))
     }
   }
 }
@@ -93,6 +100,12 @@ fn total(floor: Floor, ledger: Ledger, person: Person, connected: Connected) -> 
   pending = floor.pending_for(person, connected).sum(credit => credit.seconds())
   breakdown = shares.map(((name, seconds)) => " {name}={seconds}").join("")
   "OK {credited} {pending}{breakdown}"
+}
+
+fn sheet_line(line: SheetLine, offset: UtcOffset) -> Text {
+  from = local_time.format(line.credit.from, offset)
+  until = local_time.format(line.credit.until, offset)
+  "{from} {until} {line.credit.supervisor} {line.mark.name}"
 }
 
 fn listing(lines: [Text]) -> Text { "OK {lines.size}{lines.map(line => "\n{line}").join("")}" }

@@ -65,7 +65,10 @@ pub fn handle_connection(edit connection: listener.Connection, setup: Setup) {
     line = next_line(edit connection)
     now = setup.timekeeper.now()
     arrival = Arrival { earliest: behind_since else now, read_at: now }
-    reply = respond(setup, person, attendance.visit, protocol.parse(line), arrival) catch e {
+    reply = {
+      request = protocol.parse(line, setup.roster.utc_offset)
+      respond(setup, person, attendance.visit, request, arrival)
+    } catch e {
       match e {
         Rejection(reason) => {
           if reason.ends_connection { return connection.send("ERR {reason.name}\n") }
@@ -97,7 +100,7 @@ fn sign_in(edit connection: listener.Connection, setup: Setup) -> Person {
   // Only a valid token signs anyone in, and then as its owner, in the role that the roster gives.
   claim if succeeds {
     any auth_throttle.verify_token_text(_, checked, tokens) returned outcome {
-      (any protocol.parse(_) returned request { request is :hello(sent) and sent == checked })
+      (any protocol.parse(_, _) returned request { request is :hello(sent) and sent == checked })
         and identical(tokens, setup.tokens)
         and outcome is :valid(owner)
         and owner == result.name
@@ -105,7 +108,8 @@ fn sign_in(edit connection: listener.Connection, setup: Setup) -> Person {
     }
   }
 
-  :hello(token) = protocol.parse(next_line(edit connection)) else fail Rejection.hello_first
+  line = next_line(edit connection)
+  :hello(token) = protocol.parse(line, setup.roster.utc_offset) else fail Rejection.hello_first
   match auth_throttle.verify_token_text(connection.socket, token, setup.tokens) {
     :valid(name) => setup.roster.find(name) else panic("main checks that tokens match the roster")
     :invalid => fail Rejection.bad_token

@@ -15,5 +15,8 @@ const last_second = 253_402_300_799
 // A moment, in seconds since the start of 1970 (UTC).
 pub type Second = Int where 0 <= it <= last_second
 
+// It includes `from`, but not `until`, so it may be empty.
+pub data Period { from: Second, until: Second } where from <= until
+
 // How many seconds may pass between two heartbeats of one session.
 pub type Timeout = Int where 1 <= it <= last_second
