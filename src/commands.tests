@@ -170,7 +170,7 @@ fn heard_by_ann(people: [Who], events: [Event]) -> List<Text> {
 }
 
 fn Server.answers_for_ann(edit self) -> List<Text> {
-  var answers: List<Text> = [@ask(:ann, "STATUS"), @ask(:ann, "TOTAL")]
+  var answers = ["STATUS", "TOTAL", "REPORT 0 2027-01-01"].map(request => @ask(:ann, request))
   for who in Who.all {
     for request in ["TOTAL", "LOG"] { answers.push(@ask(:ann, "{request} {who.name}")) }
     answers.push(@ask(:ann, "SHEET {who.name} 0 2027-01-01"))

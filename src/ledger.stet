@@ -130,6 +130,9 @@ pub fn Ledger.supervised_by(self, supervisor: Name) -> List<(Name, Int)> {
     .map(row => (row.key().0, row.value().seconds))
 }
 
+// Everyone who has ever been credited.
+pub fn Ledger.apprentices(self) -> Set<Name> { Set.of(@totals.all().map(row => row.key().0)) }
+
 // An apprentice's first entries that begin at `time` or later, oldest first.
 pub fn Ledger.entries_from(self, apprentice: Name, time: Second, limit: Size) -> List<Credit> {
   claim if @is_keyed_right() { result.all(entry => entry.apprentice == apprentice) }

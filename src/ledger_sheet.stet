@@ -28,3 +28,17 @@ fn add_line(edit lines: List<SheetLine>, line: SheetLine) {
     lines.push(line)
   }
 }
+
+// How many seconds of a sheet have each mark.
+pub data Tally { signed: Int = 0, unsigned: Int = 0, struck: Int = 0 }
+
+pub fn Ledger.tally(self, apprentice: Name, period: Period) -> Tally {
+  var tally = Tally {}
+  for line in @sheet(apprentice, period, Size.max_items()) {
+    match line.mark {
+      :unsigned => tally.unsigned += line.credit.seconds()
+    }
+  }
+
+  tally
+}

@@ -764,6 +764,30 @@ test "a sheet's dates are local" {
   })
 }
 
+test "a report has every apprentice for a supervisor, and only their own line for an apprentice" {
+  with_a_day_credited(() => {
+    play("""
+      sue: REPORT 2027-01-04 2027-01-05 -> OK 2 | ann 0 57600 0 | bob 0 0 0
+      bob: REPORT 2027-01-04 2027-01-05 -> OK 1 | bob 0 0 0
+      ann: REPORT 2027-01-05 2027-01-05 -> OK 1 | ann 0 0 0
+      sam: REPORT 2027-02-29 2027-03-02 -> ERR bad_arguments
+      sam: REPORT 2027-01-05 2027-01-04 -> ERR bad_arguments
+      sam: REPORT 1969-12-31 2027-01-04 -> ERR bad_arguments
+      sam: REPORT 2027-01-04            -> ERR bad_arguments
+      """)
+  })
+}
+
+test "someone who has left the roster is in a report only if they have time in its period" {
+  with_a_day_credited(() => {
+    restart_with(["bob"])
+    play("""
+      sam: REPORT 2027-01-05 2027-01-06 -> OK 2 | ann 0 28800 0 | bob 0 0 0
+      sam: REPORT 2027-01-06 2027-01-07 -> OK 1 | bob 0 0 0
+      """)
+  })
+}
+
 // ## Clients that act at once
 
 test "of apprentices who start at once, one gets the only place and the rest are in line" {

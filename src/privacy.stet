@@ -1,7 +1,7 @@
 // Proves that an apprentice's queries give away nothing of anyone else's credited hours. Nothing
 // calls this code.
 import ./credit { Credit }
-import ./ledger { Ledger, SheetLine }
+import ./ledger { Ledger, SheetLine, Tally }
 import ./presence { Connected }
 import ./protocol { Query }
 import ./queries
@@ -26,15 +26,26 @@ fn outcome_of(
 }
 
 // An apprentice's own totals, and the part of their own hours that a query asks for.
-data OwnHours { totals: List<(Name, Int)>, entries: List<Credit>, sheet: List<SheetLine> }
+data OwnHours {
+  totals: List<(Name, Int)>,
+  entries: List<Credit>,
+  sheet: List<SheetLine>,
+  tally: Tally,
+}
 
 fn own_hours(ledger: Ledger, apprentice: Name, query: Query) -> OwnHours {
   from: Second = if query is :log(_, time) { time } else { 0 }
-  period = if query is :sheet(_, asked) { asked } else { Period { from: 0, until: 0 } }
+  period = if query is :sheet(_, asked) | :report(asked) {
+    asked
+  } else {
+    Period { from: 0, until: 0 }
+  }
+
   OwnHours {
     totals: ledger.earned_by(apprentice),
     entries: ledger.entries_from(apprentice, from, queries.max_log_entries),
     sheet: ledger.sheet(apprentice, period, queries.max_sheet_lines),
+    tally: ledger.tally(apprentice, period),
   }
 }
 

@@ -12,6 +12,7 @@ pub type Query =
   | total(apprentice: Name?)
   | log(apprentice: Name, from: Second)
   | sheet(apprentice: Name, period: Period)
+  | report(Period)
 
 pub fn parse(line: [u8], offset: UtcOffset) -> Request {
   text = line.utf8() else fail Rejection.unknown_command
@@ -29,8 +30,12 @@ pub fn parse(line: [u8], offset: UtcOffset) -> Request {
     ["LOG", apprentice, from] => :query(:log(parse_name(apprentice), parse_seconds(from)))
     ["SHEET", apprentice, from, until] =>
       :query(:sheet(parse_name(apprentice), parse_period(from, until, offset)))
-    ["HELLO" | "START" | "BEAT" | "STOP" | "ADVANCE" | "STATUS" | "TOTAL" | "LOG" | "SHEET", ..] =>
-      fail Rejection.bad_arguments
+    ["REPORT", from, until] => :query(:report(parse_period(from, until, offset)))
+    [
+      "HELLO" | "START" | "BEAT" | "STOP" | "ADVANCE" | "STATUS" | "TOTAL" | "LOG" | "SHEET"
+        | "REPORT",
+      ..,
+    ] => fail Rejection.bad_arguments
     else => fail Rejection.unknown_command
   }
 }

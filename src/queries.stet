@@ -1,14 +1,14 @@
 // The requests that only read.
 import ./bench { Bench }
 import ./floor { Floor }
-import ./ledger { Ledger, SheetLine }
+import ./ledger { Ledger, SheetLine, Tally }
 import ./local_time { UtcOffset }
 import ./presence { Connected }
 import ./protocol { Query }
 import ./rejection { Rejection }
 import ./roster { Person, Roster }
 import ./state { State }
-import ./units { Name, Second }
+import ./units { Name, Period, Second }
 
 pub const max_log_entries = 1_000  // in one reply
 pub const max_sheet_lines = 1_000
@@ -51,6 +51,7 @@ pub fn run(
       lines = state.ledger.sheet(apprentice, period, max_sheet_lines)
       listing(lines.map(line => sheet_line(line, roster.utc_offset)))
     }
+    :report(period) => report(state.ledger, roster, asker, period)
   }
 }
 
@@ -106,6 +107,23 @@ fn sheet_line(line: SheetLine, offset: UtcOffset) -> Text {
   from = local_time.format(line.credit.from, offset)
   until = local_time.format(line.credit.until, offset)
   "{from} {until} {line.credit.supervisor} {line.mark.name}"
+}
+
+fn report(ledger: Ledger, roster: Roster, asker: Person, period: Period) -> Text {
+  if asker.role is :apprentice {
+    return listing([report_line(asker.name, ledger.tally(asker.name, period))])
+  }
+
+  on_roster = Set.of(roster.apprentices())
+  names = on_roster.union(ledger.apprentices()).keys().sorted()
+  listing(names.filter_map(name => {
+    tally = ledger.tally(name, period)
+    if on_roster.has(name) or tally != Tally {} { report_line(name, tally) } else { none }
+  }))
+}
+
+fn report_line(apprentice: Name, tally: Tally) -> Text {
+  "{apprentice} {tally.signed} {tally.unsigned} {tally.struck}"
 }
 
 fn listing(lines: [Text]) -> Text { "OK {lines.size}{lines.map(line => "\n{line}").join("")}" }

@@ -68,5 +68,9 @@ pub fn Roster.find(self, text: Str) -> Person? {
   Person { name, role: try @roles.get(name) }
 }
 
+pub fn Roster.apprentices(self) -> List<Name> {
+  @roles.filter_map((name, role) => if role is :apprentice { copy name } else { none })
+}
+
 // Returns none for anyone who isn't a supervisor.
 pub fn Roster.places_of(self, name: Name) -> Size? { @places.get(name) }
