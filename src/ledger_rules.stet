@@ -1,0 +1,42 @@
+// What's checked of every change to the ledger, before it's saved.
+part of ledger
+
+// Refuses a change that would damage the record, whatever code made it.
+pub fn guard_rules(before: Ledger, after: Ledger, edit tx: saved_state.Tx) {
+  nothing_is_lost = after.entries.all_changes(before.entries, (_, was, now) => {
+    old_entry = was else return true
+    now is some(entry)
+      and entry.until >= old_entry.until
+      and entry == Credit { ..old_entry, until: entry.until }
+  })
+
+  tx.guard_rule("credited time is never removed or changed", nothing_is_lost)
+
+  nothing_overlaps = after.entries.all_changes(before.entries, (key, _, now) => {
+    entry = now else return true
+    key == (entry.apprentice, entry.from) and after.overlaps_no_other(entry)
+  })
+
+  tx.guard_rule("no second counts twice for an apprentice", nothing_overlaps)
+
+  totals_match = after.entries.totals_match(
+    before.entries,
+    key: entry => (entry.apprentice, entry.supervisor),
+    amount: entry => entry.until - entry.from,
+    totals: after.totals,
+    totals_before: before.totals,
+    total: total => total.seconds,
+  )
+  tx.guard_rule("each total is the sum of its entries", totals_match)
+}
+
+// Of an apprentice's entries that begin before this one ends, it has to be the last, and the one
+// before it has to be over when it begins.
+fn Ledger.overlaps_no_other(self, entry: Credit) -> Bool {
+  latest = @entries.all().under(entry.apprentice).before((entry.apprentice, entry.until))
+  match latest.reversed().limit(2).values() {
+    [last, previous] => last == entry and previous.until <= entry.from
+    [only] => only == entry
+    else => false
+  }
+}
