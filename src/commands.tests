@@ -4,6 +4,7 @@ import server/saved_state
 import ./floor { Floor }
 import ./model { Places, Step, Subject, Who, check_steps, first_places, some_work, timeout }
 import ./presence { Visit }
+import ./reviews
 import ./roster { RosterFile, Supervisor }
 import ./timekeeper { ClockKind }
 
@@ -34,14 +35,27 @@ fn Server.new(clock: ClockKind) -> Server {
   server
 }
 
-// Runs a command as the store would.
-fn Server.change(edit self, who: Who, visit: VisitId, command: Command) -> Text {
-  var draft = copy @state, tx = saved_state.fake_tx("", Moment.epoch())
-  outcome = run(edit draft, @roster, who.person(), visit, command, @real_time)
+// Checks a change as the store would.
+fn Server.save(edit self, take draft: State) {
+  var tx = saved_state.fake_tx("", Moment.epoch())
   saved_state.run_rules(@state, draft, edit tx)
   expect tx.broken_rule is none
   @state = draft
+}
+
+fn Server.change(edit self, who: Who, visit: VisitId, command: Command) -> Text {
+  var draft = copy @state
+  outcome = run(edit draft, @roster, who.person(), visit, command, @real_time)
+  @save(draft)
   outcome.reply(who.person(), @connected)
+}
+
+fn Server.review(edit self, who: Who, review: protocol.Review) -> Text {
+  var draft = copy @state
+  now = max(@real_time, @state.floor.now)
+  seconds = reviews.run(edit draft, @roster, @connected, who.person(), review, now)
+  @save(draft)
+  "OK {seconds}"
 }
 
 Server is Subject {
@@ -51,6 +65,7 @@ Server is Subject {
       match protocol.parse(request, @roster.utc_offset) {
         :hello(_) => panic("nobody signs in here")
         :command(command) => @change(who, visit, command)
+        :review(review) => @review(who, review)
         :query(query) => queries.run(@state, @roster, @connected, who.person(), query, @real_time)
       }
     } catch Rejection(reason) {

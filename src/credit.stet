@@ -1,4 +1,4 @@
-import ./units { Name, Period, Second }
+import ./units { Name, Period, Second, last_second }
 
 // Time that an apprentice spent under a supervisor. It includes `from`, but not `until`.
 pub data Credit { apprentice: Name, supervisor: Name, from: Second, until: Second }
@@ -11,6 +11,12 @@ pub fn Credit.within(self, period: Period) -> Credit? {
   from = max(@from, period.from)
   until = min(@until, period.until)
   if from < until { Credit { ..self, from, until } } else { none }
+}
+
+pub fn Credit.before(self, time: Second) -> Credit? { @within(Period { from: 0, until: time }) }
+
+pub fn Credit.since(self, time: Second) -> Credit? {
+  @within(Period { from: time, until: last_second })
 }
 
 // Whether this begins where an earlier credit of the apprentice's ends, under the same supervisor.

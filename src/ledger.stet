@@ -20,6 +20,9 @@ pub type Ledger {
 
   // The key is the apprentice and the supervisor.
   totals: store.Table<(Name, Name), Total, store.InMemory, TotalIndexes> = store.Table(),
+
+  // The time up to which a supervisor has signed for an apprentice, with the same key.
+  signatures: store.Table<(Name, Name), Second> = store.Table(),
 }
 
 pub Ledger is store.Tables
@@ -112,7 +115,30 @@ fn Ledger.entry_before(self, apprentice: Name, time: Second) -> Credit? {
   earlier.next()?.value()
 }
 
+// ## Reviewing
+
+// Returns how many seconds are newly signed.
+pub fn Ledger.sign(edit self, apprentice: Name, supervisor: Name, until: Second) -> Int {
+  from = @signed_until(apprentice, supervisor)
+  if until <= from { return 0 }
+
+  period = Period { from, until }
+  var seconds = 0
+  for row in @entries_near(apprentice, period) {
+    credit = row.value().within(period) else continue
+    if credit.supervisor == supervisor { seconds += credit.seconds() }
+  }
+
+  @signatures.put((apprentice, supervisor), until)
+  seconds
+}
+
 // ## Reading
+
+// This is 0 if the supervisor has never signed for the apprentice.
+pub fn Ledger.signed_until(self, apprentice: Name, supervisor: Name) -> Second {
+  @signatures.get((apprentice, supervisor)) else 0
+}
 
 // How many seconds an apprentice has been credited under each supervisor.
 pub fn Ledger.earned_by(self, apprentice: Name) -> List<(Name, Int)> {

@@ -28,8 +28,9 @@ test "a credit extends an entry only if it carries on under the same supervisor"
 }
 
 // Returns the rule that this edit of the sample breaks.
-fn rule_broken_by(make_edit: fn(edit Ledger)) -> Text? {
-  before = sample()
+fn rule_broken_by(make_edit: fn(edit Ledger)) -> Text? { rule_broken_in(sample(), make_edit) }
+
+fn rule_broken_in(before: Ledger, make_edit: fn(edit Ledger)) -> Text? {
   var after = copy before, tx = saved_state.fake_tx("", Moment.epoch())
   make_edit(edit after)
   guard_rules(before, after, edit tx)
@@ -65,4 +66,20 @@ test "the rules refuse an entry that's filed under another apprentice or time" {
   key: (Name, Second) = each(("bob", 100), ("ann", 250))
   expect rule_broken_by(ledger => ledger.entries.put(key, credit_of("ann", "sam", 100, 200)))
     == "no second counts twice for an apprentice"
+}
+
+test "the rules refuse to add to signed time, or to take a signature back" {
+  var signed = sample()
+  expect signed.sign("ann", "sam", 410) == 200
+
+  rule = "signed hours never change"
+  from: Second = each(50, 200, 400, 409)
+  late = credit_of("ann", "sam", from, from + 20)
+  expect rule_broken_in(signed, ledger => ledger.record(late)) == rule
+  expect rule_broken_in(signed, ledger => ledger.signatures.put(("ann", "sam"), 409)) == rule
+  expect rule_broken_in(signed, ledger => ledger.signatures.remove(("ann", "sam"))) == rule
+
+  for fair in [credit_of("ann", "sam", 410, 420), Credit { ..late, supervisor: "sue" }] {
+    expect rule_broken_in(signed, ledger => ledger.record(fair)) is none
+  }
 }

@@ -28,6 +28,21 @@ pub fn guard_rules(before: Ledger, after: Ledger, edit tx: saved_state.Tx) {
     total: total => total.seconds,
   )
   tx.guard_rule("each total is the sum of its entries", totals_match)
+
+  signatures_stand = after.signatures.all_changes(before.signatures, (_, was, now) => {
+    now is some(until) and until >= (was else 0)
+  })
+
+  signed_time_stays = after.entries.all_changes(before.entries, (_, was, now) => {
+    before.signed_part(was) == before.signed_part(now)
+  })
+
+  tx.guard_rule("signed hours never change", signatures_stand and signed_time_stays)
+}
+
+fn Ledger.signed_part(self, row: Credit?) -> Credit? {
+  entry = try row
+  entry.before(@signed_until(entry.apprentice, entry.supervisor))
 }
 
 // Of an apprentice's entries that begin before this one ends, it has to be the last, and the one

@@ -1,7 +1,7 @@
 // Reads an apprentice's timesheet out of the ledger.
 part of ledger
 
-pub type Mark = unsigned
+pub type Mark = unsigned | signed
 
 pub data SheetLine { credit: Credit, mark: Mark }
 
@@ -10,7 +10,9 @@ pub fn Ledger.sheet(self, apprentice: Name, period: Period, limit: Size) -> List
   var lines = List<SheetLine>()
   for row in @entries_near(apprentice, period) {
     credit = row.value().within(period) else continue
-    add_line(edit lines, SheetLine { credit, mark: :unsigned })
+    signed_until = @signed_until(apprentice, credit.supervisor)
+    add_line(edit lines, credit.before(signed_until), :signed)
+    add_line(edit lines, credit.since(signed_until), :unsigned)
 
     // A line may grow until the next one has begun.
     if lines.size > limit { break }
@@ -21,11 +23,12 @@ pub fn Ledger.sheet(self, apprentice: Name, period: Period, limit: Size) -> List
 }
 
 // A line that carries on from the last one extends it.
-fn add_line(edit lines: List<SheetLine>, line: SheetLine) {
-  if lines.last() is some(last) and last.mark == line.mark and line.credit.carries_on(last.credit) {
-    lines[lines.size - 1].credit = Credit { ..last.credit, until: line.credit.until }
+fn add_line(edit lines: List<SheetLine>, time: Credit?, mark: Mark) {
+  credit = time else return
+  if lines.last() is some(last) and last.mark == mark and credit.carries_on(last.credit) {
+    lines[lines.size - 1].credit = Credit { ..last.credit, until: credit.until }
   } else {
-    lines.push(line)
+    lines.push(SheetLine { credit, mark })
   }
 }
 
@@ -36,6 +39,7 @@ pub fn Ledger.tally(self, apprentice: Name, period: Period) -> Tally {
   var tally = Tally {}
   for line in @sheet(apprentice, period, Size.max_items()) {
     match line.mark {
+      :signed => tally.signed += line.credit.seconds()
       :unsigned => tally.unsigned += line.credit.seconds()
     }
   }

@@ -17,6 +17,7 @@ import ./floor { Floor }
 import ./presence { Presence, Visits }
 import ./privacy
 import ./queries
+import ./reviews
 import ./roster { Roster, RosterFile }
 import ./state { database }
 import ./talk
@@ -28,6 +29,7 @@ claim never uses Floor.start except [commands.run]
 claim never uses Floor.beat except [commands.run]
 claim never uses Floor.stop except [commands.run]
 claim never uses commands.run except [talk.respond]
+claim never uses reviews.run except [talk.respond]
 claim never uses queries.run except [talk.respond]
 claim never uses talk.respond except [talk.handle_connection]
 

@@ -788,6 +788,86 @@ test "someone who has left the roster is in a report only if they have time in i
   })
 }
 
+test "time can be reviewed only once it has passed, and is no longer pending" {
+  with_a_day_credited(() => {
+    play("""
+      sam: ADVANCE 20             -> OK 1799136020
+      ann: STOP                   -> OK off
+      sam: SIGN ann 1799136001    -> ERR unsettled
+      sam: SIGN ann 1799136000    -> OK 86400
+      sue: SIGN ann 1799136020    -> OK 0
+      sam: SIGN bob 1799136020    -> OK 0
+      sam: BEAT                   -> OK supervising earning=bob waiting=
+      sam: SIGN ann 1799136021    -> ERR unsettled
+      sam: SIGN ann 1799136020    -> OK 20
+      sam: SIGN ann 1799136020    -> OK 0
+      sam: SIGN ann 2027-01-05    -> OK 0
+      sam: SHEET ann 0 2028-01-01 -> OK 1 | 2027-01-04T08:00:00 2027-01-05T08:00:20 sam signed
+      """)
+  })
+}
+
+test "time that an interruption has lost can be signed for, and is never credited afterward" {
+  with_one_place_taken(() => {
+    play("""
+      sue: ADVANCE 10 -> OK 10
+      ann: BEAT       -> OK earning sam
+      sue: ADVANCE 10 -> OK 20
+      """)
+
+    close("ann")
+    play("""
+      sam: SIGN ann 20 -> ERR unsettled
+      sam: BEAT        -> OK supervising earning= waiting=bob paused=ann
+      sam: SIGN ann 20 -> OK 10
+      """)
+
+    sign_in(["ann"])
+    play("""
+      ann: BEAT        -> OK earning sam gap=10
+      sue: ADVANCE 5   -> OK 25
+      ann: STOP        -> OK off
+      sam: STOP        -> OK off
+      ann: REPORT 0 99 -> OK 1 | ann 10 5 0
+      """)
+  })
+}
+
+test "a restart with the machine's date set back credits nothing before a signature" {
+  with_server_on(real_clock, () => {
+    sign_in(["sam"])
+    signed = Clock.now().seconds() + 20
+    wait(21s)
+    expect send("sam", "SIGN ann {signed}") == "OK 0"
+
+    power_loss()
+    move_clock(-1h)
+    start([])
+    sign_in(["sam/2", "ann"])
+    expect send("sam/2", "START").starts_with("OK ")
+    expect send("ann", "START sam") == "OK earning sam"
+    wait(5s)
+    for connection in ["sam/2", "ann"] { expect send(connection, "STOP") == "OK off" }
+    expect send("ann", "SHEET ann 0 {signed}") == "OK 0"
+    expect send("ann", "LOG ann").starts_with("OK 1\n")
+  })
+}
+
+test "a review gets the first refusal that applies, and its connection stays open" {
+  with_a_day_credited(() => {
+    play("""
+      ann: SIGN ann 2027-02-29 -> ERR bad_arguments
+      ann: SIGN ann            -> ERR bad_arguments
+      ann: SIGN ann 2027-01-05 -> ERR not_allowed
+      ann: SIGN zed 2028-01-01 -> ERR not_allowed
+      sam: SIGN sue 2027-01-05 -> ERR not_an_apprentice
+      sam: SIGN zed 2028-01-01 -> ERR no_such_person
+      sam: SIGN ann 2028-01-01 -> ERR unsettled
+      ann: REPORT 0 2028-01-01 -> OK 1 | ann 0 86400 0
+      """)
+  })
+}
+
 // ## Clients that act at once
 
 test "of apprentices who start at once, one gets the only place and the rest are in line" {

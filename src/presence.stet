@@ -37,7 +37,7 @@ spec fn Visits.differs_only_for(self, was: Visits, name: Name) -> Bool {
 
 pub fn Visits.new() -> Visits { Visits {} }
 
-// This copies nothing. Don't keep it across a wait, when it would go out of date.
+// This copies nothing. It goes out of date at the next wait.
 fn Visits.connected(self) -> Frozen<Connected> { @current }
 
 // One signed-in connection. However that ends, even in a panic, this is dropped.

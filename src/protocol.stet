@@ -3,9 +3,20 @@ import ./local_time { UtcOffset }
 import ./rejection { Rejection }
 import ./units { Name, Period, Second }
 
-pub type Request = hello(token: Text) | command(Command) | query(Query)
+pub type Request = hello(token: Text) | command(Command) | review(Review) | query(Query)
 
 pub type Command = start(supervisor: Name?) | beat | stop | advance(seconds: Second)
+
+pub data Review { apprentice: Name, action: Action }
+
+pub type Action = sign(until: Second)
+
+// The time that a review covers.
+pub fn Review.period(self) -> Period {
+  match @action {
+    :sign(until) => Period { from: 0, until }
+  }
+}
 
 pub type Query =
   | status
@@ -31,11 +42,12 @@ pub fn parse(line: [u8], offset: UtcOffset) -> Request {
     ["SHEET", apprentice, from, until] =>
       :query(:sheet(parse_name(apprentice), parse_period(from, until, offset)))
     ["REPORT", from, until] => :query(:report(parse_period(from, until, offset)))
-    [
-      "HELLO" | "START" | "BEAT" | "STOP" | "ADVANCE" | "STATUS" | "TOTAL" | "LOG" | "SHEET"
-        | "REPORT",
-      ..,
-    ] => fail Rejection.bad_arguments
+    ["SIGN", apprentice, until] => :review(Review {
+      apprentice: parse_name(apprentice),
+      action: :sign(parse_time(until, offset)),
+    })
+    ["HELLO" | "START" | "BEAT" | "STOP" | "ADVANCE" | "STATUS" | "TOTAL" | "LOG", ..]
+      | ["SHEET" | "REPORT" | "SIGN", ..] => fail Rejection.bad_arguments
     else => fail Rejection.unknown_command
   }
 }

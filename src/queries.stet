@@ -128,7 +128,7 @@ fn report_line(apprentice: Name, tally: Tally) -> Text {
 
 fn listing(lines: [Text]) -> Text { "OK {lines.size}{lines.map(line => "\n{line}").join("")}" }
 
-fn check_may_read(state: State, roster: Roster, asker: Person, apprentice: Name) {
+pub fn check_may_read(state: State, roster: Roster, asker: Person, apprentice: Name) {
   if asker.role is :apprentice and asker.name != apprentice { fail Rejection.not_allowed }
 
   role = roster.find(apprentice)?.role

@@ -13,5 +13,6 @@ pub table Rejection  | ends_connection: Bool {
   no_session         | false
   no_such_supervisor | false
   stop_first         | false
+  unsettled          | false
   late               | false
 }

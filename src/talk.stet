@@ -11,6 +11,7 @@ import ./presence { Presence, VisitId }
 import ./protocol
 import ./queries
 import ./rejection { Rejection }
+import ./reviews
 import ./roster { Person, Roster }
 import ./state { database }
 import ./timekeeper { Timekeeper }
@@ -125,17 +126,29 @@ fn respond(
   arrival: Arrival,
 ) -> Text {
   claim before commands.run(_, _, sender, sent_in, _, _) { sender == person and sent_in == visit }
+  claim before reviews.run(_, _, _, sender, _, _) { sender == person }
   claim before queries.run(_, _, _, asker, _, _) { asker == person }
 
   match request {
     :hello(_) => fail Rejection.already_signed_in
-    :command(_) if arrival.read_at - arrival.earliest > max_wait_seconds => fail Rejection.late
+    :command(_) | :review(_) if arrival.read_at - arrival.earliest > max_wait_seconds =>
+      fail Rejection.late
     :command(command) => {
       outcome = database.change(rules.no_caller(), (state, _) => {
         commands.run(edit state, setup.roster, person, visit, command, arrival.read_at)
       })
 
       outcome.reply(person, Presence.connected())
+    }
+    :review(review) => {
+      // Nothing may wait between these two. On the test clock, only the floor has the time.
+      now = max(arrival.read_at, database.state().floor.now)
+      connected = Presence.connected()
+      seconds = database.change(rules.no_caller(), (state, _) => {
+        reviews.run(edit state, setup.roster, connected, person, review, now)
+      })
+
+      "OK {seconds}"
     }
     :query(query) => {
       state = database.state()

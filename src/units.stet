@@ -10,7 +10,7 @@ pub type Name = Text
 fn is_name_byte(byte: u8) -> Bool { byte is 'a'..='z' | '0'..='9' | '.' | '-' | '_' }
 
 // The server counts time in whole seconds, up to the end of the year 9999.
-const last_second = 253_402_300_799
+pub const last_second = 253_402_300_799
 
 // A moment, in seconds since the start of 1970 (UTC).
 pub type Second = Int where 0 <= it <= last_second
