@@ -1,11 +1,12 @@
 // The saved record of credited time. It holds only what both people have vouched for, so nothing
-// ever has to be taken out of it.
+// ever has to be taken out of it. Each second is either in an entry, and counts, or has been
+// struck.
 part ledger_rules, ledger_sheet
 
 import server/saved_state
 import server/store
 import ./credit { Credit, times_in }
-import ./units { Name, Period, Second }
+import ./units { Name, Period, Reason, Second }
 
 data Total { seconds: Int }
 data TotalIndexes { supervisor: store.Index<Name> }
@@ -14,15 +15,25 @@ TotalIndexes is store.Indexes<(Name, Name), Total> {
   fn add_keys(edit self, pair: (Name, Name), _total: Total) { @supervisor.add(pair.1) }
 }
 
+type ReasonId = Int
+
+data Struck { credit: Credit, reason: ReasonId }
+
 pub type Ledger {
-  // The key is the apprentice and the entry's `from`.
+  // The time that counts. The key is the apprentice and the entry's `from`.
   entries: store.Table<(Name, Second), Credit> = store.Table(),
 
-  // The key is the apprentice and the supervisor.
+  // The key is the apprentice and the supervisor. A total stays, as 0, if all of it is struck.
   totals: store.Table<(Name, Name), Total, store.InMemory, TotalIndexes> = store.Table(),
 
   // The time up to which a supervisor has signed for an apprentice, with the same key.
   signatures: store.Table<(Name, Name), Second> = store.Table(),
+
+  // The time that no longer counts, keyed as the entries are.
+  struck: store.Table<(Name, Second), Struck> = store.Table(),
+
+  // One strike may cover thousands of entries, so its reason is kept once.
+  reasons: store.Table<ReasonId, Reason> = store.Table(),
 }
 
 pub Ledger is store.Tables
@@ -133,6 +144,41 @@ pub fn Ledger.sign(edit self, apprentice: Name, supervisor: Name, until: Second)
   seconds
 }
 
+// Returns how many seconds are newly struck.
+pub fn Ledger.strike(
+  edit self,
+  apprentice: Name,
+  supervisor: Name,
+  period: Period,
+  reason: Reason,
+) -> Int {
+  reason_id = @reasons.size()
+  var seconds = 0
+  for key in @entries_near(apprentice, period).keys() {
+    entry = @entries.get(key) else panic("striking one entry leaves the others alone")
+    if entry.supervisor == supervisor { seconds += @strike_entry(entry, period, reason_id) }
+  }
+
+  if seconds > 0 { @reasons.insert(reason_id, reason) }
+  seconds
+}
+
+// Strikes the part of an entry that's in the period, and leaves an entry for each side of it.
+fn Ledger.strike_entry(edit self, entry: Credit, period: Period, reason: ReasonId) -> Int {
+  credit = entry.within(period) else return 0
+  @entries.remove(key_of(entry))
+  if entry.before(credit.from) is some(earlier) { @entries.insert(key_of(earlier), earlier) }
+  if entry.since(credit.until) is some(later) { @entries.insert(key_of(later), later) }
+  @struck.insert(key_of(credit), Struck { credit, reason })
+
+  pair = (credit.apprentice, credit.supervisor)
+  total = @totals.get(pair) else panic("every entry is in a total")
+  @totals.put(pair, Total { seconds: total.seconds - credit.seconds() })
+  credit.seconds()
+}
+
+fn key_of(credit: Credit) -> (Name, Second) { (credit.apprentice, credit.from) }
+
 // ## Reading
 
 // This is 0 if the supervisor has never signed for the apprentice.
@@ -140,7 +186,7 @@ pub fn Ledger.signed_until(self, apprentice: Name, supervisor: Name) -> Second {
   @signatures.get((apprentice, supervisor)) else 0
 }
 
-// How many seconds an apprentice has been credited under each supervisor.
+// How many seconds count for an apprentice, under each supervisor who has ever credited them.
 pub fn Ledger.earned_by(self, apprentice: Name) -> List<(Name, Int)> {
   claim every (supervisor, seconds) in result {
     @totals.row((apprentice, supervisor))?.seconds == seconds
@@ -149,7 +195,7 @@ pub fn Ledger.earned_by(self, apprentice: Name) -> List<(Name, Int)> {
   @totals.all().under(apprentice).map(row => (row.key().1, row.value().seconds))
 }
 
-// How many seconds a supervisor has vouched for, for each apprentice.
+// How many seconds a supervisor has vouched for and not struck, for each apprentice.
 pub fn Ledger.supervised_by(self, supervisor: Name) -> List<(Name, Int)> {
   @totals
     .all_with_key(it => it.supervisor, supervisor)
@@ -174,4 +220,18 @@ fn Ledger.entries_near(
 ) -> store.Iter<(Name, Second), Credit> {
   first = @entry_before(apprentice, period.from)?.from else period.from
   @entries.all().under(apprentice).from((apprentice, first)).before((apprentice, period.until))
+}
+
+fn Ledger.struck_near(
+  self,
+  apprentice: Name,
+  period: Period,
+) -> store.Iter<(Name, Second), Struck> {
+  first = @struck_before(apprentice, period.from)?.from else period.from
+  @struck.all().under(apprentice).from((apprentice, first)).before((apprentice, period.until))
+}
+
+fn Ledger.struck_before(self, apprentice: Name, time: Second) -> Credit? {
+  var earlier = @struck.all().under(apprentice).before((apprentice, time)).reversed()
+  (try earlier.next()).value().credit
 }

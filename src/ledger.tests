@@ -83,3 +83,73 @@ test "the rules refuse to add to signed time, or to take a signature back" {
     expect rule_broken_in(signed, ledger => ledger.record(fair)) is none
   }
 }
+
+// ## Striking
+
+const all_time = Period { from: 0, until: 1_000 }
+
+// Ann's time from 150 to 200, and from 300 to 350, has been struck.
+fn struck_sample() -> Ledger {
+  var ledger = sample()
+  expect ledger.strike("ann", "sam", Period { from: 150, until: 350 }, "asleep") == 100
+  ledger
+}
+
+test "struck time leaves the entries and the totals, and keeps its first reason on the sheet" {
+  var ledger = struck_sample()
+  expect ledger.strike("ann", "sue", all_time, "not mine") == 0
+  expect ledger.strike("ann", "sam", Period { from: 140, until: 160 }, "asleep") == 10
+  expect ledger.strike("ann", "sam", Period { from: 340, until: 360 }, "lunch") == 10
+  expect ledger.sign("ann", "sam", 370) == 50
+
+  lines = [
+    SheetLine { credit: credit_of("ann", "sam", 100, 140), mark: :signed },
+    SheetLine { credit: credit_of("ann", "sam", 140, 200), mark: :struck("asleep") },
+    SheetLine { credit: credit_of("ann", "sam", 300, 350), mark: :struck("asleep") },
+    SheetLine { credit: credit_of("ann", "sam", 350, 360), mark: :struck("lunch") },
+    SheetLine { credit: credit_of("ann", "sam", 360, 370), mark: :signed },
+    SheetLine { credit: credit_of("ann", "sam", 370, 400), mark: :unsigned },
+  ]
+  for limit in 0..=7 {
+    expect ledger.sheet("ann", all_time, limit) == lines.first_items(limit)
+  }
+
+  expect ledger.tally("ann", all_time) == Tally { signed: 50, unsigned: 30, struck: 120 }
+  expect ledger.earned_by("ann") == [("sam", 80)]
+}
+
+test "the rules refuse exactly those strikes that take signed time" {
+  from = each(0, 100, 119, 120, 150, 200, 349, 351)
+  until = each(100, 101, 130, 150, 351, 360, 400, 450)
+  if from > until { return }
+
+  var signed = struck_sample()
+  _ = signed.sign("ann", "sam", 120)
+  broken = rule_broken_in(signed, ledger => {
+    _ = ledger.strike("ann", "sam", Period { from, until }, "why")
+  })
+
+  expect broken == if from < 120 and until > 100 { "signed hours never change" } else { none }
+}
+
+test "the rules refuse to credit struck time again" {
+  (from, until) = each((150, 151), (160, 170), (199, 210), (290, 301))
+  again = credit_of("ann", each("sam", "sue"), from, until)
+  expect rule_broken_in(struck_sample(), ledger => ledger.record(again))
+    == "no second counts twice for an apprentice"
+}
+
+test "the rules refuse to drop struck time, or to change or leave out its reason" {
+  rule = "struck time stays on the sheet, with its first reason"
+  unexplained = Struck { credit: credit_of("ann", "sam", 100, 110), reason: 1 }
+  expect rule_broken_in(struck_sample(), ledger => ledger.struck.remove(("ann", 150))) == rule
+  expect rule_broken_in(struck_sample(), ledger => ledger.reasons.put(0, "lazy")) == rule
+  expect rule_broken_by(ledger => ledger.struck.put(("ann", 100), unexplained)) == rule
+}
+
+test "the rules refuse struck time that still counts, is already struck or was never credited" {
+  from: Second = each(100, 160, 250)
+  struck = Struck { credit: credit_of("ann", "sam", from, from + 10), reason: 0 }
+  expect rule_broken_in(struck_sample(), ledger => ledger.struck.put(("ann", from), struck))
+    == "time that's struck is taken from time that counted"
+}

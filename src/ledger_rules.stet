@@ -5,9 +5,10 @@ part of ledger
 pub fn guard_rules(before: Ledger, after: Ledger, edit tx: saved_state.Tx) {
   nothing_is_lost = after.entries.all_changes(before.entries, (_, was, now) => {
     old_entry = was else return true
-    now is some(entry)
+    is_extended = now is some(entry)
       and entry.until >= old_entry.until
       and entry == Credit { ..old_entry, until: entry.until }
+    is_extended or after.has_pieces_of(old_entry)
   })
 
   tx.guard_rule("credited time is never removed or changed", nothing_is_lost)
@@ -18,6 +19,22 @@ pub fn guard_rules(before: Ledger, after: Ledger, edit tx: saved_state.Tx) {
   })
 
   tx.guard_rule("no second counts twice for an apprentice", nothing_overlaps)
+
+  strikes_stand = after.struck.all_old_rows(before.struck, _ => false)
+    and after.reasons.all_old_rows(before.reasons, _ => false)
+    and after.struck.all_new_values(
+      before.struck,
+      struck => struck.reason,
+      id => after.reasons.has(id),
+    )
+  tx.guard_rule("struck time stays on the sheet, with its first reason", strikes_stand)
+
+  strikes_move_time = after.struck.all_changes(before.struck, (key, _, now) => {
+    credit = now?.credit else return true
+    key == key_of(credit) and before.counts_all_of(credit) and after.is_only_struck_once(credit)
+  })
+
+  tx.guard_rule("time that's struck is taken from time that counted", strikes_move_time)
 
   totals_match = after.entries.totals_match(
     before.entries,
@@ -45,9 +62,39 @@ fn Ledger.signed_part(self, row: Credit?) -> Credit? {
   entry.before(@signed_until(entry.apprentice, entry.supervisor))
 }
 
+// Whether all of an entry's time is still here under its supervisor, counted or struck.
+fn Ledger.has_pieces_of(self, entry: Credit) -> Bool {
+  var reached = entry.from
+  while reached < entry.until {
+    key = (entry.apprentice, reached)
+    piece = @entries.get(key) else @struck.get(key)?.credit else return false
+    if piece.from != reached or piece.supervisor != entry.supervisor { return false }
+    reached = piece.until
+  }
+
+  true
+}
+
+fn Ledger.counts_all_of(self, credit: Credit) -> Bool {
+  entry = @entry_before(credit.apprentice, credit.until) else return false
+  entry.supervisor == credit.supervisor
+    and entry.from <= credit.from
+    and credit.until <= entry.until
+}
+
+// Whether this struck time overlaps no entry, and no other struck time.
+fn Ledger.is_only_struck_once(self, credit: Credit) -> Bool {
+  is_over_by(@entry_before(credit.apprentice, credit.until), credit.from)
+    and is_over_by(@struck_before(credit.apprentice, credit.from), credit.from)
+    and @struck_before(credit.apprentice, credit.until) == credit
+}
+
+fn is_over_by(credit: Credit?, time: Second) -> Bool { (credit?.until else 0) <= time }
+
 // Of an apprentice's entries that begin before this one ends, it has to be the last, and the one
-// before it has to be over when it begins.
+// before it has to be over when it begins. So does any struck time.
 fn Ledger.overlaps_no_other(self, entry: Credit) -> Bool {
+  if not is_over_by(@struck_before(entry.apprentice, entry.until), entry.from) { return false }
   latest = @entries.all().under(entry.apprentice).before((entry.apprentice, entry.until))
   match latest.reversed().limit(2).values() {
     [last, previous] => last == entry and previous.until <= entry.from

@@ -106,7 +106,13 @@ fn total(floor: Floor, ledger: Ledger, person: Person, connected: Connected) -> 
 fn sheet_line(line: SheetLine, offset: UtcOffset) -> Text {
   from = local_time.format(line.credit.from, offset)
   until = local_time.format(line.credit.until, offset)
-  "{from} {until} {line.credit.supervisor} {line.mark.name}"
+  state = match line.mark {
+    :unsigned => "unsigned"
+    :signed => "signed"
+    :struck(reason) => "struck {reason}"
+  }
+
+  "{from} {until} {line.credit.supervisor} {state}"
 }
 
 fn report(ledger: Ledger, roster: Roster, asker: Person, period: Period) -> Text {

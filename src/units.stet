@@ -9,6 +9,9 @@ pub type Name = Text
 
 fn is_name_byte(byte: u8) -> Bool { byte is 'a'..='z' | '0'..='9' | '.' | '-' | '_' }
 
+// Why a supervisor struck some time. It ends a line of a sheet.
+pub type Reason = Text where not it.is_empty() and not it.has_controls()
+
 // The server counts time in whole seconds, up to the end of the year 9999.
 pub const last_second = 253_402_300_799
 
