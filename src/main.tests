@@ -794,6 +794,8 @@ test "time can be reviewed only once it has passed, and is no longer pending" {
       sam: ADVANCE 20             -> OK 1799136020
       ann: STOP                   -> OK off
       sam: SIGN ann 1799136001    -> ERR unsettled
+      sam: STRIKE ann 1799135000 1799136020 tidying -> ERR unsettled
+      sam: STRIKE ann 1799136010 1799136010 nothing -> OK 0
       sam: SIGN ann 1799136000    -> OK 86400
       sue: SIGN ann 1799136020    -> OK 0
       sam: SIGN bob 1799136020    -> OK 0
@@ -864,7 +866,109 @@ test "a review gets the first refusal that applies, and its connection stays ope
       sam: SIGN zed 2028-01-01 -> ERR no_such_person
       sam: SIGN ann 2028-01-01 -> ERR unsettled
       ann: REPORT 0 2028-01-01 -> OK 1 | ann 0 86400 0
+
+      sam: SIGN ann 1                       -> OK 0
+      sam: STRIKE ann 2027-01-04 2027-01-05 -> ERR bad_arguments
+      ann: STRIKE zed 2028-01-01 0 why      -> ERR bad_arguments
+      ann: STRIKE zed 0 2028-01-01 why      -> ERR not_allowed
+      sam: STRIKE zed 0 2028-01-01 why      -> ERR no_such_person
+      sam: STRIKE sam 0 2028-01-01 why      -> ERR not_an_apprentice
+      sam: STRIKE ann 0 2028-01-01 why      -> ERR signed
+      sam: STRIKE ann 0 0 why               -> ERR signed
+      sam: STRIKE ann 1 2028-01-01 why      -> ERR unsettled
+      sue: STRIKE ann 0 2028-01-01 why      -> ERR unsettled
+      ann: REPORT 0 2028-01-01              -> OK 1 | ann 0 86400 0
       """)
+  })
+}
+
+fn strike_the_night() {
+  play("""
+    sue: STRIKE ann 2027-01-04 2027-01-05 not mine                            -> OK 0
+    sam: STRIKE ann 2027-01-04T16:00:00 2027-01-05T07:00:00 left on overnight -> OK 54000
+    sam: STRIKE ann 2027-01-04T16:00:00 2027-01-05T07:00:00 left on overnight -> OK 0
+    """)
+}
+
+test "TOTAL and LOG answer as if struck time had never been credited, and nobody else gains it" {
+  with_a_day_credited(() => {
+    strike_the_night()
+    play("""
+      ann: TOTAL              -> OK 32400 0 sam=32400
+      sam: TOTAL              -> OK 32400 0 ann=32400
+      bob: TOTAL              -> OK 0 0
+      ann: LOG ann            -> OK 2 | 1799049600 1799078400 sam | 1799132400 1799136000 sam
+      ann: LOG ann 1799078400 -> OK 1 | 1799132400 1799136000 sam
+      """)
+  })
+}
+
+test "a sheet shows strikes and signatures, which outlast a crash and a change of offset" {
+  with_a_day_credited(() => {
+    strike_the_night()
+    play("""
+      sam: STRIKE ann 2027-01-04T15:00:00 2027-01-04T17:00:00 dentist -> OK 3600
+      sam: SIGN ann 2027-01-04T12:00:00    -> OK 14400
+      ann: REPORT 2027-01-04 2027-01-06    -> OK 1 | ann 14400 14400 57600
+      ann: SHEET ann 2027-01-04 2027-01-06 -> OK 5
+        | 2027-01-04T08:00:00 2027-01-04T12:00:00 sam signed
+        | 2027-01-04T12:00:00 2027-01-04T15:00:00 sam unsigned
+        | 2027-01-04T15:00:00 2027-01-04T16:00:00 sam struck dentist
+        | 2027-01-04T16:00:00 2027-01-05T07:00:00 sam struck left on overnight
+        | 2027-01-05T07:00:00 2027-01-05T08:00:00 sam unsigned
+      """)
+
+    restart_with(["ann", "bob"], utc_offset: 600)
+    play("""
+      ann: SHEET ann 2027-01-04 2027-01-05 -> OK 2
+        | 2027-01-04T18:00:00 2027-01-04T22:00:00 sam signed
+        | 2027-01-04T22:00:00 2027-01-05T00:00:00 sam unsigned
+      sam: SIGN ann 2027-01-04                    -> OK 0
+      sam: STRIKE ann 1799063999 1799064010 break -> ERR signed
+      sam: STRIKE ann 1799064000 1799064010 break -> OK 10
+      """)
+  })
+}
+
+test "each supervisor reviews only the time that they vouched for" {
+  with_a_day_credited(() => {
+    play("""
+      sue: START        -> OK supervising earning= waiting=
+      ann: STOP         -> OK off
+      ann: START sue    -> OK earning sue
+      ann: ADVANCE 3600 -> OK 1799139600
+      sue: BEAT         -> OK supervising earning=ann waiting=
+      ann: BEAT         -> OK earning sue
+
+      sam: SIGN ann 2027-01-05T09:00:00 -> OK 86400
+      sue: STRIKE ann 2027-01-05 2027-01-05T08:30:00 induction talk -> OK 1800
+      ann: REPORT 2027-01-05 2027-01-06 -> OK 1 | ann 28800 1800 1800
+      ann: TOTAL                        -> OK 88200 0 sam=86400 sue=1800
+      """)
+  })
+}
+
+test "someone whose hours are all struck can still be asked about after they've left" {
+  with_a_day_credited(() => {
+    play("""
+      sam: STRIKE ann 0 1799136000 wrong person -> OK 86400
+      sam: TOTAL  -> OK 0 0
+      ann: TOTAL  -> OK 0 0
+      ann: STATUS -> OK earning sam
+      """)
+
+    restart_with(["bob"])
+    play("""
+      sam: TOTAL ann                    -> OK 0 0
+      sam: LOG ann                      -> OK 0
+      sam: REPORT 2027-01-05 2027-01-06 -> OK 2 | ann 0 0 28800 | bob 0 0 0
+      sam: REPORT 2027-01-06 2027-01-07 -> OK 1 | bob 0 0 0
+      sam: SIGN bob 2027-01-05          -> OK 0
+      """)
+
+    // A signature alone doesn't give anyone hours to ask about.
+    restart_with([])
+    expect send("sam", "TOTAL bob") == "ERR no_such_person"
   })
 }
 

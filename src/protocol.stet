@@ -1,7 +1,8 @@
 // Parses a line into a request. README.md lists the commands.
+import unicode
 import ./local_time { UtcOffset }
 import ./rejection { Rejection }
-import ./units { Name, Period, Second }
+import ./units { Name, Period, Reason, Second }
 
 pub type Request = hello(token: Text) | command(Command) | review(Review) | query(Query)
 
@@ -9,11 +10,12 @@ pub type Command = start(supervisor: Name?) | beat | stop | advance(seconds: Sec
 
 pub data Review { apprentice: Name, action: Action }
 
-pub type Action = sign(until: Second)
+pub type Action = strike(Period, Reason) | sign(until: Second)
 
 // The time that a review covers.
 pub fn Review.period(self) -> Period {
   match @action {
+    :strike(period, _) => period
     :sign(until) => Period { from: 0, until }
   }
 }
@@ -42,14 +44,32 @@ pub fn parse(line: [u8], offset: UtcOffset) -> Request {
     ["SHEET", apprentice, from, until] =>
       :query(:sheet(parse_name(apprentice), parse_period(from, until, offset)))
     ["REPORT", from, until] => :query(:report(parse_period(from, until, offset)))
+    ["STRIKE", apprentice, from, until, ..] => {
+      reason = parse_reason(after_words(text, ["STRIKE", apprentice, from, until]))
+      action = Action.strike(parse_period(from, until, offset), reason)
+      :review(Review { apprentice: parse_name(apprentice), action })
+    }
     ["SIGN", apprentice, until] => :review(Review {
       apprentice: parse_name(apprentice),
       action: :sign(parse_time(until, offset)),
     })
     ["HELLO" | "START" | "BEAT" | "STOP" | "ADVANCE" | "STATUS" | "TOTAL" | "LOG", ..]
-      | ["SHEET" | "REPORT" | "SIGN", ..] => fail Rejection.bad_arguments
+      | ["SHEET" | "REPORT" | "STRIKE" | "SIGN", ..] => fail Rejection.bad_arguments
     else => fail Rejection.unknown_command
   }
+}
+
+// The rest of a line that begins with these words.
+fn after_words(line: Str, words: [Str]) -> Text {
+  var rest = line
+  for word in words { rest = rest.trim_start().trim_prefix(word) }
+  rest.trim()
+}
+
+fn parse_reason(text: Str) -> Reason {
+  // Some control characters are Unicode spaces, which trimming would hide.
+  if text.has_controls() { fail Rejection.bad_arguments }
+  Reason.of(unicode.trim(text)) else fail Rejection.bad_arguments
 }
 
 fn parse_name(word: Str) -> Name { Name.of(word) else fail Rejection.bad_arguments }

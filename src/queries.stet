@@ -99,7 +99,10 @@ fn total(floor: Floor, ledger: Ledger, person: Person, connected: Connected) -> 
 
   credited = shares.sum(((_, seconds)) => seconds)
   pending = floor.pending_for(person, connected).sum(credit => credit.seconds())
-  breakdown = shares.map(((name, seconds)) => " {name}={seconds}").join("")
+  breakdown = shares
+    .filter(((_, seconds)) => seconds > 0)
+    .map(((name, seconds)) => " {name}={seconds}")
+    .join("")
   "OK {credited} {pending}{breakdown}"
 }
 

@@ -13,6 +13,7 @@ pub table Rejection  | ends_connection: Bool {
   no_session         | false
   no_such_supervisor | false
   stop_first         | false
+  signed             | false
   unsettled          | false
   late               | false
 }

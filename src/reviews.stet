@@ -9,7 +9,7 @@ import ./roster { Person, Roster }
 import ./state { State }
 import ./units { Name, Period, Second }
 
-// Returns how many seconds are newly signed.
+// Returns how many seconds are newly struck or signed.
 //
 // `connected` has to be who was connected at `now`. Someone may have come back since, but they can
 // only vouch for later time, so what was settled then is settled for good.
@@ -24,6 +24,11 @@ pub fn run(
   if sender.role is :apprentice { fail Rejection.not_allowed }
   queries.check_may_read(state, roster, sender, review.apprentice)
 
+  if review.action is :strike(struck, _)
+      and struck.from < state.ledger.signed_until(review.apprentice, sender.name) {
+    fail Rejection.signed
+  }
+
   // This saves the time, so that no restart can put the clock back into what has been reviewed.
   state.floor.advance(now)
   period = review.period()
@@ -32,6 +37,7 @@ pub fn run(
   }
 
   match review.action {
+    :strike(_, reason) => state.ledger.strike(review.apprentice, sender.name, period, reason)
     :sign(until) => state.ledger.sign(review.apprentice, sender.name, until)
   }
 }
