@@ -2,7 +2,9 @@
 // enough for long runs. main.tests compares the whole server with it.
 import server/saved_state
 import ./floor { Floor }
-import ./model { Places, Step, Subject, Who, check_steps, first_places, some_work, timeout }
+import ./model {
+  Ago, Excuse, Places, Step, Subject, Who, check_steps, first_places, some_work, timeout,
+}
 import ./presence { Visit }
 import ./reviews
 import ./roster { RosterFile, Supervisor }
@@ -23,7 +25,7 @@ fn roster_with(places: Places) -> Roster {
       name: who.person().name,
       places: places.of(who),
     }),
-    apprentices: ["ann", "bob", "cat", "dan"],
+    apprentices: ["ann", "bob", "cat", "dan", "tim"],
   }) catch e {
     panic("{e}")
   }
@@ -142,14 +144,50 @@ test "the commands agree with the model when a busy workshop restarts" (
   check_in_memory(clock, work + before + [Step.restart(places)] + work + after)
 }
 
+// Random reviews are mostly refused for their names, so these are all a supervisor's, of Ann.
+data Round { step: Step, by_sue: Bool, times: (Ago, Ago), excuse: Excuse? }
+type FewRounds = List<Round> where it.size <= 12
+
+test "the commands agree with the model while supervisors strike and sign" (
+  clock: ClockKind,
+  rounds: FewRounds,
+) {
+  set_time_limit(120s)
+  var steps = some_work(true) + [Step.stop(:ann)] + some_work(false)
+  for round in rounds {
+    sender: Who = if round.by_sue { :sue } else { :sam }
+    (one, other) = round.times
+    review: Step = match round.excuse {
+      some(excuse) => :strike(sender, :ann, max(one, other), min(one, other), excuse)
+      none => :sign(sender, :ann, one)
+    }
+
+    steps.extend([Step.tick_and_beat(none), round.step, review])
+  }
+
+  check_in_memory(clock, steps)
+}
+
+test "signed time stays as it is, whenever a pair hang up, stop and send heartbeats around it" {
+  set_time_limit(120s)
+  choices = [Who.sam, :ann].flat_map(who => [Step.hang_up(who), :stop(who), :beat(who)])
+  steps = List
+    .filled_by(3, _ => each(choices))
+    .flat_map(step => [Step.tick, step, :sign(:sam, :ann, 1), :sign(:sam, :ann, 0)])
+  check_in_memory(:real, [Step.start(:sam, false), :start(:ann, false)] + steps)
+}
+
 // ## Privacy
 
-table Line  | text: Str {
-  start     | "START"
-  start_sam | "START sam"
-  start_sue | "START sue"
-  beat      | "BEAT"
-  stop      | "STOP"
+table Line   | text: Str {
+  start      | "START"
+  start_sam  | "START sam"
+  start_sue  | "START sue"
+  beat       | "BEAT"
+  stop       | "STOP"
+  strike_ann | "STRIKE ann 0 1 asleep"
+  strike_bob | "STRIKE bob 0 1 private reasons"
+  sign_bob   | "SIGN bob 1"
 }
 
 type Event = send(Who, Line) | tick | tick_and_beat

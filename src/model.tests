@@ -27,6 +27,9 @@ pub fn Places.of(self, supervisor: Who) -> Limit {
   if supervisor == :sam { @sam } else { @sue }
 }
 
+pub type Ago = Int where -1 <= it <= 6  // seconds before now
+pub type Excuse = asleep | lunch
+
 pub type Step =
   | start(Who, names_sue: Bool)
   | beat(Who)
@@ -36,6 +39,8 @@ pub type Step =
   | reconnect(Who)   // Their only connection drops, and they open another.
   | hand_over(Who)   // They open a second connection, and close the first.
   | restart(Places)  // The workshop may have changed its roster.
+  | strike(sender: Who, apprentice: Who, from: Ago, until: Ago, excuse: Excuse)
+  | sign(sender: Who, apprentice: Who, until: Ago)
   | tick
   | all_start(names_sue: Bool)   // This fills the workshop, as after a restart.
   | tick_and_beat(silent: Who?)  // Those who are connected beat, so long runs are worth making.
@@ -52,6 +57,9 @@ type Model {
   sessions: List<ModelSession> = [],   // in arrival order
   placed: List<(Who, Who, Int)> = [],  // an apprentice, their supervisor, and a second
   vouched: Set<(Who, Int)> = Set(),    // a person, and a second between two of their heartbeats
+  struck: Map<(Who, Who, Int), Excuse> = Map(),
+  signed: Set<(Who, Who, Int)> = Set(),
+  signatures: List<(Who, Who, Int)> = [],  // an apprentice, a supervisor, and a SIGN's time
 }
 
 fn Model.find(self, who: Who) -> Size? { @sessions.find_where(session => session.who == who) }
@@ -148,6 +156,19 @@ fn Model.credited(self) -> List<(Who, Who, Int)> {
   })
 }
 
+fn Model.counted(self) -> List<(Who, Who, Int)> {
+  @credited().filter(each => not @struck.has(each))
+}
+
+// Time is pending if heartbeats from all who are connected would credit it.
+fn Model.pending(self) -> List<(Who, Who, Int)> {
+  var hopeful = copy self
+  for who in @connected() { _ = hopeful.beat(who) }
+
+  credited = Set.of(@credited())
+  hopeful.credited().filter(each => not credited.has(each))
+}
+
 // What STATUS should say.
 fn Model.status(self, who: Who) -> Text {
   supervisor = @sessions[@find(who) else return "OK off"].supervisor
@@ -169,7 +190,7 @@ fn names(people: [Who]) -> Text { people.map(who => who.name).join(",") }
 // What LOG should say. Each line is an unbroken run of seconds under one supervisor.
 fn Model.log(self, who: Who) -> Text {
   if who.role is :supervisor { return "ERR not_an_apprentice" }
-  own = @credited().filter(each => each.0 == who)
+  own = @counted().filter(each => each.0 == who)
   var lines = List<Text>()
   for (_, supervisor, from) in own {
     if own.has((who, supervisor, from - 1)) { continue }
@@ -181,13 +202,10 @@ fn Model.log(self, who: Who) -> Text {
   "OK {lines.size}{lines.join("")}"
 }
 
-// What TOTAL should say. Time is pending if heartbeats from all who are connected would credit it.
+// What TOTAL should say.
 fn Model.total(self, who: Who) -> Text {
-  var hopeful = copy self
-  for other in @connected() { _ = hopeful.beat(other) }
-
-  own = @credited().filter(each => each.0 == who or each.1 == who)
-  pending = hopeful.credited().count(each => each.0 == who or each.1 == who) - own.size
+  own = @counted().filter(each => each.0 == who or each.1 == who)
+  pending = @pending().count(each => each.0 == who or each.1 == who)
   var reply = "OK {own.size} {pending}"
   for other in Who.all.sorted_by(each => each.name) {
     seconds = own.count(each => each.0 == other or each.1 == other)
@@ -195,6 +213,95 @@ fn Model.total(self, who: Who) -> Text {
   }
 
   reply
+}
+
+// ## Timesheets
+
+fn Model.time_at(self, ago: Ago) -> Int { max(@now - ago, 0) }
+
+fn refusal_of_names(sender: Who, apprentice: Who) -> Text? {
+  if sender.role is :apprentice { return "ERR not_allowed" }
+  if apprentice.role is :supervisor { "ERR not_an_apprentice" } else { none }
+}
+
+fn seconds_of(apprentice: Who, supervisor: Who, from: Int, until: Int) -> List<(Who, Who, Int)> {
+  List.filled_by(until - from, i => (apprentice, supervisor, from + i))
+}
+
+fn Model.strike(
+  edit self,
+  sender: Who,
+  apprentice: Who,
+  from: Int,
+  until: Int,
+  excuse: Excuse,
+) -> Text {
+  if from > until { return "ERR bad_arguments" }
+  if refusal_of_names(sender, apprentice) is some(refusal) { return refusal }
+  if @signatures.any(each => each.0 == apprentice and each.1 == sender and from < each.2) {
+    return "ERR signed"
+  }
+
+  covered = seconds_of(apprentice, sender, from, until)
+  if until > @now or @pending().any(each => covered.has(each)) { return "ERR unsettled" }
+  fresh = @counted().filter(each => covered.has(each))
+  for each in fresh { @struck[each] = excuse }
+  "OK {fresh.size}"
+}
+
+fn Model.sign(edit self, sender: Who, apprentice: Who, until: Int) -> Text {
+  if refusal_of_names(sender, apprentice) is some(refusal) { return refusal }
+  covered = seconds_of(apprentice, sender, 0, until)
+  if until > @now or @pending().any(each => covered.has(each)) { return "ERR unsettled" }
+  fresh = @counted().filter(each => covered.has(each) and not @signed.has(each))
+  @signed.extend(fresh)
+  @signatures.push((apprentice, sender, until))
+  "OK {fresh.size}"
+}
+
+// Each of an apprentice's credited seconds in a period, with its supervisor and its state.
+fn Model.states(self, who: Who, from: Int, until: Int) -> List<(Int, Who, Text)> {
+  @credited().filter(each => each.0 == who and from <= each.2 < until).map(each => {
+    if @struck.get(each) is some(excuse) { return (each.2, each.1, "struck {excuse.name}") }
+    state: Text = if @signed.has(each) { "signed" } else { "unsigned" }
+    (each.2, each.1, state)
+  })
+}
+
+// No run lasts an hour.
+fn local_form(second: Int) -> Text {
+  "1970-01-01T00:{(second / 60).zero_pad(2)}:{(second % 60).zero_pad(2)}"
+}
+
+// What SHEET should say.
+fn Model.sheet(self, who: Who, from: Int, until: Int) -> Text {
+  if who.role is :supervisor { return "ERR not_an_apprentice" }
+  states = @states(who, from, until)
+  var lines = List<Text>()
+  for (first, supervisor, state) in states {
+    if states.has((first - 1, supervisor, state)) { continue }
+    var end = first
+    while states.has((end, supervisor, state)) { end += 1 }
+    lines.push("\n{local_form(first)} {local_form(end)} {supervisor.name} {state}")
+  }
+
+  "OK {lines.size}{lines.join("")}"
+}
+
+// What REPORT should say.
+fn Model.report(self, asker: Who, from: Int, until: Int) -> Text {
+  shown =
+    Who.all.filter(who => who.role is :apprentice and (asker.role is :supervisor or who == asker))
+  var lines = shown.map(who => {
+    states = @states(who, from, until)
+    counts =
+      ["signed", "unsigned", "struck"].map(word => states.count(each => each.2.starts_with(word)))
+    "\n{who.name} {counts[0]} {counts[1]} {counts[2]}"
+  })
+
+  // Tim is on the roster only to move the clock.
+  if asker.role is :supervisor { lines.push("\ntim 0 0 0") }
+  "OK {lines.size}{lines.join("")}"
 }
 
 // ## Comparing a server with it
@@ -209,7 +316,12 @@ pub trait Subject {
 }
 
 fn take_step<S: Subject>(edit server: S, edit model: Model, step: Step) {
-  if step is :start(who, _) | :beat(who) | :stop(who) | :hand_over(who) {
+  if step is :start(who, _)
+      | :beat(who)
+      | :stop(who)
+      | :hand_over(who)
+      | :strike(who, _, _, _, _)
+      | :sign(who, _, _) {
     take_step(edit server, edit model, :sign_in(who))
   }
 
@@ -236,6 +348,16 @@ fn take_step<S: Subject>(edit server: S, edit model: Model, step: Step) {
     :restart(places) => {
       server.restart(places)
       model.restart(places)
+    }
+    :strike(sender, apprentice, from_ago, until_ago, excuse) => {
+      (from, until) = (model.time_at(from_ago), model.time_at(until_ago))
+      expect server.ask(sender, "STRIKE {apprentice.name} {from} {until} {excuse.name}")
+        == model.strike(sender, apprentice, from, until, excuse)
+    }
+    :sign(sender, apprentice, ago) => {
+      until = model.time_at(ago)
+      expect server.ask(sender, "SIGN {apprentice.name} {until}")
+        == model.sign(sender, apprentice, until)
     }
     :tick => {
       server.tick()
@@ -298,11 +420,31 @@ fn check_promises_are_kept<S: Subject>(edit server: S, edit model: Model) {
   for (who, seconds) in earners { expect hours_of(edit server, who).0 == seconds + 1 }
 }
 
-// The server has to be new, with `first_places` and `timeout` in its roster.
+// What a supervisor sees of their own part in an apprentice's sheet, up to a time.
+fn sheet_under<S: Subject>(edit server: S, signature: (Who, Who, Int)) -> Text {
+  (apprentice, supervisor, until) = signature
+  sheet = server.ask(supervisor, "SHEET {apprentice.name} 0 {until}")
+  sheet.lines().filter(line => line.contains(" {supervisor.name} ")).join("\n")
+}
+
+fn check_timesheets<S: Subject>(edit server: S, model: Model) {
+  for (from, until) in [(0, model.now + 1), (model.now / 3, model.now * 2 / 3)] {
+    for who in Who.all {
+      expect server.ask(who, "SHEET {who.name} {from} {until}") == model.sheet(who, from, until)
+      expect server.ask(who, "REPORT {from} {until}") == model.report(who, from, until)
+    }
+  }
+}
+
+// The server has to be new, with `first_places`, `timeout` and Tim in its roster.
 pub fn check_steps<S: Subject>(edit server: S, steps: [Step]) {
-  var model = Model {}
+  var model = Model {}, sheets_when_signed = List<Text>()
   for step in steps {
     take_step(edit server, edit model, step)
+    if model.signatures.get(sheets_when_signed.size) is some(signature) {
+      sheets_when_signed.push(sheet_under(edit server, signature))
+    }
+
     for who in model.connected() {
       expect server.ask(who, "STATUS") == model.status(who)
       expect server.ask(who, "TOTAL") == model.total(who)
@@ -321,7 +463,13 @@ pub fn check_steps<S: Subject>(edit server: S, steps: [Step]) {
   for who in Who.all { take_step(edit server, edit model, :sign_in(who)) }
   for who in Who.all { expect server.ask(who, "LOG {who.name}") == model.log(who) }
   credited = logged_seconds(edit server)
-  expect Set.of(credited) == Set.of(model.credited())
+  expect Set.of(credited) == Set.of(model.counted())
+  check_timesheets(edit server, model)
+
+  // The harm, checked on the replies alone: what was signed is as it was then.
+  for index, signature in model.signatures {
+    expect sheet_under(edit server, signature) == sheets_when_signed[index]
+  }
 
   // The harms, checked on the log alone.
   for (apprentice, supervisor, second) in credited {
