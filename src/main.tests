@@ -972,6 +972,23 @@ test "someone whose hours are all struck can still be asked about after they've 
   })
 }
 
+test "no timesheet request is a heartbeat, or ends an interruption" {
+  with_one_place_taken(() => {
+    close("sam")
+    sign_in(["sam"])
+    play("""
+      sue: ADVANCE 30          -> OK 30
+      sam: SHEET ann 0 30      -> OK 0
+      sam: REPORT 0 30         -> OK 3 | ann 0 0 0 | bob 0 0 0 | cat 0 0 0
+      sam: STRIKE ann 0 30 why -> OK 0
+      sam: SIGN ann 30         -> OK 0
+      sam: STATUS              -> OK supervising earning= waiting=bob paused=ann
+      sue: ADVANCE 1           -> OK 31
+      sam: STATUS              -> OK off
+      """)
+  })
+}
+
 // ## Clients that act at once
 
 test "of apprentices who start at once, one gets the only place and the rest are in line" {
@@ -1006,6 +1023,40 @@ test "heartbeats on several connections at once credit the time once" {
       () => tasks.map(["ann", "ann/2", "sam", "sam/2"], name => send(name, "BEAT")),
     )
     expect send("ann", "TOTAL") == "OK 20 0 sam=20"
+  })
+}
+
+test "a strike and a signature that are sent at once take effect one after the other" {
+  with_server(() => {
+    begin_work()
+    sign_in(["sam/2"])
+    (struck, signed) = simulate(only: [], () => {
+      tasks.all(() => send("sam", "STRIKE ann 2 6 asleep"), () => send("sam/2", "SIGN ann 10"))
+    })
+
+    outcome = (struck, signed, send("ann", "REPORT 0 10"))
+    expect outcome == ("OK 4", "OK 6", "OK 1\nann 6 0 4")
+      or outcome == ("ERR signed", "OK 10", "OK 1\nann 10 0 0")
+  })
+}
+
+test "signed time gains nothing from an apprentice who comes back while it's being signed" {
+  with_server(() => {
+    begin_work()
+    close("ann")
+    set_disk_fault(:slow(each(1ms, 300ms)))
+    comeback = "HELLO {token_of("ann")}\nBEAT\nADVANCE 10"
+    (_, signed) = simulate(only: [], () => {
+      tasks.all(() => send("ann/2", comeback), () => send("sam", "SIGN ann 20"))
+    })
+
+    // The time from 10 to 20 is in the future until the ADVANCE, and pending after it.
+    expect signed == "ERR unsettled"
+    play("""
+      sam: BEAT          -> OK supervising earning=ann waiting=bob
+      ann/2: BEAT        -> OK earning sam
+      ann/2: REPORT 0 20 -> OK 1 | ann 0 20 0
+      """)
   })
 }
 
@@ -1209,6 +1260,51 @@ test "a heartbeat's credit is saved whole when its connection drops during a slo
     reply = write_bytes("ann", "STOP\n", 10ms).bytes().utf8_lossy().trim_end()
     close("ann")
     reply
+  })
+}
+
+test "a review that's late or can't be saved changes nothing, and can be sent again" {
+  with_server_on(real_clock, () => {
+    sign_in(["sam", "ann"])
+    began = Clock.now().seconds()
+    expect send("sam", "START").starts_with("OK ")
+    expect send("ann", "START sam") == "OK earning sam"
+    wait(5s)
+    for name in ["ann", "sam"] { expect send(name, "STOP") == "OK off" }
+
+    wait(2s)
+    review = each("SIGN ann {began + 4}", "STRIKE ann 0 {began + 4} asleep")
+    if each(true, false) {
+      set_disk_fault(:slow(3s))
+      expect send("sam", "START\n{review}") == "OK supervising earning= waiting=\nERR late"
+    } else {
+      set_disk_fault(:full)
+      expect send("sam", review) == "ERR down"
+    }
+
+    set_disk_fault(:ok)
+    expect send("sam", review) == "OK 4"
+  })
+}
+
+test "whatever fails, a review is saved whole or not at all, and kept if confirmed" {
+  (review, state, total) = each(
+    ("STRIKE ann 0 4 asleep", "struck asleep", "OK 6 0 sam=6"),
+    ("SIGN ann 4", "signed", "OK 10 0 sam=10"),
+  )
+  with_server(() => {
+    begin_work()
+    reply = simulate(() => send("sam", review))
+
+    sign_in(["sam/2"])
+    again = send("sam/2", review)
+    expect again == "OK 0" or (again == "OK 4" and reply != "OK 4")
+    play("""
+      sam/2: TOTAL ann      -> {total}
+      sam/2: SHEET ann 0 10 -> OK 2
+        | 1970-01-01T00:00:00 1970-01-01T00:00:04 sam {state}
+        | 1970-01-01T00:00:04 1970-01-01T00:00:10 sam unsigned
+      """)
   })
 }
 
