@@ -29,10 +29,13 @@ pub fn guard_rules(before: Ledger, after: Ledger, edit tx: saved_state.Tx) {
     )
   tx.guard_rule("struck time stays on the sheet, with its first reason", strikes_stand)
 
-  strikes_move_time = after.struck.all_changes(before.struck, (key, _, now) => {
-    credit = now?.credit else return true
-    key == key_of(credit) and before.counts_all_of(credit) and after.is_only_struck_once(credit)
-  })
+  // Nothing is lost, so if a strike adds no time in all, then none is made up or listed twice.
+  newly_struck = after.struck.total_change(before.struck, struck => struck.credit.seconds())
+  strikes_move_time = newly_struck == 0
+    or (after.entries.total_change(before.entries, entry => entry.seconds()) == -newly_struck
+      and after.struck.all_changes(before.struck, (key, _, now) => {
+        now is some(struck) and key == key_of(struck.credit)
+      }))
 
   tx.guard_rule("time that's struck is taken from time that counted", strikes_move_time)
 
@@ -75,26 +78,13 @@ fn Ledger.has_pieces_of(self, entry: Credit) -> Bool {
   true
 }
 
-fn Ledger.counts_all_of(self, credit: Credit) -> Bool {
-  entry = @entry_before(credit.apprentice, credit.until) else return false
-  entry.supervisor == credit.supervisor
-    and entry.from <= credit.from
-    and credit.until <= entry.until
-}
-
-// Whether this struck time overlaps no entry, and no other struck time.
-fn Ledger.is_only_struck_once(self, credit: Credit) -> Bool {
-  is_over_by(@entry_before(credit.apprentice, credit.until), credit.from)
-    and is_over_by(@struck_before(credit.apprentice, credit.from), credit.from)
-    and @struck_before(credit.apprentice, credit.until) == credit
-}
-
-fn is_over_by(credit: Credit?, time: Second) -> Bool { (credit?.until else 0) <= time }
-
 // Of an apprentice's entries that begin before this one ends, it has to be the last, and the one
 // before it has to be over when it begins. So does any struck time.
 fn Ledger.overlaps_no_other(self, entry: Credit) -> Bool {
-  if not is_over_by(@struck_before(entry.apprentice, entry.until), entry.from) { return false }
+  if @struck_before(entry.apprentice, entry.until) is some(struck) and struck.until > entry.from {
+    return false
+  }
+
   latest = @entries.all().under(entry.apprentice).before((entry.apprentice, entry.until))
   match latest.reversed().limit(2).values() {
     [last, previous] => last == entry and previous.until <= entry.from

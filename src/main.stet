@@ -75,7 +75,10 @@ fn main() {
   roster.check_tokens(tokens)
 
   data: Path = options.data?.path() else "data"
-  with saved_state.Store = database.open_in(data, saved_state.Options {}), Presence = Visits.new() {
+
+  // A strike is saved whole, however many entries it covers.
+  saving = saved_state.Options { max_change_bytes: system.no_limit }
+  with saved_state.Store = database.open_in(data, saving), Presence = Visits.new() {
     timekeeper = start_clock(if options.test_clock { :test } else { :real })
     database.upkeep().run(() => serve(options.listen, talk.Setup { roster, tokens, timekeeper }))
   }

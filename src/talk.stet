@@ -1,5 +1,6 @@
 // Handles one connection: it reads each line, carries it out, and sends the reply. A command gets
 // its reply only once its change is on disk.
+import cores
 import error
 import net
 import server/auth_throttle
@@ -79,6 +80,7 @@ pub fn handle_connection(edit connection: listener.Connection, setup: Setup) {
           Log.line("can't save a change: {failure}")
           "ERR down"
         }
+        listener.EndReason(reason) => fail reason
       }
     }
 
@@ -152,7 +154,15 @@ fn respond(
     }
     :query(query) => {
       state = database.state()
-      queries.run(state, setup.roster, Presence.connected(), person, query, arrival.read_at)
+      roster = setup.roster
+      connected = Presence.connected()
+      if query is not :report(_) {
+        return queries.run(state, roster, connected, person, query, arrival.read_at)
+      }
+
+      // A report may read the whole ledger, and heartbeats mustn't wait for that.
+      cores.compute(() => queries.run(state, roster, connected, person, query, arrival.read_at))
+        else fail listener.EndReason.aborted
     }
   }
 }
