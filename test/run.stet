@@ -1,6 +1,6 @@
-// Runs the built server on real sockets: a large workshop that hangs up and is killed, a log of
-// several pages, the real clock, and a server that runs out of connections. Tests of behavior,
-// races and failures are in src/main.tests.
+// Runs the built server on real sockets: a large workshop that hangs up and is killed, a log and a
+// sheet of several pages, the real clock, and a server that runs out of connections. Tests of
+// behavior, races and failures are in src/main.tests.
 //
 // This runs in an empty folder, with the program's path in PROGRAM and a free port in PORT.
 import exec
@@ -90,6 +90,11 @@ fn work_in_a_crowd() {
     for edit client in crowd { client.check_reply("OK ") }
   }
 
+  for edit client in crowd { client.send("REPORT 0 2027-01-01") }
+  for edit client in crowd { client.check_reply("OK 1") }
+  sam.check("REPORT 0 2027-01-01", "OK {apprentice_count}")
+  for name in apprentices().sorted() { sam.check_reply("{name} 0 ") }
+
   crowd.clear()
   wait_until_all_are_paused(edit sam)
 }
@@ -123,6 +128,30 @@ fn read_a_long_log() {
   for i in 0..1_000 { apprentice.check_reply("{101 + 2 * i} {102 + 2 * i} sam") }
   apprentice.check("LOG a0 2100", "OK 1")
   apprentice.check_reply("2101 2102 sam")
+}
+
+fn local_form(second: Int) -> Text {
+  "1970-01-01T00:{(second / 60).zero_pad(2)}:{(second % 60).zero_pad(2)}"
+}
+
+fn check_long_sheet(edit sam: Client, state: Str) {
+  sam.check("SHEET a0 100 2027-01-01", "OK 1000")
+  for i in 0..=1_000 {
+    if i == 1_000 { sam.check("SHEET a0 {local_form(2_100)} 2027-01-01", "OK 1") }
+    sam.check_reply("{local_form(101 + 2 * i)} {local_form(102 + 2 * i)} sam {state}")
+  }
+}
+
+// Strikes all of that log, with the longest reason that fits on a line.
+fn strike_a_long_log() {
+  var sam = Client("sam")
+  check_long_sheet(edit sam, "unsigned")
+
+  request = "STRIKE a0 100 2102 "
+  reason = "x".repeat(1_024 - request.size)
+  sam.check("{request}{reason}", "OK 1001")
+  sam.check("LOG a0 100", "OK 0")
+  check_long_sheet(edit sam, "struck {reason}")
 }
 
 fn time_out_on_the_real_clock() {
@@ -170,6 +199,7 @@ fn main() {
   var sam = Client("sam")
   sam.check("TOTAL", "OK {places * 100} 0 ")
   read_a_long_log()
+  strike_a_long_log()
   stop_cleanly(restarted)
 
   real = start_server(1, ["--data", "real"])
