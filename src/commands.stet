@@ -36,6 +36,7 @@ pub fn run(
 
   claim if succeeds and (old state).is_valid() { state.ledger.has_all_of((old state).ledger) }
   claim if succeeds and was_sound { state.floor.follows(roster) }
+  claim state.ledger.has_same_reviews((old state).ledger)
 
   // It never takes the ledger past a supervisor's places. An earlier roster may have allowed more.
   claim if succeeds and was_sound {

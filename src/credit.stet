@@ -8,6 +8,11 @@ pub fn Credit.seconds(self) -> Int { @until - @from }
 
 // The part of this that's in the period.
 pub fn Credit.within(self, period: Period) -> Credit? {
+  claim every second: Int {
+    (result is some(inside) and inside.includes(second))
+      == (@includes(second) and period.includes(second))
+  }
+
   from = max(@from, period.from)
   until = min(@until, period.until)
   if from < until { Credit { ..self, from, until } } else { none }

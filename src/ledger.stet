@@ -40,8 +40,20 @@ pub Ledger is store.Tables
 
 pub fn Ledger.new() -> Ledger { Ledger {} }
 
-// How many entries give a second under this supervisor, to one apprentice or to any.
+// How many times a second has been credited under this supervisor, to one apprentice or to any.
 pub spec fn Ledger.times_credited(self, supervisor: Name, second: Int, to: Name?) -> Int {
+  @times_counted(supervisor, second, to) + @times_struck(supervisor, second, to)
+}
+
+pub spec fn Ledger.times_struck(self, supervisor: Name, second: Int, to: Name?) -> Int {
+  @struck.sum(each => if each.credit.supervisor == supervisor and each.credit.gives(second, to) {
+    1
+  } else {
+    0
+  })
+}
+
+pub spec fn Ledger.times_counted(self, supervisor: Name, second: Int, to: Name?) -> Int {
   @entries.sum(entry => if entry.supervisor == supervisor and entry.gives(second, to) {
     1
   } else {
@@ -71,12 +83,11 @@ pub spec fn Ledger.has_all_of(self, was: Ledger) -> Bool {
 // Each total is as many seconds as its entries have.
 spec fn Ledger.adds_up(self) -> Bool {
   every pair: (Name, Name) {
-    (@totals.row(pair)?.seconds else 0)
-      == @entries.sum(entry => if (entry.apprentice, entry.supervisor) == pair {
-        entry.until - entry.from
-      } else {
-        0
-      })
+    @total_of(pair) == @entries.sum(entry => if (entry.apprentice, entry.supervisor) == pair {
+      entry.until - entry.from
+    } else {
+      0
+    })
   }
 }
 
@@ -91,6 +102,46 @@ pub spec fn Ledger.has_gained(self, was: Ledger, credits: [Credit]) -> Bool {
     }
   }
 }
+
+// The same seconds count as in `was`, apart from this pair's in the period.
+pub spec fn Ledger.counts_the_same_outside(
+  self,
+  was: Ledger,
+  pair: (Name, Name),
+  period: Period,
+) -> Bool {
+  every supervisor: Name {
+    every second: Int {
+      every apprentice: Name {
+        ((apprentice, supervisor) == pair and period.includes(second))
+          or @times_counted(supervisor, second, apprentice)
+            == was.times_counted(supervisor, second, apprentice)
+      }
+    }
+  }
+}
+
+// What was signed in `was` still is, and each second before a signature counts as it did.
+pub spec fn Ledger.keeps_signed_hours(self, was: Ledger) -> Bool {
+  every supervisor: Name {
+    every apprentice: Name {
+      @signed_until(apprentice, supervisor) >= was.signed_until(apprentice, supervisor)
+        and every second in 0..was.signed_until(apprentice, supervisor) {
+          @times_counted(supervisor, second, apprentice)
+            == was.times_counted(supervisor, second, apprentice)
+        }
+    }
+  }
+}
+
+// It has the same strikes and signatures as `was`.
+pub spec fn Ledger.has_same_reviews(self, was: Ledger) -> Bool {
+  identical(@struck, was.struck)
+    and identical(@reasons, was.reasons)
+    and identical(@signatures, was.signatures)
+}
+
+pub spec fn Ledger.total_of(self, pair: (Name, Name)) -> Int { @totals.row(pair)?.seconds else 0 }
 
 pub fn Ledger.record_all(edit self, credits: [Credit]) {
   claim if (old self).is_valid() { @is_valid() and @has_gained(old self, credits) }
@@ -152,9 +203,24 @@ pub fn Ledger.strike(
   period: Period,
   reason: Reason,
 ) -> Int {
+  spec pair = (apprentice, supervisor)
+  claim if (old self).is_valid() {
+    @is_valid()
+      and @has_gained(old self, [])
+      and @counts_the_same_outside(old self, pair, period)
+      and @total_of(pair) == (old self).total_of(pair) - result
+  }
+
   reason_id = @reasons.size()
   var seconds = 0
   for key in @entries_near(apprentice, period).keys() {
+    invariant if (old self).is_valid() {
+      @is_valid()
+        and @has_gained(old self, [])
+        and @counts_the_same_outside(old self, pair, period)
+        and @total_of(pair) == (old self).total_of(pair) - seconds
+    }
+
     entry = @entries.get(key) else panic("striking one entry leaves the others alone")
     if entry.supervisor == supervisor { seconds += @strike_entry(entry, period, reason_id) }
   }
@@ -165,6 +231,14 @@ pub fn Ledger.strike(
 
 // Strikes the part of an entry that's in the period, and leaves an entry for each side of it.
 fn Ledger.strike_entry(edit self, entry: Credit, period: Period, reason: ReasonId) -> Int {
+  spec owners = (entry.apprentice, entry.supervisor)
+  claim if (old self).is_valid() and (old @entries).row(key_of(entry)) == entry {
+    @is_valid()
+      and @has_gained(old self, [])
+      and @counts_the_same_outside(old self, owners, period)
+      and @total_of(owners) == (old self).total_of(owners) - result
+  }
+
   credit = entry.within(period) else return 0
   @entries.remove(key_of(entry))
   if entry.before(credit.from) is some(earlier) { @entries.insert(key_of(earlier), earlier) }

@@ -14,6 +14,7 @@ import server/saved_state
 import ./bench { Bench }
 import ./commands
 import ./floor { Floor }
+import ./ledger { Ledger }
 import ./presence { Presence, Visits }
 import ./privacy
 import ./queries
@@ -28,6 +29,8 @@ claim never uses Bench.beat except [Floor.start, Floor.beat, Floor.stop]
 claim never uses Floor.start except [commands.run]
 claim never uses Floor.beat except [commands.run]
 claim never uses Floor.stop except [commands.run]
+claim never uses Ledger.strike except [reviews.run]
+claim never uses Ledger.sign except [reviews.run]
 claim never uses commands.run except [talk.respond]
 claim never uses reviews.run except [talk.respond]
 claim never uses queries.run except [talk.respond]

@@ -21,6 +21,44 @@ pub fn run(
   review: Review,
   now: Second,
 ) -> Int {
+  spec was = old state
+  spec pair = (review.apprentice, sender.name)
+  claim if succeeds and was.is_valid() { state.is_valid() and state.keeps_earlier_runs(was) }
+  claim if was.floor.follows(roster) { state.floor.follows(roster) }
+
+  // No second leaves the ledger or joins it.
+  claim if succeeds and was.is_valid() { state.ledger.has_gained(was.ledger, []) }
+
+  // Only a strike changes what counts: by the seconds that it reports, and of the sender's own.
+  claim if succeeds and was.is_valid() {
+    match review.action {
+      :strike(struck, _) => state.ledger.counts_the_same_outside(was.ledger, pair, struck)
+        and state.ledger.total_of(pair) == was.ledger.total_of(pair) - result
+      :sign(until) => state.ledger.counts_the_same_outside(was.ledger, pair, Period {
+        from: 0,
+        until: 0,
+      })
+        and state.ledger.signed_until(pair.0, pair.1)
+          == max(was.ledger.signed_until(pair.0, pair.1), until)
+    }
+  }
+
+  // The harm: nobody's signed hours change.
+  claim if succeeds and was.is_valid() { state.ledger.keeps_signed_hours(was.ledger) }
+
+  // Only a supervisor reviews, and only time that has passed and isn't pending.
+  claim if succeeds {
+    sender.role is :supervisor and review.period().until <= state.floor.now
+  }
+
+  claim if succeeds {
+    every credit in state.floor.pending_for(sender, connected) {
+      every second in review.period().from..review.period().until {
+        not credit.gives(second, review.apprentice)
+      }
+    }
+  }
+
   if sender.role is :apprentice { fail Rejection.not_allowed }
   queries.check_may_read(state, roster, sender, review.apprentice)
 

@@ -21,5 +21,7 @@ pub type Second = Int where 0 <= it <= last_second
 // It includes `from`, but not `until`, so it may be empty.
 pub data Period { from: Second, until: Second } where from <= until
 
+pub spec fn Period.includes(self, second: Int) -> Bool { @from <= second < @until }
+
 // How many seconds may pass between two heartbeats of one session.
 pub type Timeout = Int where 1 <= it <= last_second
