@@ -6,6 +6,7 @@ connected and has room to oversee them.
 A heartbeat vouches for the time since its sender's previous one. Time in which an apprentice has a
 place is *pending* until both they and their supervisor have vouched for it. Then it's *credited*,
 and saved for good. If someone's heartbeats stop, the pending time after their last one is dropped.
+The supervisor can later *strike* credited time that was wrong, and *sign* off the rest.
 
 **If you write a client, keep its connection open.** Time across a dropped connection is never
 credited, so a client that reconnects for each heartbeat holds a place and earns nothing.
@@ -27,8 +28,8 @@ out/main --listen 127.0.0.1:7000 --roster roster.json --data demo --test-clock
 ```
 
 For real use, leave out `--test-clock`, and make each token with `openssl rand -hex 16`. The hours
-are kept in the folder that `--data` names, or else in ./data. Connections aren't encrypted, so use a
-network that you trust, or a TLS proxy.
+are kept in the folder that `--data` names, or else in ./data. Connections aren't encrypted, so use
+a network that you trust, or a TLS proxy.
 
 The roster may also have `utc_offset_minutes`, a whole number from -720 to 840 that says how far
 local time is ahead of UTC. It defaults to 0. **There's no daylight saving:** the one offset applies
@@ -58,7 +59,7 @@ ann: LOG ann                  -> OK 1
 
 ## The protocol
 Each request is a line, and gets `OK …` or `ERR reason`. Amounts are in seconds, and times are Unix
-times. A session belongs to a person, and all of their connections share it.
+times, except on timesheets. A session belongs to a person, and all of their connections share it.
 
 | Request | Reply | |
 |-|-|-|
@@ -69,6 +70,10 @@ times. A session belongs to a person, and all of their connections share it.
 | `STATUS` | a status | Isn't a heartbeat. |
 | `TOTAL [apprentice]` | `OK credited pending name=credited …` | An apprentice's hours, by supervisor. With no name, it's your own, which for a supervisor are the hours supervised, by apprentice. |
 | `LOG apprentice [time]` | `OK n`, and n lines of `from until supervisor` | Credited spans that begin at `time` or later, 1,000 at most. For more, ask again with the last `until`. |
+| `SHEET apprentice from until` | `OK n`, and n lines of `from until supervisor state` | Credited time in the period, oldest first, in 1,000 lines at most. For more, ask again from the last `until`. The state is `unsigned`, `signed`, or `struck` and its reason. |
+| `REPORT from until` | `OK n`, and n lines of `apprentice signed unsigned struck` | Seconds in the period, in name order. A supervisor gets every apprentice on the roster, and anyone else with time in it. An apprentice gets their own line. |
+| `STRIKE apprentice from until reason` | `OK n`, the seconds newly struck | Strikes the apprentice's time under you in the period. The reason is the rest of the line. It's required, and has no control characters. |
+| `SIGN apprentice until` | `OK n`, the seconds newly signed | Signs off all the apprentice's unstruck time under you before `until`. |
 | `ADVANCE seconds` | `OK time` | Moves the test clock, which starts at 0 and otherwise stands still. |
 
 A status is `OK off`, `OK earning sam`, `OK waiting sam 1` (first of those who wait),
@@ -85,15 +90,37 @@ heartbeat, or until it times out. Signing in again isn't enough to end that.
 - Pending time leaves out whatever comes after an interrupted session's last heartbeat. The time
   before that stays pending while the other person can still vouch for it.
 
+In SHEET, REPORT, STRIKE and SIGN, a time is a Unix time, a local time such as
+`2027-01-04T16:00:00`, or `2027-01-04` for the start of that local day. A period includes `from`,
+but not `until`. None of the four needs a session or is a heartbeat.
+- Struck time stays on the sheet with its first reason. TOTAL and LOG answer as if it had never been
+  credited, and nobody who was waiting gains it.
+- Once you've signed up to a time, the apprentice's hours under you before it never change. So
+  strike first, and then sign. **Neither can be undone.**
+
+```text
+sam: STRIKE ann 2027-01-04T16:00:00 2027-01-05 left on overnight -> OK 28800
+sam: SIGN ann 2027-01-05                                         -> OK 28800
+ann: SHEET ann 2027-01-04 2027-01-05                             -> OK 2
+       2027-01-04T08:00:00 2027-01-04T16:00:00 sam signed
+       2027-01-04T16:00:00 2027-01-05T00:00:00 sam struck left on overnight
+```
+
+Heartbeats wait while a STRIKE is saved, which takes about 0.2 s for every 10,000 lines of the sheet
+that it covers. Strike a much longer stretch than that in parts.
+
 | Reason | |
 |-|-|
 | `no_session` | You never started, or you stopped or timed out. Send START. |
 | `stop_first` | You have a session with another supervisor. |
-| `not_allowed` | You asked for another apprentice's hours, or sent ADVANCE to the real clock. |
-| `not_an_apprentice` | TOTAL or LOG named a supervisor who has no hours as an apprentice. For the hours that you've supervised, send TOTAL with no name. |
-| `bad_arguments`, `already_signed_in`, `no_such_supervisor`, `no_such_person` | As they say. |
+| `not_allowed` | You asked for another apprentice's hours, sent STRIKE or SIGN as an apprentice, or sent ADVANCE to the real clock. |
+| `not_an_apprentice` | You named a supervisor who has no hours as an apprentice. For the hours that you've supervised, send TOTAL with no name. |
+| `signed` | STRIKE's `from` is before a time up to which you've signed for that apprentice. |
+| `unsettled` | STRIKE's or SIGN's `until` is in the future, or it covers time that's still pending between you and the apprentice. |
+| `bad_arguments` | This includes an impossible date, a time outside the clock's range, and `from` after `until`. |
+| `already_signed_in`, `no_such_supervisor`, `no_such_person` | As they say. |
 | `late` | You sent this command without waiting for earlier replies, and those took over a second. It wasn't carried out, so send it again. |
-| `down` | The command may or may not have been saved. START, BEAT and STOP are safe to send again. |
+| `down` | The command may or may not have been saved. START, BEAT, STOP, STRIKE and SIGN are safe to send again. |
 | `unknown_command`, `too_long`, `hello_first`, `bad_token`, `try_later`, `too_many_connections`, `full` | These close the connection, as does any error before you've signed in. |
 
 NOTES.md has the finer rules.
@@ -118,14 +145,24 @@ request reaches the right line, with the right time and the latest connections, 
 are the moment at which a silent apprentice's place opens, writing out a supervisor's lists and a
 gap, and adding up the pending time for TOTAL.
 
-**Proved, of the saved hours,** for every change (src/state.stet and src/commands.stet):
+**Proved, of the saved hours,** for every change (src/state.stet, commands.stet and reviews.stet):
 - The ledger gains each second that a line credits, once, and nothing else.
 - No command gives a second to more apprentices than the roster allows their supervisor. A restart
   can't get round that, since hours from an earlier run are never added to.
-- No credited second is removed or given to someone else, and each total is the sum of its spans.
+- No credited second is removed or given to someone else: it either counts or is kept as struck.
+  Each total is the sum of the spans that count.
+- A STRIKE changes what counts only for its apprentice, under its sender and within its period, and
+  their total falls by the seconds that it reports. A SIGN doesn't change what counts.
+- No STRIKE or SIGN takes a signature back, or changes which seconds count before one. No other
+  command changes a strike or a signature.
+- A STRIKE or SIGN succeeds only for a supervisor, and only for time that has passed and that their
+  line doesn't list as pending for the apprentice.
 
-These start from empty data, and take it that a restart keeps the ledger and the time and drops the
-lines, which is tested. They trust Stet's store, and say nothing of data that was edited by hand.
+That a STRIKE takes all that it should, that SIGN counts right, and that neither is refused without
+cause are only tested.
+
+The proofs start from empty data, and take it that a restart keeps the ledger and the time and drops
+the lines, which is tested. They trust Stet's store, and say nothing of data edited by hand.
 
 **Proved, of connections** (src/talk.stet, src/presence.stet and src/floor.stet):
 - Every request is passed on as from the owner of the token that its connection signed in with, and
@@ -136,25 +173,30 @@ lines, which is tested. They trust Stet's store, and say nothing of data that wa
   that one has ended is only tested.
 - Nobody is counted as having more than 64 connections, and nobody with fewer is refused for that.
 
-**Proved, of privacy** (src/privacy.stet): what STATUS, TOTAL and LOG tell an apprentice, refusals
-included, depends on the ledger only through their own totals and spans. That those lists, their
-pending time and their commands' replies are unaffected by other people's hours is only tested.
+**Proved, of privacy** (src/privacy.stet): what STATUS, TOTAL, LOG, SHEET and REPORT tell an
+apprentice, refusals included, depends on the ledger only through their own totals, spans, sheet and
+line of the report. That those, their pending time and their commands' replies are unaffected by
+other people's hours is only tested.
 Timing isn't covered, and a place in line does show how many are waiting ahead.
 
-**Proved, of TOTAL and LOG with a name** (src/queries.stet): they're answered exactly when the asker
-is that person or a supervisor, and that person is an apprentice or has hours as one. Which reason a
-refusal gives is only tested.
+**Proved, of TOTAL, LOG and SHEET with a name** (src/queries.stet): they're answered exactly when
+the asker is that person or a supervisor, and that person is an apprentice or has a total as one.
+That a total stays when all of it is struck, and which reason a refusal gives, are only tested.
 
-**Checked on every change,** which isn't saved if it breaks one (src/ledger.stet):
+**Checked on every change,** which isn't saved if it breaks one (src/ledger_rules.stet):
 - No second counts twice for an apprentice, across all supervisors and restarts. Under one
   supervisor that's also proved.
-- Credited time is never removed or changed, and the totals add up, as proved above.
+- Credited time is never removed, or changed except by being struck, and the totals add up, as
+  proved above. Struck time has a reason, and keeps it.
+- Signed hours never change. That no later heartbeat adds to them is checked here, and not proved.
 
 **Only tested,** besides those:
-- The replies, with their totals, pending time, gaps and places in line. They're compared with a
-  second-by-second model (src/model.tests), through drops, restarts and changes of roster.
+- The replies, with their totals, pending time, gaps and places in line, and so that SHEET shows
+  each second once and agrees with REPORT, LOG and TOTAL. They're compared with a second-by-second
+  model (src/model.tests), through strikes, signatures, drops, restarts and changes of roster.
   That's done in memory on both clocks, and against the whole server on the test clock.
 - Keeping an apprentice to one supervisor at a time, reading the roster and the real clock, and the
   limits on lines, silence, guessing tokens and the server's connections in all.
+- Reading and writing local times and reasons, and the pages of a long sheet.
 - That commands which queue behind a slow disk don't vouch for time after their sender has left.
 - Clients that act at once, and surviving crashes and disk failures.
