@@ -1,7 +1,10 @@
 # Notes
 
 ## Open questions
-None.
+- **Should RESTORE give back struck time that has since been signed over?** The ticket says that it
+  restores whatever the sender struck in the period, and doesn't mention signatures. But that would
+  raise signed hours, which rule 10 forbids. So the rule is kept: such a RESTORE is refused as
+  `signed`, and a mistaken strike can't be put right once its supervisor has signed past it.
 
 ## Rules that must always hold
 1. I'm credited only for time that both my supervisor and I vouched for with a later heartbeat,
@@ -21,6 +24,8 @@ None.
 10. Once my supervisor has signed up to a time, my hours under them before it never change, up or
     down.
 11. SHEET, REPORT, LOG and both people's TOTAL always agree on which seconds count.
+12. Only the supervisor who struck my time can restore it.
+13. RESTORE never gives me a second that I wasn't credited, or the same one twice.
 
 ## Other rules
 - Time is counted in whole seconds. A heartbeat that comes exactly at the timeout is in time.
@@ -44,7 +49,11 @@ None.
 - TOTAL and LOG with a name are always about hours as an apprentice. So a supervisor who has some
   from an earlier roster gets those by name, and the hours supervised from TOTAL alone.
 - SIGN closes all the time before its `until` to that supervisor's strikes, even if it signs no
-  seconds. Neither a signature nor a strike can be undone.
+  seconds. A signature can't be undone.
+- RESTORE is refused as `signed` only if a second that it would restore is before the sender's
+  signature for that apprentice. It then restores nothing, even after the signature. Unlike STRIKE's,
+  its period may otherwise begin in signed time.
+- No reply shows the reason for time that has been restored, but its text stays in the saved data.
 - STRIKE and SIGN go by the server's time, and by who is connected, when they're read. Time that an
   interruption has lost isn't pending, so it doesn't hold them up.
 - REPORT adds up an apprentice's time under all supervisors, whoever asks.
