@@ -6,6 +6,7 @@ part ledger_rules, ledger_sheet
 import server/saved_state
 import server/store
 import ./credit { Credit, times_in }
+import ./rejection { Rejection }
 import ./units { Name, Period, Reason, Second }
 
 data Total { seconds: Int }
@@ -32,7 +33,8 @@ pub type Ledger {
   // The time that no longer counts, keyed as the entries are.
   struck: store.Table<(Name, Second), Struck> = store.Table(),
 
-  // One strike may cover thousands of entries, so its reason is kept once.
+  // One strike may cover thousands of entries, so its reason is kept once. It stays when they're
+  // restored, since the next id is this table's size.
   reasons: store.Table<ReasonId, Reason> = store.Table(),
 }
 
@@ -251,6 +253,47 @@ fn Ledger.strike_entry(edit self, entry: Credit, period: Period, reason: ReasonI
   credit.seconds()
 }
 
+// Returns how many seconds are newly restored. It fails if that would add to signed hours.
+pub fn Ledger.restore(edit self, apprentice: Name, supervisor: Name, period: Period) -> Int {
+  signed_until = @signed_until(apprentice, supervisor)
+  var seconds = 0
+  for key in @struck_near(apprentice, period).keys() {
+    struck = @struck.get(key) else panic("restoring one span leaves the others alone")
+    credit = struck.credit.within(period) else continue
+    if credit.supervisor != supervisor { continue }
+    if credit.from < signed_until { fail Rejection.signed }
+
+    @restore_part(struck, credit)
+    seconds += credit.seconds()
+  }
+
+  seconds
+}
+
+// Makes part of a struck span count again, and leaves each side of it struck.
+fn Ledger.restore_part(edit self, struck: Struck, credit: Credit) {
+  @struck.remove(key_of(struck.credit))
+  if struck.credit.before(credit.from) is some(earlier) {
+    @struck.insert(key_of(earlier), Struck { ..struck, credit: earlier })
+  }
+
+  if struck.credit.since(credit.until) is some(later) {
+    @struck.insert(key_of(later), Struck { ..struck, credit: later })
+  }
+
+  @record(credit)
+  @join_at(credit.apprentice, credit.until)
+}
+
+// Makes one entry of two that meet at this time, if they have the same supervisor.
+fn Ledger.join_at(edit self, apprentice: Name, time: Second) {
+  later = @entries.get((apprentice, time)) else return
+  if @entry_before(apprentice, time) is some(earlier) and later.carries_on(earlier) {
+    @entries.remove(key_of(later))
+    @entries.put(key_of(earlier), Credit { ..earlier, until: later.until })
+  }
+}
+
 fn key_of(credit: Credit) -> (Name, Second) { (credit.apprentice, credit.from) }
 
 // ## Reading
@@ -301,11 +344,11 @@ fn Ledger.struck_near(
   apprentice: Name,
   period: Period,
 ) -> store.Iter<(Name, Second), Struck> {
-  first = @struck_before(apprentice, period.from)?.from else period.from
+  first = @struck_before(apprentice, period.from)?.credit.from else period.from
   @struck.all().under(apprentice).from((apprentice, first)).before((apprentice, period.until))
 }
 
-fn Ledger.struck_before(self, apprentice: Name, time: Second) -> Credit? {
+fn Ledger.struck_before(self, apprentice: Name, time: Second) -> Struck? {
   var earlier = @struck.all().under(apprentice).before((apprentice, time)).reversed()
-  (try earlier.next()).value().credit
+  earlier.next()?.value()
 }

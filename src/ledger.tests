@@ -140,7 +140,7 @@ test "the rules refuse to credit struck time again" {
 }
 
 test "the rules refuse to drop struck time, or to change or leave out its reason" {
-  rule = "struck time stays on the sheet, with its first reason"
+  rule = "struck time keeps its first reason until it's restored"
   unexplained = Struck { credit: credit_of("ann", "sam", 100, 110), reason: 1 }
   expect rule_broken_in(struck_sample(), ledger => ledger.struck.remove(("ann", 150))) == rule
   expect rule_broken_in(struck_sample(), ledger => ledger.reasons.put(0, "lazy")) == rule
@@ -151,5 +151,94 @@ test "the rules refuse struck time that still counts, is already struck or was n
   from: Second = each(100, 160, 250)
   struck = Struck { credit: credit_of("ann", "sam", from, from + 10), reason: 0 }
   expect rule_broken_in(struck_sample(), ledger => ledger.struck.put(("ann", from), struck))
-    == "time that's struck is taken from time that counted"
+    == "striking and restoring only move time"
+}
+
+// ## Restoring
+
+test "restored time joins the entries beside it, as if it had never been struck" {
+  var ledger = struck_sample()
+  expect ledger.strike("ann", "sam", Period { from: 120, until: 130 }, "lunch") == 10
+  expect ledger.restore("ann", "sue", all_time) == 0
+
+  middle: Second = each(0, 125, 150, 175, 250, 350)
+  halves = [Period { from: 0, until: middle }, Period { from: middle, until: 1_000 }]
+  var seconds = 0
+  for half in each(copy halves[..], halves.reversed()) {
+    seconds += ledger.restore("ann", "sam", half)
+  }
+
+  expect seconds == 110
+  expect ledger.entries_from("ann", 0, 9) == sample().entries_from("ann", 0, 9)
+  expect ledger.sheet("ann", all_time, 9) == sample().sheet("ann", all_time, 9)
+  expect ledger.earned_by("ann") == [("sam", 200)]
+}
+
+test "restored time doesn't join another supervisor's" {
+  var ledger = sample()
+  ledger.record(credit_of("ann", "sue", 200, 300))
+  entries = ledger.entries_from("ann", 0, 9)
+  expect ledger.strike("ann", "sue", all_time, "asleep") == 100
+  expect ledger.restore("ann", "sue", all_time) == 100
+  expect ledger.entries_from("ann", 0, 9) == entries
+}
+
+test "a restore is refused, as the rules would refuse it, exactly when it adds to signed time" {
+  from = each(0, 150, 169, 170, 171, 250, 349)
+  until = each(150, 151, 170, 180, 250, 301, 350, 450)
+  if from > until { return }
+
+  period = Period { from, until }
+  var signed = struck_sample()
+  _ = signed.sign("ann", "sam", 170)
+  broken = rule_broken_in(signed, ledger => {
+    for struck in signed.struck.all().values() {
+      if struck.credit.within(period) is some(credit) { ledger.restore_part(struck, credit) }
+    }
+  })
+
+  if from < until and from < 170 and until > 150 {
+    expect broken == "signed hours never change"
+    expect signed.restore("ann", "sam", period) fails :signed
+  } else {
+    expect broken is none
+    struck_seconds = signed.tally("ann", period).struck
+    expect signed.restore("ann", "sam", period) == struck_seconds
+  }
+}
+
+test "the rules refuse to restore time to someone else, or to shorten or reword what's left" {
+  var before = struck_sample()
+  expect before.strike("ann", "sam", Period { from: 390, until: 400 }, "lunch") == 10
+
+  (restored, left, reason) = each(
+    (credit_of("bob", "sam", 160, 200), credit_of("ann", "sam", 150, 160), 0),
+    (credit_of("ann", "sue", 160, 200), credit_of("ann", "sam", 150, 160), 0),
+    (credit_of("ann", "sam", 160, 200), credit_of("ann", "sam", 150, 159), 0),
+    (credit_of("ann", "sam", 160, 200), credit_of("ann", "sam", 150, 160), 1),
+  )
+  broken = rule_broken_in(before, ledger => {
+    ledger.struck.put(("ann", 150), Struck { credit: left, reason })
+    ledger.record(restored)
+  })
+
+  expect broken == "struck time keeps its first reason until it's restored"
+}
+
+test "the rules refuse to restore more than was struck" {
+  broken = rule_broken_in(struck_sample(), ledger => {
+    ledger.struck.remove(("ann", 150))
+    ledger.record(credit_of("ann", "sam", 150, 201))
+  })
+
+  expect broken == "striking and restoring only move time"
+}
+
+test "the rules refuse to make up struck time, even if as much is restored" {
+  broken = rule_broken_in(struck_sample(), ledger => {
+    _ = ledger.restore("ann", "sam", Period { from: 150, until: 160 }) catch _ { 0 }
+    ledger.struck.put(("ann", 250), Struck { credit: credit_of("ann", "sam", 250, 260), reason: 0 })
+  })
+
+  expect broken == "striking and restoring only move time"
 }

@@ -8,7 +8,7 @@ pub fn guard_rules(before: Ledger, after: Ledger, edit tx: saved_state.Tx) {
     is_extended = now is some(entry)
       and entry.until >= old_entry.until
       and entry == Credit { ..old_entry, until: entry.until }
-    is_extended or after.has_pieces_of(old_entry)
+    is_extended or after.has_pieces_of(old_entry, reason: none)
   })
 
   tx.guard_rule("credited time is never removed or changed", nothing_is_lost)
@@ -20,24 +20,30 @@ pub fn guard_rules(before: Ledger, after: Ledger, edit tx: saved_state.Tx) {
 
   tx.guard_rule("no second counts twice for an apprentice", nothing_overlaps)
 
-  strikes_stand = after.struck.all_old_rows(before.struck, _ => false)
+  reasons_stay = after.struck.all_changes(before.struck, (_, was, _) => {
+    struck = was else return true
+    after.has_pieces_of(struck.credit, struck.reason)
+  })
+
+  strikes_stand = reasons_stay
     and after.reasons.all_old_rows(before.reasons, _ => false)
     and after.struck.all_new_values(
       before.struck,
       struck => struck.reason,
       id => after.reasons.has(id),
     )
-  tx.guard_rule("struck time stays on the sheet, with its first reason", strikes_stand)
+  tx.guard_rule("struck time keeps its first reason until it's restored", strikes_stand)
 
-  // Nothing is lost, so if a strike adds no time in all, then none is made up or listed twice.
+  // Nothing is lost, so if a review adds no time in all, then none is made up or listed twice.
   newly_struck = after.struck.total_change(before.struck, struck => struck.credit.seconds())
-  strikes_move_time = newly_struck == 0
+  reviews_move_time = after.struck.all_changes(before.struck, (_, _, _) => false)
     or (after.entries.total_change(before.entries, entry => entry.seconds()) == -newly_struck
       and after.struck.all_changes(before.struck, (key, _, now) => {
-        now is some(struck) and key == key_of(struck.credit)
+        struck = now else return true
+        key == key_of(struck.credit)
       }))
 
-  tx.guard_rule("time that's struck is taken from time that counted", strikes_move_time)
+  tx.guard_rule("striking and restoring only move time", reviews_move_time)
 
   totals_match = after.entries.totals_match(
     before.entries,
@@ -65,23 +71,34 @@ fn Ledger.signed_part(self, row: Credit?) -> Credit? {
   entry.before(@signed_until(entry.apprentice, entry.supervisor))
 }
 
-// Whether all of an entry's time is still here under its supervisor, counted or struck.
-fn Ledger.has_pieces_of(self, entry: Credit) -> Bool {
-  var reached = entry.from
-  while reached < entry.until {
-    key = (entry.apprentice, reached)
-    piece = @entries.get(key) else @struck.get(key)?.credit else return false
-    if piece.from != reached or piece.supervisor != entry.supervisor { return false }
+// Whether all of a credit's time is still here under its supervisor, counted or struck. If a reason
+// is given, what's struck has to have that one.
+fn Ledger.has_pieces_of(self, credit: Credit, reason: ReasonId?) -> Bool {
+  var reached = credit.from
+  while reached < credit.until {
+    piece = @piece_at(credit.apprentice, reached, reason) else return false
+    if piece.supervisor != credit.supervisor { return false }
     reached = piece.until
   }
 
   true
 }
 
+// The entry or the struck span that includes a second.
+fn Ledger.piece_at(self, apprentice: Name, second: Second, reason: ReasonId?) -> Credit? {
+  if @struck_before(apprentice, second + 1) is some(struck) and struck.credit.until > second {
+    return if reason is none or reason == struck.reason { struck.credit } else { none }
+  }
+
+  entry = try @entry_before(apprentice, second + 1)
+  if entry.until > second { entry } else { none }
+}
+
 // Of an apprentice's entries that begin before this one ends, it has to be the last, and the one
 // before it has to be over when it begins. So does any struck time.
 fn Ledger.overlaps_no_other(self, entry: Credit) -> Bool {
-  if @struck_before(entry.apprentice, entry.until) is some(struck) and struck.until > entry.from {
+  if @struck_before(entry.apprentice, entry.until) is some(struck)
+      and struck.credit.until > entry.from {
     return false
   }
 
