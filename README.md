@@ -6,7 +6,8 @@ connected and has room to oversee them.
 A heartbeat vouches for the time since its sender's previous one. Time in which an apprentice has a
 place is *pending* until both they and their supervisor have vouched for it. Then it's *credited*,
 and saved for good. If someone's heartbeats stop, the pending time after their last one is dropped.
-The supervisor can later *strike* credited time that was wrong, and *sign* off the rest.
+The supervisor can later *strike* credited time that was wrong, *restore* what they struck by
+mistake, and *sign* off the rest.
 
 **If you write a client, keep its connection open.** Time across a dropped connection is never
 credited, so a client that reconnects for each heartbeat holds a place and earns nothing.
@@ -73,6 +74,7 @@ times, except on timesheets. A session belongs to a person, and all of their con
 | `SHEET apprentice from until` | `OK n`, and n lines of `from until supervisor state` | Credited time in the period, oldest first, in 1,000 lines at most. For more, ask again from the last `until`. The state is `unsigned`, `signed`, or `struck` and its reason. |
 | `REPORT from until` | `OK n`, and n lines of `apprentice signed unsigned struck` | Seconds in the period, in name order. A supervisor gets every apprentice on the roster, and anyone else with time in it. An apprentice gets their own line. |
 | `STRIKE apprentice from until reason` | `OK n`, the seconds newly struck | Strikes the apprentice's time under you in the period. The reason is the rest of the line. It's required, and has no control characters. |
+| `RESTORE apprentice from until` | `OK n`, the seconds newly restored | Gives back the apprentice's time in the period that you struck. |
 | `SIGN apprentice until` | `OK n`, the seconds newly signed | Signs off all the apprentice's unstruck time under you before `until`. |
 | `ADVANCE seconds` | `OK time` | Moves the test clock, which starts at 0 and otherwise stands still. |
 
@@ -90,16 +92,19 @@ heartbeat, or until it times out. Signing in again isn't enough to end that.
 - Pending time leaves out whatever comes after an interrupted session's last heartbeat. The time
   before that stays pending while the other person can still vouch for it.
 
-In SHEET, REPORT, STRIKE and SIGN, a time is a Unix time, a local time such as
+In SHEET, REPORT, STRIKE, RESTORE and SIGN, a time is a Unix time, a local time such as
 `2027-01-04T16:00:00`, or `2027-01-04` for the start of that local day. A period includes `from`,
-but not `until`. None of the four needs a session or is a heartbeat.
+but not `until`. None of the five needs a session or is a heartbeat.
 - Struck time stays on the sheet with its first reason. TOTAL and LOG answer as if it had never been
   credited, and nobody who was waiting gains it.
+- Restored time counts as if it had never been struck, so it loses its reason and can be struck
+  again. RESTORE's period may cover several strikes or part of one, and leaves other time alone.
 - Once you've signed up to a time, the apprentice's hours under you before it never change. So
-  strike first, and then sign. **Neither can be undone.**
+  strike and restore first, and then sign. **A signature can't be undone.**
 
 ```text
-sam: STRIKE ann 2027-01-04T16:00:00 2027-01-05 left on overnight -> OK 28800
+sam: STRIKE ann 2027-01-04T06:00:00 2027-01-05 left on overnight -> OK 57600
+sam: RESTORE ann 2027-01-04 2027-01-04T16:00:00                  -> OK 28800
 sam: SIGN ann 2027-01-05                                         -> OK 28800
 ann: SHEET ann 2027-01-04 2027-01-05                             -> OK 2
        2027-01-04T08:00:00 2027-01-04T16:00:00 sam signed
@@ -113,14 +118,14 @@ that it covers. Strike a much longer stretch than that in parts.
 |-|-|
 | `no_session` | You never started, or you stopped or timed out. Send START. |
 | `stop_first` | You have a session with another supervisor. |
-| `not_allowed` | You asked for another apprentice's hours, sent STRIKE or SIGN as an apprentice, or sent ADVANCE to the real clock. |
+| `not_allowed` | You asked for another apprentice's hours, sent STRIKE, RESTORE or SIGN as an apprentice, or sent ADVANCE to the real clock. |
 | `not_an_apprentice` | You named a supervisor who has no hours as an apprentice. For the hours that you've supervised, send TOTAL with no name. |
-| `signed` | STRIKE's `from` is before a time up to which you've signed for that apprentice. |
+| `signed` | STRIKE's `from` is before a time up to which you've signed for that apprentice, or RESTORE would give back a second before it. To restore the rest, begin the period at that time. |
 | `unsettled` | STRIKE's or SIGN's `until` is in the future, or it covers time that's still pending between you and the apprentice. |
 | `bad_arguments` | This includes an impossible date, a time outside the clock's range, and `from` after `until`. |
 | `already_signed_in`, `no_such_supervisor`, `no_such_person` | As they say. |
 | `late` | You sent this command without waiting for earlier replies, and those took over a second. It wasn't carried out, so send it again. |
-| `down` | The command may or may not have been saved. START, BEAT, STOP, STRIKE and SIGN are safe to send again. |
+| `down` | The command may or may not have been saved. START, BEAT, STOP, STRIKE, RESTORE and SIGN are safe to send again. |
 | `unknown_command`, `too_long`, `hello_first`, `bad_token`, `try_later`, `too_many_connections`, `full` | These close the connection, as does any error before you've signed in. |
 
 NOTES.md has the finer rules.

@@ -30,6 +30,7 @@ claim never uses Floor.start except [commands.run]
 claim never uses Floor.beat except [commands.run]
 claim never uses Floor.stop except [commands.run]
 claim never uses Ledger.strike except [reviews.run]
+claim never uses Ledger.restore except [reviews.run]
 claim never uses Ledger.sign except [reviews.run]
 claim never uses commands.run except [talk.respond]
 claim never uses reviews.run except [talk.respond]
@@ -79,7 +80,7 @@ fn main() {
 
   data: Path = options.data?.path() else "data"
 
-  // A strike is saved whole, however many entries it covers.
+  // A strike or a restore is saved whole, however many entries it covers.
   saving = saved_state.Options { max_change_bytes: system.no_limit }
   with saved_state.Store = database.open_in(data, saving), Presence = Visits.new() {
     timekeeper = start_clock(if options.test_clock { :test } else { :real })

@@ -10,12 +10,12 @@ pub type Command = start(supervisor: Name?) | beat | stop | advance(seconds: Sec
 
 pub data Review { apprentice: Name, action: Action }
 
-pub type Action = strike(Period, Reason) | sign(until: Second)
+pub type Action = strike(Period, Reason) | restore(Period) | sign(until: Second)
 
 // The time that a review covers.
 pub fn Review.period(self) -> Period {
   match @action {
-    :strike(period, _) => period
+    :strike(period, _) | :restore(period) => period
     :sign(until) => Period { from: 0, until }
   }
 }
@@ -49,12 +49,16 @@ pub fn parse(line: [u8], offset: UtcOffset) -> Request {
       action = Action.strike(parse_period(from, until, offset), reason)
       :review(Review { apprentice: parse_name(apprentice), action })
     }
+    ["RESTORE", apprentice, from, until] => :review(Review {
+      apprentice: parse_name(apprentice),
+      action: :restore(parse_period(from, until, offset)),
+    })
     ["SIGN", apprentice, until] => :review(Review {
       apprentice: parse_name(apprentice),
       action: :sign(parse_time(until, offset)),
     })
     ["HELLO" | "START" | "BEAT" | "STOP" | "ADVANCE" | "STATUS" | "TOTAL" | "LOG", ..]
-      | ["SHEET" | "REPORT" | "STRIKE" | "SIGN", ..] => fail Rejection.bad_arguments
+      | ["SHEET" | "REPORT" | "STRIKE" | "RESTORE" | "SIGN", ..] => fail Rejection.bad_arguments
     else => fail Rejection.unknown_command
   }
 }

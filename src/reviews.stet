@@ -9,7 +9,7 @@ import ./roster { Person, Roster }
 import ./state { State }
 import ./units { Name, Period, Second }
 
-// Returns how many seconds are newly struck or signed.
+// Returns how many seconds are newly struck, restored or signed.
 //
 // `connected` has to be who was connected at `now`. Someone may have come back since, but they can
 // only vouch for later time, so what was settled then is settled for good.
@@ -29,11 +29,14 @@ pub fn run(
   // No second leaves the ledger or joins it.
   claim if succeeds and was.is_valid() { state.ledger.has_gained(was.ledger, []) }
 
-  // Only a strike changes what counts: by the seconds that it reports, and of the sender's own.
+  // Only a strike or a restore changes what counts: by the seconds that it reports, and of the
+  // sender's own.
   claim if succeeds and was.is_valid() {
     match review.action {
       :strike(struck, _) => state.ledger.counts_the_same_outside(was.ledger, pair, struck)
         and state.ledger.total_of(pair) == was.ledger.total_of(pair) - result
+      :restore(restored) => state.ledger.counts_the_same_outside(was.ledger, pair, restored)
+        and state.ledger.total_of(pair) == was.ledger.total_of(pair) + result
       :sign(until) => state.ledger.counts_the_same_outside(was.ledger, pair, Period {
         from: 0,
         until: 0,
@@ -46,12 +49,13 @@ pub fn run(
   // The harm: nobody's signed hours change.
   claim if succeeds and was.is_valid() { state.ledger.keeps_signed_hours(was.ledger) }
 
-  // Only a supervisor reviews, and only time that has passed and isn't pending.
-  claim if succeeds {
-    sender.role is :supervisor and review.period().until <= state.floor.now
+  // Only a supervisor reviews. They strike and sign only time that has passed and isn't pending.
+  claim if succeeds { sender.role is :supervisor }
+  claim if succeeds and review.action is not :restore(_) {
+    review.period().until <= state.floor.now
   }
 
-  claim if succeeds {
+  claim if succeeds and review.action is not :restore(_) {
     every credit in state.floor.pending_for(sender, connected) {
       every second in review.period().from..review.period().until {
         not credit.gives(second, review.apprentice)
@@ -70,12 +74,17 @@ pub fn run(
   // This saves the time, so that no restart can put the clock back into what has been reviewed.
   state.floor.advance(now)
   period = review.period()
-  if period.until > now or has_pending(state.floor, connected, review.apprentice, sender, period) {
+
+  // A restore touches only struck time, which was settled when it was struck.
+  if review.action is not :restore(_)
+      and (period.until > now
+        or has_pending(state.floor, connected, review.apprentice, sender, period)) {
     fail Rejection.unsettled
   }
 
   match review.action {
     :strike(_, reason) => state.ledger.strike(review.apprentice, sender.name, period, reason)
+    :restore(_) => state.ledger.restore(review.apprentice, sender.name, period)
     :sign(until) => state.ledger.sign(review.apprentice, sender.name, until)
   }
 }
