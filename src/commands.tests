@@ -145,10 +145,11 @@ test "the commands agree with the model when a busy workshop restarts" (
 }
 
 // Random reviews are mostly refused for their names, so these are all a supervisor's, of Ann.
-data Round { step: Step, by_sue: Bool, times: (Ago, Ago), excuse: Excuse? }
+data Round { step: Step, by_sue: Bool, times: (Ago, Ago), verb: Verb }
+type Verb = strike(Excuse) | restore | sign
 type FewRounds = List<Round> where it.size <= 12
 
-test "the commands agree with the model while supervisors strike and sign" (
+test "the commands agree with the model while supervisors strike, restore and sign" (
   clock: ClockKind,
   rounds: FewRounds,
 ) {
@@ -157,15 +158,37 @@ test "the commands agree with the model while supervisors strike and sign" (
   for round in rounds {
     sender: Who = if round.by_sue { :sue } else { :sam }
     (one, other) = round.times
-    review: Step = match round.excuse {
-      some(excuse) => :strike(sender, :ann, max(one, other), min(one, other), excuse)
-      none => :sign(sender, :ann, one)
+    review: Step = match round.verb {
+      :strike(excuse) => :strike(sender, :ann, max(one, other), min(one, other), excuse)
+      :restore => :restore(sender, :ann, max(one, other), min(one, other))
+      :sign => :sign(sender, :ann, one)
     }
 
     steps.extend([Step.tick_and_beat(none), round.step, review])
   }
 
   check_in_memory(clock, steps)
+}
+
+// Random restores seldom meet a strike, so this tries every period on a sheet that has several.
+test "the commands agree with the model wherever a restore meets strikes and a signature" {
+  set_time_limit(120s)
+  from: Ago = each(0..=6)
+  until: Ago = each(-1..=5)
+  if until >= from { return }
+
+  work = some_work(true)
+    + [Step.stop(:ann)]
+    + some_work(false)
+    + List.filled(4, Step.tick_and_beat(none))
+  reviews: List<Step> = [
+    :strike(:sue, :ann, 6, 5, :asleep),
+    :strike(:sam, :ann, 5, 4, :lunch),
+    :strike(:sam, :ann, 3, 0, :asleep),
+    :sign(:sam, :ann, each(2, 4, 5)),
+    :restore(each(:sam, :sue), :ann, from, until),
+  ]
+  check_in_memory(:test, work + reviews)
 }
 
 test "signed time stays as it is, whenever a pair hang up, stop and send heartbeats around it" {
@@ -179,15 +202,17 @@ test "signed time stays as it is, whenever a pair hang up, stop and send heartbe
 
 // ## Privacy
 
-table Line   | text: Str {
-  start      | "START"
-  start_sam  | "START sam"
-  start_sue  | "START sue"
-  beat       | "BEAT"
-  stop       | "STOP"
-  strike_ann | "STRIKE ann 0 1 asleep"
-  strike_bob | "STRIKE bob 0 1 private reasons"
-  sign_bob   | "SIGN bob 1"
+table Line    | text: Str {
+  start       | "START"
+  start_sam   | "START sam"
+  start_sue   | "START sue"
+  beat        | "BEAT"
+  stop        | "STOP"
+  strike_ann  | "STRIKE ann 0 1 asleep"
+  strike_bob  | "STRIKE bob 0 1 private reasons"
+  restore_ann | "RESTORE ann 0 1"
+  restore_bob | "RESTORE bob 0 1"
+  sign_bob    | "SIGN bob 1"
 }
 
 type Event = send(Who, Line) | tick | tick_and_beat

@@ -40,6 +40,7 @@ pub type Step =
   | hand_over(Who)   // They open a second connection, and close the first.
   | restart(Places)  // The workshop may have changed its roster.
   | strike(sender: Who, apprentice: Who, from: Ago, until: Ago, excuse: Excuse)
+  | restore(sender: Who, apprentice: Who, from: Ago, until: Ago)
   | sign(sender: Who, apprentice: Who, until: Ago)
   | tick
   | all_start(names_sue: Bool)   // This fills the workshop, as after a restart.
@@ -249,6 +250,21 @@ fn Model.strike(
   "OK {fresh.size}"
 }
 
+fn Model.restore(edit self, sender: Who, apprentice: Who, from: Int, until: Int) -> Text {
+  if from > until { return "ERR bad_arguments" }
+  if refusal_of_names(sender, apprentice) is some(refusal) { return refusal }
+
+  fresh = seconds_of(apprentice, sender, from, until).filter(each => @struck.has(each))
+  for (signed_for, signer, time) in @signatures {
+    if signed_for == apprentice and signer == sender and fresh.any(each => each.2 < time) {
+      return "ERR signed"
+    }
+  }
+
+  for each in fresh { @struck.swap_remove(each) }
+  "OK {fresh.size}"
+}
+
 fn Model.sign(edit self, sender: Who, apprentice: Who, until: Int) -> Text {
   if refusal_of_names(sender, apprentice) is some(refusal) { return refusal }
   covered = seconds_of(apprentice, sender, 0, until)
@@ -321,6 +337,7 @@ fn take_step<S: Subject>(edit server: S, edit model: Model, step: Step) {
       | :stop(who)
       | :hand_over(who)
       | :strike(who, _, _, _, _)
+      | :restore(who, _, _, _)
       | :sign(who, _, _) {
     take_step(edit server, edit model, :sign_in(who))
   }
@@ -353,6 +370,11 @@ fn take_step<S: Subject>(edit server: S, edit model: Model, step: Step) {
       (from, until) = (model.time_at(from_ago), model.time_at(until_ago))
       expect server.ask(sender, "STRIKE {apprentice.name} {from} {until} {excuse.name}")
         == model.strike(sender, apprentice, from, until, excuse)
+    }
+    :restore(sender, apprentice, from_ago, until_ago) => {
+      (from, until) = (model.time_at(from_ago), model.time_at(until_ago))
+      expect server.ask(sender, "RESTORE {apprentice.name} {from} {until}")
+        == model.restore(sender, apprentice, from, until)
     }
     :sign(sender, apprentice, ago) => {
       until = model.time_at(ago)
