@@ -1167,6 +1167,41 @@ test "a strike and a signature that are sent at once take effect one after the o
   })
 }
 
+test "a restore and a signature that are sent at once take effect one after the other" {
+  with_server(() => {
+    begin_work()
+    sign_in(["sam/2"])
+    expect send("sam", "STRIKE ann 2 6 asleep") == "OK 4"
+    (restored, signed) = simulate(only: [], () => {
+      tasks.all(() => send("sam", "RESTORE ann 0 10"), () => send("sam/2", "SIGN ann 10"))
+    })
+
+    outcome = (restored, signed, send("ann", "REPORT 0 10"))
+    expect outcome == ("OK 4", "OK 10", "OK 1\nann 10 0 0")
+      or outcome == ("ERR signed", "OK 6", "OK 1\nann 6 0 4")
+  })
+}
+
+test "two restores and a heartbeat that are sent at once give each second once" {
+  with_server(() => {
+    begin_work()
+    sign_in(["sam/2"])
+    play("""
+      sam: STRIKE ann 2 10 asleep -> OK 8
+      bob: ADVANCE 10             -> OK 20
+      sam: BEAT                   -> OK supervising earning=ann waiting=bob
+      """)
+
+    requests = [("sam", "RESTORE ann 0 20"), ("sam/2", "RESTORE ann 0 20"), ("ann", "BEAT")]
+    replies = simulate(only: [], () => tasks.map(requests, ((name, line)) => send(name, line)))
+    expect replies.sorted() == ["OK 0", "OK 8", "OK earning sam"]
+    play("""
+      ann: TOTAL   -> OK 20 0 sam=20
+      ann: LOG ann -> OK 1 | 0 20 sam
+      """)
+  })
+}
+
 test "signed time gains nothing from an apprentice who comes back while it's being signed" {
   with_server(() => {
     begin_work()
@@ -1399,8 +1434,11 @@ test "a review that's late or can't be saved changes nothing, and can be sent ag
     wait(5s)
     for name in ["ann", "sam"] { expect send(name, "STOP") == "OK off" }
 
+    strike = "STRIKE ann 0 {began + 4} asleep"
+    review = each("SIGN ann {began + 4}", copy strike, "RESTORE ann 0 {began + 4}")
+    if review.starts_with("RESTORE") { expect send("sam", strike) == "OK 4" }
+
     wait(2s)
-    review = each("SIGN ann {began + 4}", "STRIKE ann 0 {began + 4} asleep")
     if each(true, false) {
       set_disk_fault(:slow(3s))
       expect send("sam", "START\n{review}") == "OK supervising earning= waiting=\nERR late"
@@ -1431,6 +1469,26 @@ test "whatever fails, a review is saved whole or not at all, and kept if confirm
       sam/2: SHEET ann 0 10 -> OK 2
         | 1970-01-01T00:00:00 1970-01-01T00:00:04 sam {state}
         | 1970-01-01T00:00:04 1970-01-01T00:00:10 sam unsigned
+      """)
+  })
+}
+
+test "whatever fails, a restore is saved whole or not at all, and kept if confirmed" {
+  with_server(() => {
+    begin_work()
+    play("""
+      sam: STRIKE ann 2 4 asleep -> OK 2
+      sam: STRIKE ann 6 10 lunch -> OK 4
+      """)
+    reply = simulate(() => send("sam", "RESTORE ann 0 8"))
+
+    sign_in(["sam/2"])
+    again = send("sam/2", "RESTORE ann 0 8")
+    expect again == "OK 0" or (again == "OK 4" and reply != "OK 4")
+    play("""
+      sam/2: TOTAL ann      -> OK 8 0 sam=8
+      sam/2: LOG ann        -> OK 1 | 0 8 sam
+      sam/2: SHEET ann 8 10 -> OK 1 | 1970-01-01T00:00:08 1970-01-01T00:00:10 sam struck lunch
       """)
   })
 }

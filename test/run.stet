@@ -142,8 +142,8 @@ fn check_long_sheet(edit sam: Client, state: Str) {
   }
 }
 
-// Strikes all of that log, with the longest reason that fits on a line.
-fn strike_a_long_log() {
+// Strikes all of that log, with the longest reason that fits on a line, and then restores it.
+fn review_a_long_log() {
   var sam = Client("sam")
   check_long_sheet(edit sam, "unsigned")
 
@@ -152,6 +152,9 @@ fn strike_a_long_log() {
   sam.check("{request}{reason}", "OK 1001")
   sam.check("LOG a0 100", "OK 0")
   check_long_sheet(edit sam, "struck {reason}")
+
+  sam.check("RESTORE a0 0 253402300799", "OK 1001")
+  check_long_sheet(edit sam, "unsigned")
 }
 
 fn time_out_on_the_real_clock() {
@@ -199,7 +202,7 @@ fn main() {
   var sam = Client("sam")
   sam.check("TOTAL", "OK {places * 100} 0 ")
   read_a_long_log()
-  strike_a_long_log()
+  review_a_long_log()
   stop_cleanly(restarted)
 
   real = start_server(1, ["--data", "real"])
