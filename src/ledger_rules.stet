@@ -86,7 +86,9 @@ fn Ledger.has_pieces_of(self, credit: Credit, reason: ReasonId?) -> Bool {
 
 // The entry or the struck span that includes a second.
 fn Ledger.piece_at(self, apprentice: Name, second: Second, reason: ReasonId?) -> Credit? {
-  if @struck_before(apprentice, second + 1) is some(struck) and struck.credit.until > second {
+  // A span that a strike made begins at this very second, and a key is quicker than a search.
+  nearest = @struck.get((apprentice, second)) else @struck_before(apprentice, second)
+  if nearest is some(struck) and struck.credit.from <= second < struck.credit.until {
     return if reason is none or reason == struck.reason { struck.credit } else { none }
   }
 
