@@ -48,6 +48,8 @@ pub spec fn Ledger.times_credited(self, supervisor: Name, second: Int, to: Name?
 }
 
 pub spec fn Ledger.times_struck(self, supervisor: Name, second: Int, to: Name?) -> Int {
+  claim result >= 0
+
   @struck.sum(each => if each.credit.supervisor == supervisor and each.credit.gives(second, to) {
     1
   } else {
@@ -69,6 +71,9 @@ spec fn Ledger.is_keyed_right(self) -> Bool {
   every key: (Name, Second) {
     if @entries.row(key) is some(entry) { key == (entry.apprentice, entry.from) }
   }
+    and every key: (Name, Second) {
+      if @struck.row(key) is some(struck) { key == (struck.credit.apprentice, struck.credit.from) }
+    }
 }
 
 // It has every second that `was` has, for the same apprentice and under the same supervisor.
@@ -105,6 +110,18 @@ pub spec fn Ledger.has_gained(self, was: Ledger, credits: [Credit]) -> Bool {
   }
 }
 
+// What counts is what did in `was`, and the seconds of these credits.
+spec fn Ledger.also_counts(self, was: Ledger, credits: [Credit]) -> Bool {
+  every supervisor: Name {
+    every second: Int {
+      every to: Name? {
+        @times_counted(supervisor, second, to)
+          == was.times_counted(supervisor, second, to) + times_in(credits, supervisor, second, to)
+      }
+    }
+  }
+}
+
 // The same seconds count as in `was`, apart from this pair's in the period.
 pub spec fn Ledger.counts_the_same_outside(
   self,
@@ -118,6 +135,19 @@ pub spec fn Ledger.counts_the_same_outside(
         ((apprentice, supervisor) == pair and period.includes(second))
           or @times_counted(supervisor, second, apprentice)
             == was.times_counted(supervisor, second, apprentice)
+      }
+    }
+  }
+}
+
+// Each second that counted in `was` still does, and none counts more often than `was` had it.
+pub spec fn Ledger.only_gives_back(self, was: Ledger) -> Bool {
+  every supervisor: Name {
+    every second: Int {
+      every apprentice: Name {
+        was.times_counted(supervisor, second, apprentice)
+          <= @times_counted(supervisor, second, apprentice)
+          <= was.times_credited(supervisor, second, apprentice)
       }
     }
   }
@@ -159,6 +189,7 @@ pub fn Ledger.record_all(edit self, credits: [Credit]) {
 // heartbeat.
 fn Ledger.record(edit self, credit: Credit) {
   claim if (old self).is_valid() { @is_valid() and @has_gained(old self, [credit]) }
+  claim if (old self).is_valid() { @also_counts(old self, [credit]) }
 
   if @entry_before(credit.apprentice, credit.from) is some(earlier) and credit.carries_on(earlier) {
     @entries.put((earlier.apprentice, earlier.from), Credit { ..earlier, until: credit.until })
@@ -255,14 +286,37 @@ fn Ledger.strike_entry(edit self, entry: Credit, period: Period, reason: ReasonI
 
 // Returns how many seconds are newly restored. It fails if that would add to signed hours.
 pub fn Ledger.restore(edit self, apprentice: Name, supervisor: Name, period: Period) -> Int {
+  spec pair = (apprentice, supervisor)
+  claim if succeeds and (old self).is_valid() {
+    @is_valid()
+      and @has_gained(old self, [])
+      and @only_gives_back(old self)
+      and @counts_the_same_outside(old self, pair, period)
+      and @keeps_signed_hours(old self)
+      and @total_of(pair) == (old self).total_of(pair) + result
+  }
+
   signed_until = @signed_until(apprentice, supervisor)
   var seconds = 0
   for key in @struck_near(apprentice, period).keys() {
+    invariant if (old self).is_valid() {
+      @is_valid()
+        and @has_gained(old self, [])
+        and @only_gives_back(old self)
+        and @counts_the_same_outside(old self, pair, period)
+        and @keeps_signed_hours(old self)
+        and @total_of(pair) == (old self).total_of(pair) + seconds
+    }
+
     struck = @struck.get(key) else panic("restoring one span leaves the others alone")
     credit = struck.credit.within(period) else continue
     if credit.supervisor != supervisor { continue }
     if credit.from < signed_until { fail Rejection.signed }
 
+    prove key.0 == apprentice
+    prove if (old self).is_valid() { key == key_of(struck.credit) }
+    prove if (old self).is_valid() { (credit.apprentice, credit.supervisor) == pair }
+    prove struck.credit.within(Period { from: credit.from, until: credit.until }) == credit
     @restore_part(struck, credit)
     seconds += credit.seconds()
   }
@@ -272,6 +326,17 @@ pub fn Ledger.restore(edit self, apprentice: Name, supervisor: Name, period: Per
 
 // Makes part of a struck span count again, and leaves each side of it struck.
 fn Ledger.restore_part(edit self, struck: Struck, credit: Credit) {
+  spec owners = (credit.apprentice, credit.supervisor)
+  spec period = Period { from: credit.from, until: credit.until }
+  claim if (old self).is_valid()
+      and (old @struck).row(key_of(struck.credit)) == struck
+      and struck.credit.within(period) == credit {
+    @is_valid()
+      and @has_gained(old self, [])
+      and @also_counts(old self, [credit])
+      and @total_of(owners) == (old self).total_of(owners) + credit.seconds()
+  }
+
   @struck.remove(key_of(struck.credit))
   if struck.credit.before(credit.from) is some(earlier) {
     @struck.insert(key_of(earlier), Struck { ..struck, credit: earlier })
@@ -287,6 +352,8 @@ fn Ledger.restore_part(edit self, struck: Struck, credit: Credit) {
 
 // Makes one entry of two that meet at this time, if they have the same supervisor.
 fn Ledger.join_at(edit self, apprentice: Name, time: Second) {
+  claim if (old self).is_valid() { @is_valid() and @also_counts(old self, []) }
+
   later = @entries.get((apprentice, time)) else return
   if @entry_before(apprentice, time) is some(earlier) and later.carries_on(earlier) {
     @entries.remove(key_of(later))

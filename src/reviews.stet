@@ -46,6 +46,12 @@ pub fn run(
     }
   }
 
+  // The harm: a restore gives nobody a second that they weren't credited, gives none twice, and
+  // takes none away.
+  claim if succeeds and was.is_valid() and review.action is :restore(_) {
+    state.ledger.only_gives_back(was.ledger)
+  }
+
   // The harm: nobody's signed hours change.
   claim if succeeds and was.is_valid() { state.ledger.keeps_signed_hours(was.ledger) }
 
