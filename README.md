@@ -111,8 +111,8 @@ ann: SHEET ann 2027-01-04 2027-01-05                             -> OK 2
        2027-01-04T16:00:00 2027-01-05T00:00:00 sam struck left on overnight
 ```
 
-Heartbeats wait while a STRIKE is saved, which takes about 0.2 s for every 10,000 lines of the sheet
-that it covers. Strike a much longer stretch than that in parts.
+Heartbeats wait while a STRIKE or RESTORE is saved, which takes about 0.2 s for every 10,000 lines
+of the sheet that it covers. Do a much longer stretch than that in parts.
 
 | Reason | |
 |-|-|
@@ -156,15 +156,17 @@ gap, and adding up the pending time for TOTAL.
   can't get round that, since hours from an earlier run are never added to.
 - No credited second is removed or given to someone else: it either counts or is kept as struck.
   Each total is the sum of the spans that count.
-- A STRIKE changes what counts only for its apprentice, under its sender and within its period, and
-  their total falls by the seconds that it reports. A SIGN doesn't change what counts.
-- No STRIKE or SIGN takes a signature back, or changes which seconds count before one. No other
-  command changes a strike or a signature.
-- A STRIKE or SIGN succeeds only for a supervisor, and only for time that has passed and that their
-  line doesn't list as pending for the apprentice.
+- A STRIKE or RESTORE changes what counts only for its apprentice, under its sender and within its
+  period. So only the supervisor who struck some time can restore it. The apprentice's total falls,
+  or rises, by the seconds that it reports. A SIGN doesn't change what counts.
+- A RESTORE takes no second away, and makes none count more often than it was credited.
+- No STRIKE, RESTORE or SIGN takes a signature back, or changes which seconds count before one. No
+  other command changes a strike or a signature.
+- Those three succeed only for a supervisor. A STRIKE or SIGN succeeds only for time that has passed
+  and that their line doesn't list as pending for the apprentice.
 
-That a STRIKE takes all that it should, that SIGN counts right, and that neither is refused without
-cause are only tested.
+That a STRIKE takes all that it should, that a RESTORE gives back all that it should and joins it to
+the time beside it, that SIGN counts right, and that none is refused without cause are only tested.
 
 The proofs start from empty data, and take it that a restart keeps the ledger and the time and drops
 the lines, which is tested. They trust Stet's store, and say nothing of data edited by hand.
@@ -191,15 +193,15 @@ That a total stays when all of it is struck, and which reason a refusal gives, a
 **Checked on every change,** which isn't saved if it breaks one (src/ledger_rules.stet):
 - No second counts twice for an apprentice, across all supervisors and restarts. Under one
   supervisor that's also proved.
-- Credited time is never removed, or changed except by being struck, and the totals add up, as
-  proved above. Struck time has a reason, and keeps it.
+- Credited time is never removed, or changed except by being struck or restored, and the totals add
+  up, as proved above. Struck time has a reason, and keeps it until it's restored.
 - Signed hours never change. That no later heartbeat adds to them is checked here, and not proved.
 
 **Only tested,** besides those:
 - The replies, with their totals, pending time, gaps and places in line, and so that SHEET shows
   each second once and agrees with REPORT, LOG and TOTAL. They're compared with a second-by-second
-  model (src/model.tests), through strikes, signatures, drops, restarts and changes of roster.
-  That's done in memory on both clocks, and against the whole server on the test clock.
+  model (src/model.tests), through strikes, restores, signatures, drops, restarts and changes of
+  roster. That's done in memory on both clocks, and against the whole server on the test clock.
 - Keeping an apprentice to one supervisor at a time, reading the roster and the real clock, and the
   limits on lines, silence, guessing tokens and the server's connections in all.
 - Reading and writing local times and reasons, and the pages of a long sheet.
