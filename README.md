@@ -131,7 +131,7 @@ of the sheet that it covers. Do a much longer stretch than that in parts.
 NOTES.md has the finer rules.
 
 ## What's proved, checked and tested
-**Proved, of each supervisor's line** (src/bench.stet):
+**Proved, of each supervisor's line of apprentices** (src/bench.stet):
 - A second is credited exactly when the apprentice had a place in it and both people's heartbeats
   have vouched for it. So nothing that's due is lost, and nobody earns while they wait.
 - A heartbeat vouches for just its sender's time since their previous one in that session. That's
@@ -141,54 +141,58 @@ NOTES.md has the finer rules.
 - As time passes, exactly those sessions end that have been silent for longer than the timeout.
 - An apprentice is earning exactly when they have a place and neither their session nor their
   supervisor's is interrupted, and only then does their status begin `OK earning`.
-- A second is pending, once, exactly when it isn't credited yet but would be due after a heartbeat
-  from everyone who's connected.
+- A second is pending exactly when it isn't credited yet, but would be after a heartbeat from
+  everyone who's connected. None is pending twice.
 - A gap is all of the time since a heartbeat that the next one doesn't vouch for.
 
-These are about the heartbeats that a line is given, and who it's told is connected. That each
-request reaches the right line, with the right time and the latest connections, is only tested. So
-are the moment at which a silent apprentice's place opens, writing out a supervisor's lists and a
-gap, and adding up the pending time for TOTAL.
+A heartbeat counts from when the server reads it, and a drop from when the server notices it. It's
+only tested that each request reaches the right line, with the right time and the latest
+connections. So are the moment at which a silent apprentice's place opens, writing out a
+supervisor's lists and a gap, and adding up the pending time for TOTAL.
 
 **Proved, of the saved hours,** for every change (src/state.stet, commands.stet and reviews.stet):
-- The ledger gains each second that a line credits, once, and nothing else.
+- Each second that's credited is saved once, and no other time is added.
 - No command gives a second to more apprentices than the roster allows their supervisor. A restart
   can't get round that, since hours from an earlier run are never added to.
 - No credited second is removed or given to someone else: it either counts or is kept as struck.
   Each total is the sum of the spans that count.
 - A STRIKE or RESTORE changes what counts only for its apprentice, under its sender and within its
-  period. So only the supervisor who struck some time can restore it. The apprentice's total falls,
-  or rises, by the seconds that it reports. A SIGN doesn't change what counts.
+  period. So only the supervisor who struck some time can restore it. The apprentice's total under
+  the sender falls, or rises, by the seconds reported. A SIGN doesn't change what counts.
 - A RESTORE takes no second away, and makes none count more often than it was credited.
 - No STRIKE, RESTORE or SIGN takes a signature back, or changes which seconds count before one. No
   other command changes a strike or a signature.
-- Those three succeed only for a supervisor. A STRIKE or SIGN succeeds only for time that has passed
-  and that their line doesn't list as pending for the apprentice.
+- Those three succeed only for a supervisor. A STRIKE or SIGN never covers time that's still pending
+  between its sender and the apprentice.
 
-That a STRIKE takes all that it should, that a RESTORE gives back all that it should and joins it to
-the time beside it, that SIGN counts right, and that none is refused without cause are only tested.
+It's only tested that:
+- A STRIKE or SIGN is refused for time that's still to come.
+- A supervisor's signature for an apprentice moves on only when they send SIGN for that apprentice.
+- A STRIKE takes all that it should, and a RESTORE gives back all that it should and joins it to the
+  time beside it.
+- SIGN reports the right number of seconds, and none of the three is refused without cause.
 
-The proofs start from empty data, and take it that a restart keeps the ledger and the time and drops
-the lines, which is tested. They trust Stet's store, and say nothing of data edited by hand.
+The proofs start from empty data. They assume that a restart keeps the hours and the time and ends
+every session, which is tested. They trust Stet's store, and say nothing of data edited by hand.
 
 **Proved, of connections** (src/talk.stet, src/presence.stet and src/floor.stet):
 - Every request is passed on as from the owner of the token that its connection signed in with, and
   a line takes each heartbeat as that person's alone. So an apprentice can't countersign. Stet's
   library is trusted to check the token. That START and STOP begin and end the right session is
   only tested.
-- Someone counts as disconnected exactly when their last signed-in connection has ended. Noticing
-  that one has ended is only tested.
+- Someone counts as disconnected exactly when the count of their signed-in connections falls to 0.
+  It's only tested that a connection is counted for just as long as it's open.
 - Nobody is counted as having more than 64 connections, and nobody with fewer is refused for that.
 
 **Proved, of privacy** (src/privacy.stet): what STATUS, TOTAL, LOG, SHEET and REPORT tell an
-apprentice, refusals included, depends on the ledger only through their own totals, spans, sheet and
-line of the report. That those, their pending time and their commands' replies are unaffected by
-other people's hours is only tested.
-Timing isn't covered, and a place in line does show how many are waiting ahead.
+apprentice, refusals included, uses no saved hours but those that are looked up under their own
+name. It's only tested that those lookups find nobody else's, and that other people's hours don't
+affect their pending time or their other replies. How long a reply takes isn't covered, and a place
+in line does show how many are waiting ahead.
 
 **Proved, of TOTAL, LOG and SHEET with a name** (src/queries.stet): they're answered exactly when
 the asker is that person or a supervisor, and that person is an apprentice or has a total as one.
-That a total stays when all of it is struck, and which reason a refusal gives, are only tested.
+Finding that total, even if all of it is struck, and which reason a refusal gives, are only tested.
 
 **Checked on every change,** which isn't saved if it breaks one (src/ledger_rules.stet):
 - No second counts twice for an apprentice, across all supervisors and restarts. Under one
