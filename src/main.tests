@@ -1,8 +1,8 @@
 // These tests run the real main on a simulated network, disk and clock.
 import tasks
 import server/scenarios {
-  checkpoint, close, move_clock, power_loss, run_command, send_sigterm, set_disk_fault, start, wait,
-  write_bytes, write_file,
+  checkpoint, close, day, move_clock, power_loss, run_command, send_sigterm, set_disk_fault, start,
+  wait, write_bytes, write_file,
 }
 import ./model { Places, Step, Subject, Who, check_steps, first_places, some_work, timeout }
 
@@ -371,6 +371,70 @@ test "data is only ever used with one kind of clock" {
     result = run_command(second)
     expect result.exit_code == 2
     expect result.stderr.contains("this data was saved with")
+  })
+}
+
+// ## A wrong date
+
+// Waits until the machine's date, in milliseconds, is `at`.
+fn wait_until(at: Int) { wait(Duration.from_ms(at - checkpoint().at)) }
+
+// Sam and Ann start, and stop 20 seconds later. Ann is credited with exactly that.
+fn work() {
+  expect send("sam", "START").starts_with("OK ")
+  began_ms = checkpoint().at
+  expect send("ann", "START sam") == "OK earning sam"
+  wait_until(began_ms + 20_000)
+  for name in ["ann", "sam"] { expect send(name, "STOP") == "OK off" }
+}
+
+// Moves the machine's date while the server is down, and signs Sam and Ann in again. Returns the
+// warnings that the server gave as it started.
+fn restart_with_date_moved(change: Duration) -> List<Text> {
+  power_loss()
+  move_clock(change)
+  since = checkpoint()
+  start([])
+  for name in ["sam", "ann"] { close(name) }
+  sign_in(["sam", "ann"])
+  since.log_lines().filter(line => line.contains("warning"))
+}
+
+// The server has just started, on 2027-03-31 instead of 2027-03-01.
+fn with_date_ahead(scenario: fn()) {
+  with_server_on(real_clock, () => {
+    sign_in(["sam", "ann"])
+    expect restart_with_date_moved(day * 30) == []
+    scenario()
+  })
+}
+
+test "a run with the date ahead that saved no hours doesn't shift later ones" {
+  with_date_ahead(() => {
+    expect send("sam", "START").starts_with("OK ")
+    expect restart_with_date_moved(day * -30) == []
+    work()
+    play("ann: REPORT 2027-03-01 2027-03-02 -> OK 1 | ann 0 20 0")
+  })
+}
+
+test "hours that were saved under a future date hold the clock ahead, with a warning" {
+  with_date_ahead(() => {
+    work()
+    end = Clock.now().seconds()
+    (review, total, tally) = each(
+      ("SIGN ann {end}", "40 0 sam=40", "20 20 0"),
+      ("STRIKE ann 0 {end} wrong day", "20 0 sam=20", "0 20 20"),
+    )
+    expect send("sam", review) == "OK 20"
+
+    [warning] = restart_with_date_moved(day * -30) else panic("there should be one warning")
+    expect warning.contains("2027-03-31T09:00:2") and warning.contains("2027-03-01T09:00:2")
+    work()
+    play("""
+      ann: TOTAL                        -> OK {total}
+      ann: REPORT 2027-03-31 2027-04-01 -> OK 1 | ann {tally}
+      """)
   })
 }
 
