@@ -438,6 +438,73 @@ test "hours that were saved under a future date hold the clock ahead, with a war
   })
 }
 
+test "the server warns only if it starts over 60 seconds ahead" {
+  with_date_ahead(() => {
+    signed = Clock.now().seconds()
+    expect send("sam", "SIGN ann {signed}") == "OK 0"
+
+    (ahead_ms, warnings) = each((59_900, 0), (60_100, 1))
+    change = Duration.from_ms(signed * 1_000 - ahead_ms - checkpoint().at)
+    expect restart_with_date_moved(change).size == warnings
+  })
+}
+
+// Waits for the next time that the machine's date is this far into a second.
+fn wait_for_fraction(ms: Int) {
+  wait(Duration.from_ms((ms - checkpoint().at).floor_mod(1_000)))
+}
+
+type Days = Int where -30 <= it <= 30
+type Seconds = Int where -120 <= it <= 120
+type Deed = work | strike_all | restore_all | sign | stand_by
+
+// One run of the server. The date is moved before it begins.
+data Run { days: Days?, seconds: Seconds, deeds: FewDeeds }
+type FewDeeds = List<Deed> where it.size <= 3
+type FewRuns = List<Run> where it.size <= 4
+
+test "whatever dates earlier runs had, work goes on the machine's date or after all that's saved" (
+  runs: FewRuns,
+  last: Run,
+) {
+  set_time_limit(120s)
+  with_server_on(real_clock, () => {
+    sign_in(["sam", "ann"])
+    var latest_end = 0, signed = 0
+    for run in runs + [Run { ..last, deeds: [:work] }] {
+      wait_for_fraction(0)
+      change = day * (run.days else 0) + Duration.from_seconds(run.seconds)
+      ahead = max(latest_end - (Clock.now() + change).seconds(), 0)
+      expect restart_with_date_moved(change).size == if ahead > 60 { 1 } else { 0 }
+
+      for deed in run.deeds {
+        // From the middle of a new second, there's no doubt which one a request falls in.
+        wait(1s)
+        wait_for_fraction(500)
+        now = Clock.now().seconds() + ahead
+        match deed {
+          :work => {
+            work()
+            latest_end = now + 20
+            expect send("ann", "LOG ann {now}") == "OK 1\n{now} {latest_end} sam"
+          }
+          :strike_all => expect send("sam", "STRIKE ann {signed} {now} why").starts_with("OK ")
+          :restore_all => expect send("sam", "RESTORE ann {signed} {now}").starts_with("OK ")
+          :sign => {
+            expect send("sam", "SIGN ann {now}").starts_with("OK ")
+            signed = now
+            latest_end = now
+          }
+          :stand_by => {
+            wait(10s)
+            expect send("sam", "START").starts_with("OK ")
+          }
+        }
+      }
+    }
+  })
+}
+
 // ## Connections
 
 // Sam and Ann have been at work since time 0, it's now 10, and Bob is waiting.
