@@ -26,6 +26,8 @@
 11. SHEET, REPORT, LOG and both people's TOTAL always agree on which seconds count.
 12. Only the supervisor who struck my time can restore it.
 13. RESTORE never gives me a second that I wasn't credited, or the same one twice.
+14. However the machine's date is set, I'm never credited for time that didn't pass, no second counts
+    twice, and my signed hours never change.
 
 ## Other rules
 - Time is counted in whole seconds. A heartbeat that comes exactly at the timeout is in time.
@@ -69,8 +71,7 @@
 - A change to a supervisor's places applies from the restart on, and leaves earlier hours alone.
 - Someone who leaves the roster keeps their hours, which a supervisor can still read. So don't give
   their name to someone else.
-- The machine's date is read only at startup, and the server's time never goes back past what it has
-  saved. A wrong date therefore shifts the times in LOG, but changes no total.
+- A start that has to take the saved time back saves that first, so it fails if the disk is full.
 - Data that was saved with the test clock can't be opened with the real one, or the other way round.
 - After 30 wrong tokens, an address on the internet gets one more try every 2 seconds, and otherwise
   `try_later`. Local addresses, such as a proxy's, and tokens of 16 bytes or more aren't held back.

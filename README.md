@@ -36,6 +36,11 @@ The roster may also have `utc_offset_minutes`, a whole number from -720 to 840 t
 local time is ahead of UTC. It defaults to 0. **There's no daylight saving:** the one offset applies
 to every date, so changing it also changes how earlier hours are shown.
 
+**Check the machine's date before anyone works or signs.** The server's clock starts at that date.
+If any credited time, struck or not, or any signature ends later, it starts at the latest such end
+instead, and warns on standard error if that's over 60 seconds ahead. So hours or signatures that
+were saved under a future date still hold the clock ahead, and no command puts it back.
+
 With three connections, such as from `nc 127.0.0.1 7000`:
 
 ```text

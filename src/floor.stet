@@ -19,11 +19,17 @@ pub Floor is store.Tables
 
 pub fn Floor.new() -> Floor { Floor {} }
 
-// Requests may get here out of order, and time never goes back.
+// Requests may get here out of order, and time never goes back during a run.
 pub fn Floor.advance(edit self, now: Second) {
   claim @now == max(old @now, now)
 
   @now = max(@now, now)
+}
+
+// Ends every session at its last heartbeat, as a restart does, and sets the time.
+pub fn Floor.reopen_at(edit self, now: Second) {
+  @benches.clear()
+  @now = now
 }
 
 pub fn member_for(person: Person) -> Member {

@@ -370,6 +370,15 @@ pub fn Ledger.signed_until(self, apprentice: Name, supervisor: Name) -> Second {
   @signatures.get((apprentice, supervisor)) else 0
 }
 
+// The latest time at which a signature or any credited time ends, whether or not it's struck.
+pub fn Ledger.latest_end(self) -> Second {
+  var latest: Second = 0
+  for row in @entries.all() { latest = max(latest, row.value().until) }
+  for row in @struck.all() { latest = max(latest, row.value().credit.until) }
+  for row in @signatures.all() { latest = max(latest, row.value()) }
+  latest
+}
+
 // How many seconds count for an apprentice, under each supervisor who has ever credited them.
 pub fn Ledger.earned_by(self, apprentice: Name) -> List<(Name, Int)> {
   claim every (supervisor, seconds) in result {

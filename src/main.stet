@@ -54,6 +54,11 @@ fn start_clock(kind: ClockKind) -> Timekeeper {
     }
   }
 
+  // An earlier run may have had the wrong date. Only its hours and signatures hold this one ahead.
+  if kind is :real and database.state().floor.now > Clock.now().seconds() {
+    database.change(rules.no_caller(), (state, _) => state.rewind())
+  }
+
   Timekeeper(kind, database.state().floor.now)
 }
 

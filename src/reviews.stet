@@ -77,7 +77,7 @@ pub fn run(
     fail Rejection.signed
   }
 
-  // This saves the time, so that no restart can put the clock back into what has been reviewed.
+  // This saves the time. A restart relies on that never being before a signature.
   state.floor.advance(now)
   period = review.period()
 
