@@ -379,12 +379,17 @@ test "data is only ever used with one kind of clock" {
 // Waits until the machine's date, in milliseconds, is `at`.
 fn wait_until(at: Int) { wait(Duration.from_ms(at - checkpoint().at)) }
 
-// Sam and Ann start, and stop 20 seconds later. Ann is credited with exactly that.
-fn work() {
+// Sam and Ann start, and this returns when it's been `time` since she did.
+fn start_and_wait(time: Duration) {
   expect send("sam", "START").starts_with("OK ")
   began_ms = checkpoint().at
   expect send("ann", "START sam") == "OK earning sam"
-  wait_until(began_ms + 20_000)
+  wait_until(began_ms + time.ms())
+}
+
+// Ann is credited with exactly 20 seconds, and they both stop.
+fn work() {
+  start_and_wait(20s)
   for name in ["ann", "sam"] { expect send(name, "STOP") == "OK off" }
 }
 
@@ -502,6 +507,52 @@ test "whatever dates earlier runs had, work goes on the machine's date or after 
         }
       }
     }
+  })
+}
+
+// On the real clock, with a timeout of over three days. Sam and Ann are signed in.
+fn with_a_long_timeout(scenario: fn()) {
+  with_server_on(real_clock, () => {
+    write_file("roster.json", roster_json.replace("30", "300000"))
+    start([])
+    sign_in(["sam", "ann"])
+    scenario()
+  })
+}
+
+test "when the date is put forward, every session ends and the server catches up" {
+  with_a_long_timeout(() => {
+    start_and_wait(10s)
+    for name in ["ann", "sam"] { expect send(name, "BEAT").starts_with("OK ") }
+    wait(5s)
+    move_clock(day * 2)
+    play("""
+      ann: STATUS -> OK off
+      ann: TOTAL  -> OK 10 0 sam=10
+      ann: BEAT   -> ERR no_session
+      """)
+
+    work()
+    play("""
+      ann: REPORT 2027-03-03 2027-03-04 -> OK 1 | ann 0 20 0
+      sam: SIGN ann 2027-03-03          -> OK 10
+      """)
+  })
+}
+
+test "a date that's put forward by up to a minute, or set back, changes nothing" {
+  with_server_on(real_clock, () => {
+    sign_in(["sam", "ann"])
+    start_and_wait(10s)
+    began = Clock.now().seconds() - 10
+    move_clock(each(50s, 60s, -1h))
+    wait(10s)
+    play("""
+      ann: STOP    -> OK off
+      sam: STOP    -> OK off
+      ann: TOTAL   -> OK 20 0 sam=20
+      ann: LOG ann -> OK 1 | {began} {began + 20} sam
+      """)
   })
 }
 
