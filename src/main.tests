@@ -461,10 +461,14 @@ fn wait_for_fraction(ms: Int) {
 
 type Days = Int where -30 <= it <= 30
 type Seconds = Int where -120 <= it <= 120
+data Shift { days: Days?, seconds: Seconds }
+
+fn Shift.duration(self) -> Duration { day * (@days else 0) + Duration.from_seconds(@seconds) }
+
 type Deed = work | strike_all | restore_all | sign | stand_by
 
 // One run of the server. The date is moved before it begins.
-data Run { days: Days?, seconds: Seconds, deeds: FewDeeds }
+data Run { shift: Shift, deeds: FewDeeds }
 type FewDeeds = List<Deed> where it.size <= 3
 type FewRuns = List<Run> where it.size <= 4
 
@@ -478,7 +482,7 @@ test "whatever dates earlier runs had, work goes on the machine's date or after 
     var latest_end = 0, signed = 0
     for run in runs + [Run { ..last, deeds: [:work] }] {
       wait_for_fraction(0)
-      change = day * (run.days else 0) + Duration.from_seconds(run.seconds)
+      change = run.shift.duration()
       ahead = max(latest_end - (Clock.now() + change).seconds(), 0)
       expect restart_with_date_moved(change).size == if ahead > 60 { 1 } else { 0 }
 
@@ -553,6 +557,60 @@ test "a date that's put forward by up to a minute, or set back, changes nothing"
       ann: TOTAL   -> OK 20 0 sam=20
       ann: LOG ann -> OK 1 | {began} {began + 20} sam
       """)
+  })
+}
+
+table Probe | request: Str {
+  hello     | "HELLO the-secret-token-of-sue"
+  status    | "STATUS"
+  report    | "REPORT 0 1"
+  review    | "SIGN ann 0"
+  command   | "ADVANCE 1"
+  mistake   | "BEAT twice"
+}
+
+// The date is moved in the middle of some work, and may be moved back after the next request.
+data Correction { shift: Shift, next: Probe, is_undone: Bool, sam_is_last: Bool }
+type FewCorrections = List<Correction> where it.size <= 4
+
+test "however the date moves during a run, work is logged near it, for just the time that passed" (
+  first: Correction,
+  later: FewCorrections,
+) {
+  set_time_limit(120s)
+  with_a_long_timeout(() => {
+    var behind = 0s, credited = 0
+    for index, correction in [first] + later {
+      wait(1s)
+      wait_for_fraction(100)
+      began = (Clock.now() - behind).seconds()
+      start_and_wait(10s)
+      for name in ["ann", "sam"] { expect send(name, "BEAT").starts_with("OK ") }
+
+      // Ten more seconds lack only the last one's heartbeat.
+      (other, last) = if correction.sam_is_last { ("ann", "sam") } else { ("sam", "ann") }
+      wait(10s)
+      expect send(other, "STOP") == "OK off"
+
+      move_clock(correction.shift.duration())
+      behind += correction.shift.duration()
+      _ = send(
+        if correction.next is :hello { "sue/{index}" } else { "sam" },
+        correction.next.request,
+      )
+      catches_up = behind > 60s
+      if catches_up { behind = 0s }
+      if correction.is_undone and correction.shift.duration() > 0s {
+        move_clock(-correction.shift.duration())
+        behind -= correction.shift.duration()
+      }
+
+      seconds = if catches_up { 10 } else { 20 }
+      credited += seconds
+      expect send(last, "STOP") == if catches_up { "ERR no_session" } else { "OK off" }
+      expect send("ann", "TOTAL") == "OK {credited} 0 sam={credited}"
+      expect send("ann", "LOG ann {began}") == "OK 1\n{began} {began + seconds} sam"
+    }
   })
 }
 
