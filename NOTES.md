@@ -71,6 +71,8 @@
 - A change to a supervisor's places applies from the restart on, and leaves earlier hours alone.
 - Someone who leaves the roster keeps their hours, which a supervisor can still read. So don't give
   their name to someone else.
+- A request that was read before the server caught up with the date may still be saved and answered
+  as of then. A date after the year 9999 isn't caught up with.
 - A start that has to take the saved time back saves that first, so it fails if the disk is full.
 - Data that was saved with the test clock can't be opened with the real one, or the other way round.
 - After 30 wrong tokens, an address on the internet gets one more try every 2 seconds, and otherwise

@@ -41,6 +41,11 @@ If any credited time, struck or not, or any signature ends later, it starts at t
 instead, and warns on standard error if that's over 60 seconds ahead. So hours or signatures that
 were saved under a future date still hold the clock ahead, and no command puts it back.
 
+If the date gets over 60 seconds ahead of the server's time while it runs, the server catches up
+before it answers a request. That counts as a timeout for every session, however long the timeout
+is, but connections stay signed in. A smaller difference, or a date that's set back, changes nothing
+until a restart. The date never affects the test clock.
+
 With three connections, such as from `nc 127.0.0.1 7000`:
 
 ```text

@@ -7,6 +7,7 @@ import ./queries
 import ./rejection { Rejection }
 import ./roster { Person, Roster }
 import ./state { State }
+import ./timekeeper { Reading }
 import ./units { Name, Second }
 
 // What a command did. `bench` is where its sender then had a session.
@@ -27,7 +28,7 @@ pub fn run(
   sender: Person,
   visit: VisitId,
   command: Command,
-  now: Second,
+  time: Reading,
 ) -> Outcome {
   spec was_sound = (old state).is_valid() and (old state).floor.follows(roster)
   claim if succeeds and (old state).is_valid() {
@@ -55,7 +56,7 @@ pub fn run(
   claim before Floor.beat(_, person, sent_in) { person == sender and sent_in == visit }
   claim before Floor.stop(_, person, sent_in) { person == sender and sent_in == visit }
 
-  state.floor.advance(now)
+  state.floor.catch_up(time)
   heartbeat = match command {
     :start(supervisor) => state.floor.start(roster, sender, visit, supervisor)
     :beat => state.floor.beat(sender, visit)

@@ -15,7 +15,7 @@ type Server {
   roster: Roster,
   connected: Connected = Map(),
   visits_begun: Int = 0,
-  real_time: Second = 0,  // This stays at 0 under the test clock.
+  time: Reading = Reading { since: 0, now: 0 },  // This stays at 0 under the test clock.
 }
 
 fn roster_with(places: Places) -> Roster {
@@ -47,15 +47,15 @@ fn Server.save(edit self, take draft: State) {
 
 fn Server.change(edit self, who: Who, visit: VisitId, command: Command) -> Text {
   var draft = copy @state
-  outcome = run(edit draft, @roster, who.person(), visit, command, @real_time)
+  outcome = run(edit draft, @roster, who.person(), visit, command, @time)
   @save(draft)
   outcome.reply(who.person(), @connected)
 }
 
 fn Server.review(edit self, who: Who, review: protocol.Review) -> Text {
   var draft = copy @state
-  now = max(@real_time, @state.floor.now)
-  seconds = reviews.run(edit draft, @roster, @connected, who.person(), review, now)
+  time = Reading { ..@time, now: max(@time.now, @state.floor.now) }
+  seconds = reviews.run(edit draft, @roster, @connected, who.person(), review, time)
   @save(draft)
   "OK {seconds}"
 }
@@ -68,7 +68,7 @@ Server is Subject {
         :hello(_) => panic("nobody signs in here")
         :command(command) => @change(who, visit, command)
         :review(review) => @review(who, review)
-        :query(query) => queries.run(@state, @roster, @connected, who.person(), query, @real_time)
+        :query(query) => queries.run(@state, @roster, @connected, who.person(), query, @time)
       }
     } catch Rejection(reason) {
       "ERR {reason.name}"
@@ -97,7 +97,7 @@ Server is Subject {
   // On the real clock, a second passes without any change to the state.
   fn tick(edit self) {
     if @state.clock_kind == :real {
-      @real_time += 1
+      @time.now += 1
     } else {
       next = @state.floor.now + 1
       expect @change(:sam, VisitId(0), :advance(1)) == "OK {next}"

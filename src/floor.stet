@@ -5,6 +5,7 @@ import ./credit { Credit, times_in }
 import ./presence { Connected, VisitId }
 import ./rejection { Rejection }
 import ./roster { Person, Roster }
+import ./timekeeper { Reading }
 import ./units { Name, Second }
 
 // Only the time is saved. A restart drops every connection, so it ends every session.
@@ -24,6 +25,12 @@ pub fn Floor.advance(edit self, now: Second) {
   claim @now == max(old @now, now)
 
   @now = max(@now, now)
+}
+
+// If the clock has jumped since the floor last saw it, that's a timeout for every session.
+pub fn Floor.catch_up(edit self, time: Reading) {
+  if time.since > @now { @reopen_at(time.since) }
+  @advance(time.now)
 }
 
 // Ends every session at its last heartbeat, as a restart does, and sets the time.

@@ -22,7 +22,7 @@ import ./reviews
 import ./roster { Roster, RosterFile }
 import ./state { database }
 import ./talk
-import ./timekeeper { ClockKind, Timekeeper }
+import ./timekeeper { ClockKind, ServerClock, Timekeeper }
 
 // The hours are reached only by way of a connection's sign-in, which talk.stet's claims cover.
 claim never uses Bench.beat except [Floor.start, Floor.beat, Floor.stop]
@@ -88,7 +88,8 @@ fn main() {
   // A strike or a restore is saved whole, however many entries it covers.
   saving = saved_state.Options { max_change_bytes: system.no_limit }
   with saved_state.Store = database.open_in(data, saving), Presence = Visits.new() {
-    timekeeper = start_clock(if options.test_clock { :test } else { :real })
-    database.upkeep().run(() => serve(options.listen, talk.Setup { roster, tokens, timekeeper }))
+    with ServerClock = start_clock(if options.test_clock { :test } else { :real }) {
+      database.upkeep().run(() => serve(options.listen, talk.Setup { roster, tokens }))
+    }
   }
 }

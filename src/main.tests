@@ -304,11 +304,11 @@ test "a place in line counts only those who wait, however many places there are"
 
 // ## The clock
 
-test "the real clock credits the time that passes, however the machine's date is set" {
+test "the real clock credits the time that passes while the date is set back, or a little forward" {
   with_server_on(real_clock, () => {
     sign_in(["sam", "ann"])
     date = Clock.now().seconds()
-    change = each(0s, -1h, 10s, 1h)
+    change = each(0s, -1h, 10s, 20s)
     for request in ["START", "BEAT", "STOP"] {
       began_ms = checkpoint().at
       expect send("sam", request).starts_with("OK ")
@@ -557,6 +557,40 @@ test "a date that's put forward by up to a minute, or set back, changes nothing"
       ann: TOTAL   -> OK 20 0 sam=20
       ann: LOG ann -> OK 1 | {began} {began + 20} sam
       """)
+  })
+}
+
+test "the server catches up even if it can't save, and doesn't go back when it can" {
+  with_a_long_timeout(() => {
+    start_and_wait(10s)
+    set_disk_fault(:full)
+    move_clock(61s)
+    play("""
+      sam: START  -> ERR down
+      ann: STATUS -> OK off
+      ann: TOTAL  -> OK 0 0
+      """)
+
+    set_disk_fault(:ok)
+    move_clock(-61s)
+    play("""
+      sam: START -> OK supervising earning= waiting=
+      ann: BEAT  -> ERR no_session
+      """)
+  })
+}
+
+test "heartbeats that race with a jump in the date credit none of it" {
+  with_a_long_timeout(() => {
+    start_and_wait(10s)
+    set_disk_fault(:slow(each(1ms, 300ms)), optional: true)
+    (sam, ann, _) = simulate(only: [], () => {
+      tasks.all(() => send("sam", "BEAT"), () => send("ann", "BEAT"), () => move_clock(day))
+    })
+
+    were_in_time = sam != "ERR no_session" and ann != "ERR no_session"
+    expect send("ann", "TOTAL") == if were_in_time { "OK 10 0 sam=10" } else { "OK 0 0" }
+    for name in ["sam", "ann"] { expect send(name, "BEAT") == "ERR no_session" }
   })
 }
 

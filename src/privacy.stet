@@ -8,6 +8,7 @@ import ./queries
 import ./rejection { Rejection }
 import ./roster { Person, Roster }
 import ./state { State }
+import ./timekeeper { Reading }
 import ./units { Name, Period, Second }
 
 type Outcome = replied(Text) | refused(Rejection)
@@ -18,9 +19,9 @@ fn outcome_of(
   connected: Connected,
   asker: Person,
   query: Query,
-  now: Second,
+  time: Reading,
 ) -> Outcome {
-  :replied(queries.run(state, roster, connected, asker, query, now) catch reason {
+  :replied(queries.run(state, roster, connected, asker, query, time) catch reason {
     return :refused(reason)
   })
 }
@@ -58,7 +59,7 @@ pub fn others_hours_change_no_reply(
   connected: Connected,
   asker: Person,
   query: Query,
-  now: Second,
+  time: Reading,
 ) -> Bool fails nothing {
   claim result
 
@@ -67,7 +68,7 @@ pub fn others_hours_change_no_reply(
     return true
   }
 
-  before = outcome_of(state, roster, connected, asker, query, now)
+  before = outcome_of(state, roster, connected, asker, query, time)
   state.ledger = other
-  before == outcome_of(state, roster, connected, asker, query, now)
+  before == outcome_of(state, roster, connected, asker, query, time)
 }

@@ -8,6 +8,7 @@ import ./protocol { Query }
 import ./rejection { Rejection }
 import ./roster { Person, Roster }
 import ./state { State }
+import ./timekeeper { Reading }
 import ./units { Name, Period, Second }
 
 pub const max_log_entries = 1_000  // in one reply
@@ -20,7 +21,7 @@ pub fn run(
   connected: Connected,
   asker: Person,
   query: Query,
-  now: Second,
+  time: Reading,
 ) -> Text {
   // Hours are given by name just for those who are apprentices or have hours from when they were,
   // and only to themselves or a supervisor.
@@ -33,7 +34,7 @@ pub fn run(
   var floor = copy state.floor
 
   // allow(lost-edit): A query shows the timeouts that have run out, and saves nothing.
-  floor.advance(now)
+  floor.catch_up(time)
   match query {
     :status => status(floor.bench_of(asker), asker, connected)
     :total(none) => total(floor, state.ledger, asker, connected)

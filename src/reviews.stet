@@ -7,11 +7,12 @@ import ./queries
 import ./rejection { Rejection }
 import ./roster { Person, Roster }
 import ./state { State }
+import ./timekeeper { Reading }
 import ./units { Name, Period, Second }
 
 // Returns how many seconds are newly struck, restored or signed.
 //
-// `connected` has to be who was connected at `now`. Someone may have come back since, but they can
+// `connected` has to be who was connected at `time`. Someone may have come back since, but they can
 // only vouch for later time, so what was settled then is settled for good.
 pub fn run(
   edit state: State,
@@ -19,7 +20,7 @@ pub fn run(
   connected: Connected,
   sender: Person,
   review: Review,
-  now: Second,
+  time: Reading,
 ) -> Int {
   spec was = old state
   spec pair = (review.apprentice, sender.name)
@@ -78,12 +79,12 @@ pub fn run(
   }
 
   // This saves the time. A restart relies on that never being before a signature.
-  state.floor.advance(now)
+  state.floor.catch_up(time)
   period = review.period()
 
   // A restore touches only struck time, which was settled when it was struck.
   if review.action is not :restore(_)
-      and (period.until > now
+      and (period.until > time.now
         or has_pending(state.floor, connected, review.apprentice, sender, period)) {
     fail Rejection.unsettled
   }

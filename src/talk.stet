@@ -15,7 +15,7 @@ import ./rejection { Rejection }
 import ./reviews
 import ./roster { Person, Roster }
 import ./state { database }
-import ./timekeeper { Timekeeper }
+import ./timekeeper { Reading }
 import ./units { Second }
 
 const max_line_size = 1_024
@@ -32,11 +32,11 @@ pub const options: listener.Options = listener.Options {
 }
 
 // What every connection is served with.
-pub data Setup { roster: Roster, tokens: config.Tokens, timekeeper: Timekeeper }
+pub data Setup { roster: Roster, tokens: config.Tokens }
 
 // When a request was read, and the earliest that it can have arrived. The two differ if it was
 // waiting behind others on its connection.
-data Arrival { earliest: Second, read_at: Second }
+data Arrival { earliest: Second, read_at: Reading }
 
 pub fn handle_connection(edit connection: listener.Connection, setup: Setup) {
   // Whatever a connection does or reads, it's as the person who signed in on it.
@@ -64,9 +64,8 @@ pub fn handle_connection(edit connection: listener.Connection, setup: Setup) {
   connection.idle_timeout = Duration.from_seconds(setup.roster.timeout) + idle_allowance
   var behind_since: Second? = none
   loop {
-    line = next_line(edit connection)
-    now = setup.timekeeper.now()
-    arrival = Arrival { earliest: behind_since else now, read_at: now }
+    (line, read_at) = next_line(edit connection)
+    arrival = Arrival { earliest: behind_since else read_at.now, read_at }
     reply = {
       request = protocol.parse(line, setup.roster.utc_offset)
       respond(setup, person, attendance.visit, request, arrival)
@@ -94,9 +93,11 @@ fn has_request_waiting(connection: listener.Connection) -> Bool {
   connection.buffered().has('\n') or Net.peek(connection.socket) is not :quiet
 }
 
-fn next_line(edit connection: listener.Connection) -> List<u8> {
+// Every request reads the clock, so it has caught up with the date before any is answered.
+fn next_line(edit connection: listener.Connection) -> (List<u8>, Reading) {
   connection.mark_idle()  // A shutdown doesn't wait for a connection that is between requests.
-  connection.read_line(max_line_size)
+  line = connection.read_line(max_line_size)
+  (line, timekeeper.read())
 }
 
 fn sign_in(edit connection: listener.Connection, setup: Setup) -> Person {
@@ -111,7 +112,7 @@ fn sign_in(edit connection: listener.Connection, setup: Setup) -> Person {
     }
   }
 
-  line = next_line(edit connection)
+  (line, _) = next_line(edit connection)
   :hello(token) = protocol.parse(line, setup.roster.utc_offset) else fail Rejection.hello_first
   match auth_throttle.verify_token_text(connection.socket, token, setup.tokens) {
     :valid(name) => setup.roster.find(name) else panic("main checks that tokens match the roster")
@@ -133,7 +134,7 @@ fn respond(
 
   match request {
     :hello(_) => fail Rejection.already_signed_in
-    :command(_) | :review(_) if arrival.read_at - arrival.earliest > max_wait_seconds =>
+    :command(_) | :review(_) if arrival.read_at.now - arrival.earliest > max_wait_seconds =>
       fail Rejection.late
     :command(command) => {
       outcome = database.change(rules.no_caller(), (state, _) => {
@@ -144,10 +145,14 @@ fn respond(
     }
     :review(review) => {
       // Nothing may wait between these two. On the test clock, only the floor has the time.
-      now = max(arrival.read_at, database.state().floor.now)
+      time = Reading {
+        ..arrival.read_at,
+        now: max(arrival.read_at.now, database.state().floor.now),
+      }
+
       connected = Presence.connected()
       seconds = database.change(rules.no_caller(), (state, _) => {
-        reviews.run(edit state, setup.roster, connected, person, review, now)
+        reviews.run(edit state, setup.roster, connected, person, review, time)
       })
 
       "OK {seconds}"

@@ -6,9 +6,15 @@ const max_drift = 60s
 
 pub type ClockKind = real | test
 
-// The real clock reads the date once, and then counts the time that passes. So if someone sets the
-// machine's clock, no time is credited that didn't pass, and none is lost.
+// The real clock starts from a date, and then counts the time that passes. So if someone sets the
+// machine's clock, no time is credited that didn't pass. If that leaves it too far behind, it
+// starts again from the new date.
 pub type Timekeeper = running(first_reading: Moment, started: MonotonicTime) | stopped
+
+pub shared port ServerClock = Timekeeper { read }
+
+// The server's time is `now`, and has run without a jump since `since`.
+pub data Reading { since: Second, now: Second }
 
 // The clock starts at the machine's date, or at `saved_time` if that's later.
 pub fn Timekeeper.new(kind: ClockKind, saved_time: Second) -> Timekeeper {
@@ -22,13 +28,22 @@ pub fn Timekeeper.new(kind: ClockKind, saved_time: Second) -> Timekeeper {
   :running(max(date, saved), Clock.monotonic())
 }
 
-// A test clock stays at 0, which leaves the floor's time to ADVANCE.
-pub fn Timekeeper.now(self) -> Second {
-  match self {
-    :running(first_reading, started) => {
-      moment = first_reading + (Clock.monotonic() - started)
-      Second.of(moment.seconds()) else panic("the clock is past the year 9999")
-    }
-    :stopped => 0
+pub fn read() -> Reading {
+  // The date comes first, so that a pause between the two can't look like a date that's ahead.
+  ServerClock.read(Clock.now(), Clock.monotonic()) else panic("the clock is past the year 9999")
+}
+
+// Catches up with the date if it has to. A test clock stays at 0, which leaves the floor's time to
+// ADVANCE.
+pub fn Timekeeper.read(edit self, date: Moment, steady: MonotonicTime) -> Reading? {
+  :running(first_reading, started) = self else return Reading { since: 0, now: 0 }
+  time = first_reading + (steady - started)
+
+  // The steady clock may count only whole milliseconds, so less than one isn't a difference.
+  if (date - time).ms() > max_drift.ms() and Second.of(date.seconds()) is some(now) {
+    self = :running(date, steady)
+    return Reading { since: now, now }
   }
+
+  Reading { since: try Second.of(first_reading.seconds()), now: try Second.of(time.seconds()) }
 }
