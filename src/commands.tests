@@ -3,19 +3,22 @@
 import server/saved_state
 import ./floor { Floor }
 import ./model {
-  Ago, Excuse, Places, Step, Subject, Who, check_steps, first_places, some_work, timeout,
+  Ago, DateChange, Excuse, Places, Step, Subject, Who, check_steps, first_places, some_work,
+  timeout,
 }
 import ./presence { Visit }
 import ./reviews
 import ./roster { RosterFile, Supervisor }
-import ./timekeeper { ClockKind }
+import ./timekeeper { ClockKind, Timekeeper }
 
 type Server {
   state: State,
   roster: Roster,
   connected: Connected = Map(),
   visits_begun: Int = 0,
-  time: Reading = Reading { since: 0, now: 0 },  // This stays at 0 under the test clock.
+  clock: Timekeeper = :stopped,
+  date: Moment = Moment.epoch(),
+  steady: MonotonicTime = MonotonicTime.distant_past(),
 }
 
 fn roster_with(places: Places) -> Roster {
@@ -37,6 +40,10 @@ fn Server.new(clock: ClockKind) -> Server {
   server
 }
 
+fn Server.time(edit self) -> Reading {
+  @clock.read(@date, @steady) else panic("no run lasts until the year 9999")
+}
+
 // Checks a change as the store would.
 fn Server.save(edit self, take draft: State) {
   var tx = saved_state.fake_tx("", Moment.epoch())
@@ -47,14 +54,16 @@ fn Server.save(edit self, take draft: State) {
 
 fn Server.change(edit self, who: Who, visit: VisitId, command: Command) -> Text {
   var draft = copy @state
-  outcome = run(edit draft, @roster, who.person(), visit, command, @time)
+  time = @time()
+  outcome = run(edit draft, @roster, who.person(), visit, command, time)
   @save(draft)
   outcome.reply(who.person(), @connected)
 }
 
 fn Server.review(edit self, who: Who, review: protocol.Review) -> Text {
   var draft = copy @state
-  time = Reading { ..@time, now: max(@time.now, @state.floor.now) }
+  read_at = @time()
+  time = Reading { ..read_at, now: max(read_at.now, @state.floor.now) }
   seconds = reviews.run(edit draft, @roster, @connected, who.person(), review, time)
   @save(draft)
   "OK {seconds}"
@@ -68,7 +77,10 @@ Server is Subject {
         :hello(_) => panic("nobody signs in here")
         :command(command) => @change(who, visit, command)
         :review(review) => @review(who, review)
-        :query(query) => queries.run(@state, @roster, @connected, who.person(), query, @time)
+        :query(query) => {
+          time = @time()
+          queries.run(@state, @roster, @connected, who.person(), query, time)
+        }
       }
     } catch Rejection(reason) {
       "ERR {reason.name}"
@@ -89,15 +101,23 @@ Server is Subject {
     saved_time = @state.floor.now
     @state.floor = Floor.new()
     @state.floor.advance(saved_time)
+    if @state.clock_kind == :real {
+      @state.rewind()
+      @clock = :running(max(@date, Moment.from_seconds(@state.floor.now)), @steady)
+    }
+
     @roster = roster_with(places)
     @visits_begun = 0
     for who in Who.all { @sign_in(who) }
   }
 
+  fn move_date(edit self, change: DateChange) { @date += Duration.from_seconds(change) }
+
   // On the real clock, a second passes without any change to the state.
   fn tick(edit self) {
     if @state.clock_kind == :real {
-      @time.now += 1
+      @date += 1s
+      @steady += 1s
     } else {
       next = @state.floor.now + 1
       expect @change(:sam, VisitId(0), :advance(1)) == "OK {next}"
@@ -107,7 +127,7 @@ Server is Subject {
 
 fn check_in_memory(clock: ClockKind, steps: [Step]) {
   var server = Server(clock)
-  check_steps(edit server, steps)
+  check_steps(edit server, clock, steps)
 }
 
 test "the commands agree with the model" (clock: ClockKind, steps: List<Step>) {
@@ -142,6 +162,25 @@ test "the commands agree with the model when a busy workshop restarts" (
 ) {
   work = some_work(names_sue)
   check_in_memory(clock, work + before + [Step.restart(places)] + work + after)
+}
+
+// Random steps seldom put the date back before a restart, or forward during work.
+data Upset { change: DateChange, restarts: Bool, step: Step }
+type FewUpsets = List<Upset> where it.size <= 6
+
+test "the commands agree with the model while the date is moved in a busy workshop" (
+  clock: ClockKind,
+  upsets: FewUpsets,
+) {
+  set_time_limit(120s)
+  var steps = some_work(false)
+  for upset in upsets {
+    steps.extend([Step.tick, :beat(:ann), upset.step, :move_date(upset.change, :sam)])
+    if upset.restarts { steps.push(:restart(first_places)) }
+    steps.append(some_work(false))
+  }
+
+  check_in_memory(clock, steps)
 }
 
 // Random reviews are mostly refused for their names, so these are all a supervisor's, of Ann.

@@ -4,7 +4,9 @@ import server/scenarios {
   checkpoint, close, day, move_clock, power_loss, run_command, send_sigterm, set_disk_fault, start,
   wait, write_bytes, write_file,
 }
-import ./model { Places, Step, Subject, Who, check_steps, first_places, some_work, timeout }
+import ./model {
+  DateChange, Places, Step, Subject, Who, check_steps, first_places, some_work, timeout,
+}
 
 with scenarios
 
@@ -1798,6 +1800,8 @@ Clients is Subject {
     @start_server(places)
   }
 
+  fn move_date(edit self, change: DateChange) { move_clock(Duration.from_seconds(change)) }
+
   fn tick(edit self) { expect send("tim/{@starts}", "ADVANCE 1").starts_with("OK ") }
 }
 
@@ -1834,6 +1838,6 @@ test "the server agrees with the model, through reconnections and power losses" 
     var clients = Clients {}
     clients.start_server(first_places)
     work = some_work(names_sue)
-    check_steps(edit clients, work + before + [Step.restart(places)] + work + after)
+    check_steps(edit clients, :test, work + before + [Step.restart(places)] + work + after)
   })
 }

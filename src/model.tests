@@ -1,6 +1,7 @@
 // A model that's written from the spec, and goes one second at a time. It keeps the whole history,
 // and works each reply out afresh. `check_steps` compares a server with it.
 import ./roster { Person, Role }
+import ./timekeeper { ClockKind }
 import ./units { Name }
 
 pub const timeout = 3
@@ -27,7 +28,8 @@ pub fn Places.of(self, supervisor: Who) -> Limit {
   if supervisor == :sam { @sam } else { @sue }
 }
 
-pub type Ago = Int where -1 <= it <= 6  // seconds before now
+pub type Ago = Int where -1 <= it <= 6           // seconds before now
+pub type DateChange = Int where -70 <= it <= 70  // seconds
 pub type Excuse = asleep | lunch
 
 pub type Step =
@@ -42,6 +44,7 @@ pub type Step =
   | strike(sender: Who, apprentice: Who, from: Ago, until: Ago, excuse: Excuse)
   | restore(sender: Who, apprentice: Who, from: Ago, until: Ago)
   | sign(sender: Who, apprentice: Who, until: Ago)
+  | move_date(DateChange, asker: Who)  // The machine's date is set, and someone then asks.
   | tick
   | all_start(names_sue: Bool)   // This fills the workshop, as after a restart.
   | tick_and_beat(silent: Who?)  // Those who are connected beat, so long runs are worth making.
@@ -51,6 +54,8 @@ pub type Step =
 data ModelSession { who: Who, supervisor: Who, last_beat: Int, is_interrupted: Bool = false }
 
 type Model {
+  clock: ClockKind,
+  date: Int = 0,  // the machine's
   now: Int = 0,
   places: Places = first_places,
   past_places: List<Places> = [],      // for each second so far
@@ -100,6 +105,22 @@ fn Model.tick(edit self) {
 
   @past_places.push(@places)
   @now += 1
+  @date += 1
+}
+
+// Every session ends, and the time goes on from `now`, which may be earlier or later.
+fn Model.jump_to(edit self, now: Int) {
+  @sessions.clear()
+  @placed.retain(each => each.2 < now)
+  @vouched.retain(each => each.1 < now)
+  @past_places.truncate(now)
+  @past_places.grow_to(now, @places)
+  @now = now
+}
+
+fn Model.move_date(edit self, change: DateChange) {
+  @date += change
+  if @clock is :real and @date > @now + 60 { @jump_to(@date) }
 }
 
 fn Model.hang_up(edit self, who: Who) {
@@ -110,7 +131,8 @@ fn Model.hang_up(edit self, who: Who) {
 // Everyone signs in again.
 fn Model.restart(edit self, places: Places) {
   @away.clear()
-  @sessions.clear()
+  ends = @credited().map(each => each.2 + 1) + @signatures.map(each => each.2)
+  @jump_to(if @clock is :real { max(@date, ends.max() else 0) } else { @now })
   @places = places
 }
 
@@ -284,9 +306,10 @@ fn Model.states(self, who: Who, from: Int, until: Int) -> List<(Int, Who, Text)>
   })
 }
 
-// No run lasts an hour.
+// No run lasts a day.
 fn local_form(second: Int) -> Text {
-  "1970-01-01T00:{(second / 60).zero_pad(2)}:{(second % 60).zero_pad(2)}"
+  (hour, minute) = (second / 3_600, second / 60 % 60)
+  "1970-01-01T{hour.zero_pad(2)}:{minute.zero_pad(2)}:{(second % 60).zero_pad(2)}"
 }
 
 // What SHEET should say.
@@ -328,6 +351,7 @@ pub trait Subject {
   sign_in(edit self, who: Who)
   hand_over(edit self, who: Who)
   restart(edit self, places: Places)
+  move_date(edit self, change: DateChange)
   tick(edit self)
 }
 
@@ -338,7 +362,8 @@ fn take_step<S: Subject>(edit server: S, edit model: Model, step: Step) {
       | :hand_over(who)
       | :strike(who, _, _, _, _)
       | :restore(who, _, _, _)
-      | :sign(who, _, _) {
+      | :sign(who, _, _)
+      | :move_date(_, who) {
     take_step(edit server, edit model, :sign_in(who))
   }
 
@@ -380,6 +405,11 @@ fn take_step<S: Subject>(edit server: S, edit model: Model, step: Step) {
       until = model.time_at(ago)
       expect server.ask(sender, "SIGN {apprentice.name} {until}")
         == model.sign(sender, apprentice, until)
+    }
+    :move_date(change, asker) => {
+      server.move_date(change)
+      model.move_date(change)
+      expect server.ask(asker, "STATUS") == model.status(asker)
     }
     :tick => {
       server.tick()
@@ -459,8 +489,8 @@ fn check_timesheets<S: Subject>(edit server: S, model: Model) {
 }
 
 // The server has to be new, with `first_places`, `timeout` and Tim in its roster.
-pub fn check_steps<S: Subject>(edit server: S, steps: [Step]) {
-  var model = Model {}, sheets_when_signed = List<Text>()
+pub fn check_steps<S: Subject>(edit server: S, clock: ClockKind, steps: [Step]) {
+  var model = Model { clock }, sheets_when_signed = List<Text>()
   for step in steps {
     take_step(edit server, edit model, step)
     if model.signatures.get(sheets_when_signed.size) is some(signature) {
