@@ -1769,6 +1769,97 @@ test "whatever fails, a restore is saved whole or not at all, and kept if confir
   })
 }
 
+// ## Replies that aren't read
+
+// A client that sends without reading, which a scene's own connections can't do. The server's
+// writes wait once 64 KB is unread.
+type RawClient { socket: net.Conn, lines: listener.Connection }
+
+fn RawClient.new(name: Str) -> RawClient {
+  socket = net.connect("127.0.0.1", scenarios.port)
+  lines = listener.wrap_outgoing(socket.id(), 60s)
+  var client = RawClient { socket, lines }
+  client.write("HELLO {token_of(name)}\n")
+  expect client.read_line().starts_with("OK {name} ")
+  client
+}
+
+fn RawClient.write(self, text: Str) { expect Net.write(@socket, text) is :sent }
+
+fn RawClient.read_line(edit self) -> Text { @lines.read_line(2_000).utf8_lossy() }
+
+// Reads a reply that has this many lines after its first.
+fn RawClient.read_listing(edit self, size: Int, pause: Duration = 0s) {
+  expect @read_line() == "OK {size}"
+  for _ in 0..size {
+    if pause > 0s { _ = tasks.sleep(pause) }
+    _ = @read_line()
+  }
+}
+
+test "a heartbeat behind many unread replies is late, and vouches for nothing" {
+  with_server_on(real_clock, () => {
+    others = List.filled_by(499, i => "apprentice{i.zero_pad(3)}")
+    write_file("roster.json", roster_json.replace(`"cat"`, "\"{others.join(`", "`)}\""))
+    start([tokens_for(["sam", "sue", "ann", "bob"] + others.map(name => name[..]))])
+    sign_in(["ann"])
+    var sam = RawClient("sam")
+    sam.write("START\n")
+    expect sam.read_line().starts_with("OK ")
+    expect send("ann", "START sam") == "OK earning sam"
+
+    for _ in 0..60 {
+      sam.write("REPORT 0 2030-01-01\n")
+      wait(50ms)
+    }
+
+    sam.write("{each("STOP", "BEAT", "START")}\n")
+    for _ in 0..4 {
+      wait(5s)
+      expect send("ann", "BEAT") == "OK earning sam"
+    }
+
+    for _ in 0..60 { sam.read_listing(501) }
+    expect sam.read_line() == "ERR late"
+    expect send("ann", "TOTAL").starts_with("OK 0 ")
+  })
+}
+
+// From the time that's returned, Ann's sheet has a struck line with a 900-byte reason for each of
+// this many seconds. Nobody has a session.
+fn fill_sheet(lines: Int) -> Int {
+  from = Clock.now().seconds() + 1
+  start_and_wait(Duration.from_seconds(lines + 2))
+  for name in ["ann", "sam"] { expect send(name, "STOP") == "OK off" }
+
+  var sam = RawClient("sam")
+  for i in 0..lines {
+    sam.write("STRIKE ann {from + i} {from + i + 1} {i.zero_pad(900)}\n")
+    expect sam.read_line() == "OK 1"
+  }
+
+  from
+}
+
+test "a command behind one long reply is late, unless it's sent after all of that is read" {
+  set_time_limit(120s)
+  with_a_long_timeout(() => {
+    from = fill_sheet(1_000)
+    expect send("sam", "START").starts_with("OK ")
+    expect send("ann", "START sam") == "OK earning sam"
+
+    var ann = RawClient("ann")
+    waits_for_reply = each(false, true)
+    ann.write("SHEET ann {from} {from + 1_000}\n")
+    wait(300ms)
+    if not waits_for_reply { ann.write("STOP\n") }
+    wait(10s)
+    ann.read_listing(1_000)
+    if waits_for_reply { ann.write("STOP\n") }
+    expect ann.read_line() == if waits_for_reply { "OK off" } else { "ERR late" }
+  })
+}
+
 // ## The whole server against the model
 
 // Each person has at most one open connection, which is named for how many they've opened. Tim is
