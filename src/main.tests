@@ -1860,6 +1860,67 @@ test "a command behind one long reply is late, unless it's sent after all of tha
   })
 }
 
+// A request for a sheet of up to 190 KB, which is sent after a pause.
+type SheetSize = Int where 0 <= it <= 200
+data SheetRequest { pause: Milliseconds, size: SheetSize }
+type FewSheets = List<SheetRequest> where it.size <= 3
+type Cut = Int where 0 <= it <= 5
+
+// The first `cut` bytes of the STOP go out with the last request for a sheet.
+test "whatever replies are unread, a STOP takes effect within a second of being sent, or never" (
+  earlier: FewSheets,
+  last: SheetRequest,
+  cut: Cut,
+  pause: Milliseconds,
+  unread_for: Milliseconds,
+) {
+  set_time_limit(120s)
+  with_a_long_timeout(() => {
+    from = fill_sheet(200)
+    expect send("ann", "START sam") == "OK unsupervised sam"
+
+    var ann = RawClient("ann")
+    sheets = earlier + [last]
+    for index, sheet in sheets {
+      wait(Duration.from_ms(sheet.pause))
+      beginning = if index == earlier.size { "STOP\n"[..cut] } else { "" }
+      ann.write("SHEET ann {from} {from + sheet.size}\n{beginning}")
+    }
+
+    if cut < "STOP\n".size {
+      wait(Duration.from_ms(pause))
+      ann.write("STOP\n"[cut..])
+    }
+
+    wait(1s)
+    status = send("ann", "STATUS")
+    wait(Duration.from_ms(unread_for))
+    for sheet in sheets { ann.read_listing(sheet.size) }
+    expect ann.read_line() == if status == "OK off" { "OK off" } else { "ERR late" }
+    expect send("ann", "STATUS") == status
+
+    // The connection holds this much, so nothing had to wait.
+    if sheets.sum(sheet => sheet.size) <= 60 { expect status == "OK off" }
+  })
+}
+
+test "a client that reads each whole reply before it sends again is never late" {
+  set_time_limit(120s)
+  with_a_long_timeout(() => {
+    from = fill_sheet(200)
+    var ann = RawClient("ann")
+    simulate(only: [], () => {
+      for (size, pause) in [(1, 0s), (68, 0s), (69, 0s), (69, 50ms), (200, 0s), (200, 50ms)] {
+        ann.write("SHEET ann {from} {from + size}\n")
+        _ = tasks.sleep(3s)
+        ann.read_listing(size, pause)
+        ann.write("START sam\n")
+        expect ann.read_line() == "OK unsupervised sam"
+      }
+    })
+  })
+}
+
 // ## The whole server against the model
 
 // Each person has at most one open connection, which is named for how many they've opened. Tim is
