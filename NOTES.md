@@ -28,6 +28,8 @@
 13. RESTORE never gives me a second that I wasn't credited, or the same one twice.
 14. However the machine's date is set, I'm never credited for time that didn't pass, no second counts
     twice, and my signed hours never change.
+15. A heartbeat that waited behind its sender's earlier replies never vouches for that wait, beyond
+    what `late` allows.
 
 ## Other rules
 - Time is counted in whole seconds. A heartbeat that comes exactly at the timeout is in time.
@@ -36,9 +38,10 @@
 - A silent apprentice's place opens when their timeout runs out. The next in line earns from then,
   and not from the silent one's last heartbeat.
 - An apprentice may read their own hours, and any supervisor may read any apprentice's.
-- A heartbeat counts from when the server reads it. A command that queued behind others on its
-  connection is refused as `late` if the server's time has moved on by more than a second since the
-  first of them was read. Queries are never refused for that, and nor is anything on the test clock.
+- A heartbeat counts from when the server reads it. A command that arrives before the replies to
+  earlier requests on its connection have all been sent has queued behind them. It's refused as
+  `late` if over a second has passed since the first of those was read, whether the disk or its
+  sender held them up. Queries are never refused for that, and nor is anything on the test clock.
 - An apprentice may start before their supervisor does. The line keeps its order while the
   supervisor is away, as long as the apprentices keep up their heartbeats.
 - An apprentice who stops or times out, and starts again, joins the end of the line.

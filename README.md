@@ -134,7 +134,7 @@ of the sheet that it covers. Do a much longer stretch than that in parts.
 | `unsettled` | STRIKE's or SIGN's `until` is in the future, or it covers time that's still pending between you and the apprentice. |
 | `bad_arguments` | This includes an impossible date, a time outside the clock's range, and `from` after `until`. |
 | `already_signed_in`, `no_such_supervisor`, `no_such_person` | As they say. |
-| `late` | You sent this command without waiting for earlier replies, and those took over a second. It wasn't carried out, so send it again. |
+| `late` | You sent this command without waiting for earlier replies, and those took over a second, perhaps because you weren't reading them. It wasn't carried out, so send it again. |
 | `down` | The command may or may not have been saved. START, BEAT, STOP, STRIKE, RESTORE and SIGN are safe to send again. |
 | `unknown_command`, `too_long`, `hello_first`, `bad_token`, `try_later`, `too_many_connections`, `full` | These close the connection, as does any error before you've signed in. |
 

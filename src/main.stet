@@ -88,8 +88,9 @@ fn main() {
   // A strike or a restore is saved whole, however many entries it covers.
   saving = saved_state.Options { max_change_bytes: system.no_limit }
   with saved_state.Store = database.open_in(data, saving), Presence = Visits.new() {
-    with ServerClock = start_clock(if options.test_clock { :test } else { :real }) {
-      database.upkeep().run(() => serve(options.listen, talk.Setup { roster, tokens }))
+    clock: ClockKind = if options.test_clock { :test } else { :real }
+    with ServerClock = start_clock(clock) {
+      database.upkeep().run(() => serve(options.listen, talk.Setup { roster, tokens, clock }))
     }
   }
 }

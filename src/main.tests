@@ -1619,6 +1619,26 @@ test "commands that are sent together are all carried out, as long as the server
   })
 }
 
+test "a command is late just if the reply before it took over a second, whatever the date does" {
+  with_server_on(real_clock, () => {
+    var ann = RawClient("ann")
+    wait(1s)
+    wait_for_fraction(each(50, 950))
+    (sync_time, reply) = each((900ms, "OK off"), (1.1s, "ERR late"))
+    set_disk_fault(:slow(sync_time))
+    ann.write("START sam\nSTOP\n")
+    expect [ann.read_line(), ann.read_line()] == ["OK unsupervised sam", reply]
+
+    set_disk_fault(:ok)
+    wait(2s)
+    set_disk_fault(:slow(300ms))
+    ann.write("START sam\nSTART sam\n")
+    wait(100ms)
+    move_clock(day)
+    for _ in 0..2 { expect ann.read_line() == "OK unsupervised sam" }
+  })
+}
+
 type Milliseconds = Int where 0 <= it <= 4_000
 type Repeats = Int where 1 <= it <= 20
 type Verb = beat | start | stop | status

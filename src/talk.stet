@@ -15,15 +15,14 @@ import ./rejection { Rejection }
 import ./reviews
 import ./roster { Person, Roster }
 import ./state { database }
-import ./timekeeper { Reading }
-import ./units { Second }
+import ./timekeeper { ClockKind, Reading }
 
 const max_line_size = 1_024
 const idle_allowance = 5m
 
 // A heartbeat vouches for the time up to when it's read. So one that may have waited for longer
 // than this is refused, since its sender could have left in the meantime.
-const max_wait_seconds = 1
+const max_wait = 1s
 
 pub const options: listener.Options = listener.Options {
   request_read_timeout: 30s,
@@ -32,11 +31,10 @@ pub const options: listener.Options = listener.Options {
 }
 
 // What every connection is served with.
-pub data Setup { roster: Roster, tokens: config.Tokens }
+pub data Setup { roster: Roster, tokens: config.Tokens, clock: ClockKind }
 
-// When a request was read, and the earliest that it can have arrived. The two differ if it was
-// waiting behind others on its connection.
-data Arrival { earliest: Second, read_at: Reading }
+// When a request was read, and the longest that it can have waited behind others on its connection.
+data Arrival { read_at: Reading, wait: Duration }
 
 pub fn handle_connection(edit connection: listener.Connection, setup: Setup) {
   // Whatever a connection does or reads, it's as the person who signed in on it.
@@ -62,10 +60,12 @@ pub fn handle_connection(edit connection: listener.Connection, setup: Setup) {
 
   // A client that sends its heartbeats in time is never taken for idle.
   connection.idle_timeout = Duration.from_seconds(setup.roster.timeout) + idle_allowance
-  var behind_since: Second? = none
+  var behind_since: MonotonicTime? = none
   loop {
     (line, read_at) = next_line(edit connection)
-    arrival = Arrival { earliest: behind_since else read_at.now, read_at }
+    now = Clock.monotonic()
+    earliest = behind_since else now
+    arrival = Arrival { read_at, wait: now - earliest }
     reply = {
       request = protocol.parse(line, setup.roster.utc_offset)
       respond(setup, person, attendance.visit, request, arrival)
@@ -83,10 +83,21 @@ pub fn handle_connection(edit connection: listener.Connection, setup: Setup) {
       }
     }
 
-    // This comes before the reply, so that a client who waits for each one is never behind.
-    behind_since = if has_request_waiting(connection) { arrival.earliest } else { none }
-    connection.send("{reply}\n")
+    is_behind = send_reply(edit connection, "{reply}\n")
+    behind_since = if is_behind { earliest } else { none }
   }
+}
+
+// Returns whether the next request arrived before all of this reply had been sent. Looking at the
+// socket afterward wouldn't do, since by then a client may have read the reply and sent another.
+fn send_reply(edit connection: listener.Connection, reply: Str) -> Bool {
+  if has_request_waiting(connection) {
+    connection.send(reply)  // It may be held back, to go out with the next.
+    return true
+  }
+
+  connection.send_while_reading(reply, max_line_size + "\r\n".size)
+  connection.buffered().has('\n')
 }
 
 fn has_request_waiting(connection: listener.Connection) -> Bool {
@@ -134,7 +145,7 @@ fn respond(
 
   match request {
     :hello(_) => fail Rejection.already_signed_in
-    :command(_) | :review(_) if arrival.read_at.now - arrival.earliest > max_wait_seconds =>
+    :command(_) | :review(_) if setup.clock is :real and arrival.wait > max_wait =>
       fail Rejection.late
     :command(command) => {
       outcome = database.change(rules.no_caller(), (state, _) => {

@@ -1,6 +1,6 @@
 // Runs the built server on real sockets: a large workshop that hangs up and is killed, a log and a
-// sheet of several pages, the real clock, and a server that runs out of connections. Tests of
-// behavior, races and failures are in src/main.tests.
+// sheet of several pages, the real clock, replies that aren't read, and a server that runs out of
+// connections. Tests of behavior, races and failures are in src/main.tests.
 //
 // This runs in an empty folder, with the program's path in PROGRAM and a free port in PORT.
 import exec
@@ -164,6 +164,27 @@ fn time_out_on_the_real_clock() {
   sam.check("BEAT", "ERR no_session")
 }
 
+// Sam asks for far more than his connection holds, and doesn't read it for a while.
+fn stop_behind_unread_replies() {
+  report_count = 1_000
+  var sam = Client("sam")
+  sam.check("START", "OK supervising ")
+  for _ in 0..report_count {
+    sam.send("REPORT 0 2030-01-01")
+    _ = tasks.sleep(2ms)
+  }
+
+  sam.send("STOP")
+  _ = tasks.sleep(1.5s)
+  for _ in 0..report_count {
+    sam.check_reply("OK {apprentice_count}")
+    for _ in 0..apprentice_count { _ = sam.receive() }
+  }
+
+  sam.check_reply("ERR late")
+  sam.check("STOP", "OK off")
+}
+
 // Opens connections for one person until one is refused. Returns the refusal.
 fn connect_until_refused(name: Str, edit clients: List<Client>) -> Text {
   loop {
@@ -208,6 +229,10 @@ fn main() {
   real = start_server(1, ["--data", "real"])
   time_out_on_the_real_clock()
   stop_cleanly(real)
+
+  patient = start_server(300, ["--data", "real"])
+  stop_behind_unread_replies()
+  stop_cleanly(patient)
 
   small = start_server(30, ["--test-clock"], max_files: 256)
   fill_the_server()
