@@ -1158,6 +1158,21 @@ test "a review gets the first refusal that applies, and its connection stays ope
   })
 }
 
+test "a date without its dashes is refused on timesheets, but LOG and ADVANCE take any number" {
+  with_a_day_credited(() => {
+    play("""
+      sam: STRIKE ann 20270105 2027-01-05T07:00:00 left on -> ERR bad_arguments
+      sam: RESTORE ann 20270105 2027-01-06 -> ERR bad_arguments
+      sam: SIGN ann 20270105               -> ERR bad_arguments
+      sam: SHEET ann 0 20270106            -> ERR bad_arguments
+      sam: REPORT 20270104 20270106        -> ERR bad_arguments
+      sam: SHEET ann 9999999 100000000     -> OK 0
+      sam: LOG ann 20270105                -> OK 1 | 1799049600 1799136000 sam
+      sam: ADVANCE 20270105                -> OK 1819406105
+      """)
+  })
+}
+
 fn strike_the_night() {
   play("""
     sue: STRIKE ann 2027-01-04 2027-01-05 not mine                            -> OK 0
