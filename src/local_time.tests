@@ -33,3 +33,18 @@ test "the clock's range is the same moments at every offset" {
 test "any time that's written can be read back" (second: Second, offset: UtcOffset) {
   for each in [0, second, 253_402_300_799] { expect parse(format(each, offset), offset) == each }
 }
+
+test "a date without its dashes is refused, and never taken for another time" (
+  second: Second,
+  offset: UtcOffset,
+) {
+  (date, _) = format(second, 0).cut('T')
+  ending = each("", "T07:00:00", "T070000")
+  expect parse("{date.replace("-", "")}{ending}", offset) is none
+}
+
+test "any number is a Unix time, unless it's written with exactly eight digits" (second: Second) {
+  size = each(1..=12)
+  number = second % 10.pow(size)
+  expect parse(number.zero_pad(size), each(0, 840)) == if size == 8 { none } else { Second(number) }
+}
