@@ -103,8 +103,9 @@ heartbeat, or until it times out. Signing in again isn't enough to end that.
   before that stays pending while the other person can still vouch for it.
 
 In SHEET, REPORT, STRIKE, RESTORE and SIGN, a time is a Unix time, a local time such as
-`2027-01-04T16:00:00`, or `2027-01-04` for the start of that local day. A period includes `from`,
-but not `until`. None of the five needs a session or is a heartbeat.
+`2027-01-04T16:00:00`, or `2027-01-04` for the start of that local day. A time of exactly eight
+digits, such as `20270104`, gets `ERR bad_arguments`, and any other number is a Unix time. A period
+includes `from`, but not `until`. None of the five needs a session or is a heartbeat.
 - Struck time stays on the sheet with its first reason. TOTAL and LOG answer as if it had never been
   credited, and nobody who was waiting gains it.
 - Restored time counts as if it had never been struck, so it loses its reason and can be struck

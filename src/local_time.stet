@@ -13,7 +13,10 @@ const last_day_text = "10000-01-01"
 
 // Reads a Unix time, `2027-01-04T16:00:00`, or `2027-01-04` for the start of that day.
 pub fn parse(word: Str, offset: UtcOffset) -> Second? {
-  if word.parse_digits(10) is some(unix_time) { return Second.of(unix_time) }
+  if word.parse_digits(10) is some(unix_time) {
+    // Eight digits are far likelier to be a date without its dashes than a time before 1974.
+    return if word.size == "20270104".size { none } else { Second.of(unix_time) }
+  }
 
   (date, time_of_day) = word.cut('T')
   day = try parse_day(date)
