@@ -763,6 +763,30 @@ test "a line that isn't a command closes the connection, and the lines after it 
   })
 }
 
+test "a typing slip after signing in leaves the connection open, and costs nobody any time" {
+  with_server(() => {
+    sign_in(["sam", "ann"])
+    play("""
+      sam: START      -> OK supervising earning= waiting=
+      ann: START sam  -> OK earning sam
+      ann: ADVANCE 20 -> OK 20
+      ann: BEAT       -> OK earning sam
+      """)
+
+    for line in [concat(["\n"]), concat(["beat\n"]), concat([[u8(0xff)], "\n"])] {
+      reply = write_bytes("sam", line, 10s)
+      expect reply.bytes() == "ERR unknown_command\n".bytes and not reply.is_closed()
+    }
+
+    play("""
+      ann: TOTAL -> OK 0 20
+      sam: BEAT  -> OK supervising earning=ann waiting=
+      ann: TOTAL -> OK 20 0 sam=20
+      """)
+    expect send_last("stranger", "") == "ERR unknown_command"
+  })
+}
+
 test "a name that nobody could have is refused, and the connection stays open" {
   with_server(() => {
     sign_in(["ann"])
