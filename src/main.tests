@@ -787,6 +787,44 @@ test "a typing slip after signing in leaves the connection open, and costs nobod
   })
 }
 
+// How a line may begin. The listener turns away a new connection that speaks HTTP or TLS.
+table Opening | text: Str {
+  nothing     | ""
+  hello       | "HELLO "
+  start       | "START "
+  beat        | "BEAT x"
+  strike      | "STRIKE ann 0 1 \u{0}"
+  sign        | "SIGN x"
+  http        | "GET / HTTP/1.1\r"
+  tls         | "\u{16}\u{3}\u{1}"
+}
+
+type Noise = List<u8> where it.size <= 1_000
+
+test "a refused line closes its connection before signing in, and afterward changes nothing" (
+  opening: Opening,
+  noise: Noise,
+) {
+  set_time_limit(120s)
+  line = concat([opening.text, noise.filter(byte => byte != '\n'), "\n"])
+  with_server(() => {
+    begin_work()
+    expect send("bob", "ADVANCE 5") == "OK 15"
+    expect write_bytes("stranger", concat([line, "HELLO {token_of("sam")}\nSTOP\n"]), 10s)
+      .is_closed()
+
+    reply = write_bytes("sam", line, 10s)
+    expect not reply.is_closed()
+    if reply.bytes().starts_with("OK ") { return }
+    play("""
+      ann: BEAT  -> OK earning sam
+      ann: TOTAL -> OK 10 5 sam=10
+      sam: BEAT  -> OK supervising earning=ann waiting=bob
+      ann: TOTAL -> OK 15 0 sam=15
+      """)
+  })
+}
+
 test "a name that nobody could have is refused, and the connection stays open" {
   with_server(() => {
     sign_in(["ann"])
