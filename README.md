@@ -137,7 +137,8 @@ of the sheet that it covers. Do a much longer stretch than that in parts.
 | `already_signed_in`, `no_such_supervisor`, `no_such_person` | As they say. |
 | `late` | You sent this command without waiting for earlier replies, and those took over a second, perhaps because you weren't reading them. It wasn't carried out, so send it again. |
 | `down` | The command may or may not have been saved. START, BEAT, STOP, STRIKE, RESTORE and SIGN are safe to send again. |
-| `unknown_command`, `too_long`, `hello_first`, `bad_token`, `try_later`, `too_many_connections`, `full` | These close the connection, as does any error before you've signed in. |
+| `unknown_command` | The line isn't a command, which includes one that's blank or isn't UTF-8. Once you've signed in, it changes nothing, and the connection stays open. |
+| `too_long`, `hello_first`, `bad_token`, `try_later`, `too_many_connections`, `full` | These close the connection, as does any error before you've signed in. |
 
 NOTES.md has the finer rules.
 

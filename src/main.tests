@@ -751,15 +751,16 @@ test "time isn't credited across a dropped connection, however it dropped" {
   })
 }
 
-test "a line that isn't a command closes the connection, and the lines after it aren't run" {
+test "the lines after one that isn't a command are run only if their sender has signed in" {
   with_server(() => {
+    expect send_last("stranger", "DANCE\nHELLO {token_of("ann")}") == "ERR unknown_command"
     sign_in(["ann", "bob"])
-    expect send_last("ann", "DANCE\nTOTAL ann") == "ERR unknown_command"
+    expect send("ann", "DANCE\nTOTAL ann") == "ERR unknown_command\nOK 0 0"
     expect send_last("bob", "x".repeat(2_000)) == "ERR too_long"
 
     sign_in(["cat"])
-    not_text = write_bytes("cat", concat(["START ", [u8(0xff)], "\nSTATUS\n"]), 10s)
-    expect not_text.is_closed() and not_text.bytes() == "ERR unknown_command\n".bytes
+    reply = write_bytes("cat", concat(["START ", [u8(0xff)], "\nSTATUS\n"]), 10s)
+    expect not reply.is_closed() and reply.bytes() == "ERR unknown_command\nOK off\n".bytes
   })
 }
 
@@ -784,6 +785,20 @@ test "a typing slip after signing in leaves the connection open, and costs nobod
       ann: TOTAL -> OK 20 0 sam=20
       """)
     expect send_last("stranger", "") == "ERR unknown_command"
+  })
+}
+
+test "a typing slip isn't a heartbeat, and doesn't end an interruption" {
+  with_one_place_taken(() => {
+    close("sam")
+    sign_in(["sam"])
+    play("""
+      sue: ADVANCE 30 -> OK 30
+      sam: beat       -> ERR unknown_command
+      ann: STATUS     -> OK paused sam
+      sue: ADVANCE 1  -> OK 31
+      sam: STATUS     -> OK off
+      """)
   })
 }
 

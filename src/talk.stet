@@ -50,6 +50,7 @@ pub fn handle_connection(edit connection: listener.Connection, setup: Setup) {
     any Presence.arrive(_) returned some(attendance) { attendance.visit == visit }
   }
 
+  // A stranger may be speaking another protocol, so after an error their later lines mustn't run.
   person = sign_in(edit connection, setup) catch Rejection(reason) {
     return connection.send("ERR {reason.name}\n")
   }
@@ -71,10 +72,7 @@ pub fn handle_connection(edit connection: listener.Connection, setup: Setup) {
       respond(setup, person, attendance.visit, request, arrival)
     } catch e {
       match e {
-        Rejection(reason) => {
-          if reason.ends_connection { return connection.send("ERR {reason.name}\n") }
-          "ERR {reason.name}"
-        }
+        Rejection(reason) => "ERR {reason.name}"
         error.Error(failure) => {
           Log.line("can't save a change: {failure}")
           "ERR down"
