@@ -29,6 +29,15 @@ pub fn Floor.advance(edit self, now: Second) {
 
 // If the clock has jumped since the floor last saw it, that's a timeout for every session.
 pub fn Floor.catch_up(edit self, time: Reading) {
+  claim @now == max(old @now, max(time.since, time.now))
+  claim every supervisor: Name {
+    if time.since > old @now {
+      @stored_bench(supervisor) is none
+    } else {
+      identical(@stored_bench(supervisor), (old self).stored_bench(supervisor))
+    }
+  }
+
   if time.since > @now { @reopen_at(time.since) }
   @advance(time.now)
 }

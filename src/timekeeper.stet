@@ -1,5 +1,5 @@
 // Where the server's time comes from.
-import ./units { Second }
+import ./units { Second, last_second }
 
 // How far the server's time may be from the machine's date before anything is done about it.
 const max_drift = 60s
@@ -36,6 +36,16 @@ pub fn read() -> Reading {
 // Catches up with the date if it has to. A test clock stays at 0, which leaves the floor's time to
 // ADVANCE.
 pub fn Timekeeper.read(edit self, date: Moment, steady: MonotonicTime) -> Reading? {
+  // It's never left far behind the date, and catches up only if it was.
+  claim if old self is :running(first_reading, started) and 0 <= date.seconds() <= last_second {
+    self
+      == if date - first_reading - (steady - started) >= 60_001ms {
+        :running(date, steady)
+      } else {
+        old self
+      }
+  }
+
   :running(first_reading, started) = self else return Reading { since: 0, now: 0 }
   time = first_reading + (steady - started)
 
@@ -46,4 +56,23 @@ pub fn Timekeeper.read(edit self, date: Moment, steady: MonotonicTime) -> Readin
   }
 
   Reading { since: try Second.of(first_reading.seconds()), now: try Second.of(time.seconds()) }
+}
+
+// The harm: however the date is set, two readings are as far apart as the time that passed, to the
+// second, unless the later one says that the clock has jumped since the earlier. Nothing calls
+// this.
+pub fn counts_only_time_that_passed(
+  edit clock: Timekeeper,
+  dates: (Moment, Moment),
+  steady: MonotonicTime,
+  later_steady: MonotonicTime,
+) -> Bool {
+  require clock is :running(_, started) and started <= steady <= later_steady
+  claim result
+
+  first = clock.read(dates.0, steady) else return true
+  second = clock.read(dates.1, later_steady) else return true
+  passed = (later_steady - steady).seconds()
+  first.now < second.since <= second.now
+    or (second.since == first.since and passed <= second.now - first.now <= passed + 1)
 }
