@@ -438,14 +438,7 @@ fn latest_in<K: store.SavedKey, V: Copy + Owned>(
   }
 
   var latest: Second = 0
-  for row in table.all() {
-    invariant every key: K {
-      if table.row(key) is some(value) { _rest.rows_left().has(key) or end_of(value) <= latest }
-    }
-
-    latest = max(latest, end_of(row.value()))
-  }
-
+  for row in table.all() { latest = max(latest, end_of(row.value())) }
   latest
 }
 

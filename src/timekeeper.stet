@@ -36,7 +36,7 @@ pub fn read() -> Reading {
 // Catches up with the date if it has to. A test clock stays at 0, which leaves the floor's time to
 // ADVANCE.
 pub fn Timekeeper.read(edit self, date: Moment, steady: MonotonicTime) -> Reading? {
-  // It's never left far behind the date, and catches up only if it was.
+  // It catches up just when the date is over 60 seconds ahead.
   claim if old self is :running(first_reading, started) and 0 <= date.seconds() <= last_second {
     self
       == if date - first_reading - (steady - started) >= 60_001ms {
