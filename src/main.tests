@@ -2033,6 +2033,49 @@ test "a client that reads each whole reply before it sends again is never late" 
   })
 }
 
+test "a long reply is sent whole to a client that takes minutes over it, or has finished sending" {
+  set_time_limit(120s)
+  with_a_long_timeout(() => {
+    from = fill_sheet(1_000)
+    var ann = RawClient("ann")
+    ann.write("SHEET ann {from} {from + 1_000}\n")
+    wait(300ms)
+    has_finished = each(false, true)
+    if has_finished { Net.shutdown(ann.socket) }
+    ann.read_listing(1_000, pause: 150ms)
+    if has_finished { return }
+    ann.write("START sam\n")
+    expect ann.read_line() == "OK unsupervised sam"
+  })
+}
+
+test "a client that reads none of a long reply for a minute is cut off" {
+  set_time_limit(120s)
+  with_a_long_timeout(() => {
+    from = fill_sheet(200)
+    expect send("sam", "START").starts_with("OK ")
+    var ann = RawClient("ann")
+    close("ann")
+    ann.write("START sam\nSHEET ann {from} {from + 200}\n")
+    wait(58s)
+    expect send("sam", "STATUS") == "OK supervising earning=ann waiting="
+    wait(5s)
+    expect send("sam", "STATUS") == "OK supervising earning= waiting= paused=ann"
+  })
+}
+
+test "a command that's being saved at a shutdown still gets its reply" {
+  with_server_on(real_clock, () => {
+    var ann = RawClient("ann")
+    wait(1s)
+    set_disk_fault(:slow(500ms))
+    ann.write("START sam\n")
+    wait(100ms)
+    send_sigterm()
+    expect ann.read_line() == "OK unsupervised sam"
+  })
+}
+
 // ## The whole server against the model
 
 // Each person has at most one open connection, which is named for how many they've opened. Tim is
