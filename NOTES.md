@@ -1,10 +1,7 @@
 # Notes
 
 ## Open questions
-- **Should RESTORE give back struck time that has since been signed over?** The ticket says that it
-  restores whatever the sender struck in the period, and doesn't mention signatures. But that would
-  raise signed hours, which rule 10 forbids. So the rule is kept: such a RESTORE is refused as
-  `signed`, and a mistaken strike can't be put right once its supervisor has signed past it.
+None.
 
 ## Rules that must always hold
 1. I'm credited only for time that both my supervisor and I vouched for with a later heartbeat,
@@ -26,8 +23,8 @@
 11. SHEET, REPORT, LOG and both people's TOTAL always agree on which seconds count.
 12. Only the supervisor who struck my time can restore it.
 13. RESTORE never gives me a second that I wasn't credited, or the same one twice.
-14. However the machine's date is set, I'm never credited for time that didn't pass, no second counts
-    twice, and my signed hours never change.
+14. However the machine's date is set, I'm never credited for time that didn't pass, no second
+    counts twice, and my signed hours never change.
 15. A heartbeat that waited behind its sender's earlier replies never vouches for that wait, beyond
     what `late` allows.
 
@@ -55,6 +52,7 @@
   from an earlier roster gets those by name, and the hours supervised from TOTAL alone.
 - SIGN closes all the time before its `until` to that supervisor's strikes, even if it signs no
   seconds. A signature can't be undone.
+- A signature is final, so struck time that has been signed over can't be restored.
 - RESTORE is refused as `signed` only if a second that it would restore is before the sender's
   signature for that apprentice. It then restores nothing, even after the signature. Unlike STRIKE's,
   its period may otherwise begin in signed time.
@@ -64,6 +62,7 @@
 - REPORT adds up an apprentice's time under all supervisors, whoever asks.
 - A reason is trimmed of Unicode spaces too, and keeps the spaces inside it. A tab inside it is a
   control character. A line that isn't UTF-8 is an `unknown_command`, even if it begins with STRIKE.
+- A reason needn't be readable, so one that's just a zero-width space is accepted.
 - The clock's range is the years 1970 to 9999 in UTC. So `1970-01-01` is refused east of Greenwich,
   and a local time may be in 1969 or on `10000-01-01`.
 - A person may have 64 connections signed in, counting any that dropped unnoticed and haven't yet
@@ -73,13 +72,16 @@
   one role, and a name of up to 64 lower-case letters, digits, dots, dashes and underscores.
 - A change to a supervisor's places applies from the restart on, and leaves earlier hours alone.
 - Someone who leaves the roster keeps their hours, which a supervisor can still read. So don't give
-  their name to someone else.
-- A request that was read before the server caught up with the date may still be saved and answered
-  as of then. A date after the year 9999 isn't caught up with.
-- A start that has to take the saved time back saves that first, so it fails if the disk is full.
+  their name to someone else. Nobody can strike, restore or sign the hours of a supervisor who has
+  left, unless that supervisor is put back.
+- Any request makes the server catch up with the date, even HELLO or one that's refused. A request
+  that was read before then may still be saved and answered as of when it was read. A date after the
+  year 9999 is ignored while the server runs.
+- If the date is before the last time that the server saved, it saves the time that it starts from
+  before it listens. So that start fails if the disk is full.
 - Data that was saved with the test clock can't be opened with the real one, or the other way round.
 - After 30 wrong tokens, an address on the internet gets one more try every 2 seconds, and otherwise
   `try_later`. Local addresses, such as a proxy's, and tokens of 16 bytes or more aren't held back.
 - A line may be 1,024 bytes long, so a token of over 1,018 bytes can't be used.
 - A silent connection is closed after a minute if it hasn't signed in, and otherwise after the
-  heartbeat timeout and five more minutes.
+  heartbeat timeout and five more minutes. So is one that takes no more of a reply for a minute.

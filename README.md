@@ -184,8 +184,19 @@ It's only tested that:
   time beside it.
 - SIGN reports the right number of seconds, and none of the three is refused without cause.
 
-The proofs start from empty data. They assume that a restart keeps the hours and the time and ends
-every session, which is tested. They trust Stet's store, and say nothing of data edited by hand.
+The proofs start from empty data. They assume that a restart reads back the hours and the time and
+ends every session, which is tested. They trust Stet's store, and say nothing of data edited by
+hand.
+
+**Proved, of the clock** (src/timekeeper.stet, src/floor.stet and src/state.stet):
+- However the date is set during a run, the server's time moves on by just the time that passes, to
+  the second, except when it catches up. It does that exactly when the date is over 60 seconds
+  ahead, counted in milliseconds, for dates up to the year 9999.
+- Every session ends when the supervisors' lines are told that the clock has caught up since they
+  last saw it. It's only tested that each request tells them.
+- When a start takes the saved time back, that's never to before the end of any credited time,
+  struck or not, or of any signature. That it goes back all the way, that the clock then starts at
+  the right time, and the warning, are only tested.
 
 **Proved, of connections** (src/talk.stet, src/presence.stet and src/floor.stet):
 - Every request is passed on as from the owner of the token that its connection signed in with, and
@@ -217,9 +228,11 @@ Finding that total, even if all of it is struck, and which reason a refusal give
 - The replies, with their totals, pending time, gaps and places in line, and so that SHEET shows
   each second once and agrees with REPORT, LOG and TOTAL. They're compared with a second-by-second
   model (src/model.tests), through strikes, restores, signatures, drops, restarts and changes of
-  roster. That's done in memory on both clocks, and against the whole server on the test clock.
-- Keeping an apprentice to one supervisor at a time, reading the roster and the real clock, and the
-  limits on lines, silence, guessing tokens and the server's connections in all.
+  roster and of the date. That's done in memory on both clocks, and against the whole server on the
+  test clock.
+- Keeping an apprentice to one supervisor at a time, reading the roster, which errors close a
+  connection, and the limits on lines, silence, guessing tokens and the server's connections in all.
 - Reading and writing local times and reasons, and the pages of a long sheet.
-- That commands which queue behind a slow disk don't vouch for time after their sender has left.
+- That commands which queue behind a slow disk or unread replies don't vouch for the wait, and that
+  a client who reads each whole reply before it sends again is never late.
 - Clients that act at once, and surviving crashes and disk failures.

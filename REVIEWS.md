@@ -93,3 +93,7 @@ These go on from the seven above, which are still open.
     BEAT from each took 49 s in all, against 0.9 s while they were live. TOTAL was as slow. Sue and
     her apprentice were beating every 5 s, but waited 47 s for a reply, and lost their sessions.
     With 1,000 in line the TOTALs took 1.6 s, so this isn't counted as a bug.
+
+## Since then
+The owner has settled questions 1, 3, 4, 5, 7 and 10 as built. The bug above is fixed, and questions
+2, 6, 8 and 9 led to changes, which README.md describes.
