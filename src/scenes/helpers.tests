@@ -1,0 +1,224 @@
+// The helpers that several files of scenes share.
+import net
+import tasks
+import server/listener
+import server/scenarios { checkpoint, close, power_loss, start, wait, write_bytes, write_file }
+import ../main
+
+// ## The roster
+
+pub const roster_json = `
+  {
+    "heartbeat_timeout_seconds": 30,
+    "supervisors": [{"name": "sam", "places": 1}, {"name": "sue", "places": 2}],
+    "apprentices": ["ann", "bob", "cat"]
+  }
+  `
+
+pub fn token_of(name: Str) -> Text { "the-secret-token-of-{name}" }
+
+pub fn tokens_for(names: [Str]) -> Text {
+  "TOKENS={names.map(name => "{name}:{token_of(name)}").join(",")}"
+}
+
+// ## Running the server
+
+pub const real_clock = "--listen 127.0.0.1:8090 --roster roster.json"
+pub const test_clock = "--listen 127.0.0.1:8090 --roster roster.json --test-clock"
+
+pub fn with_server(scenario: fn()) { with_server_on(test_clock, scenario) }
+
+pub fn with_server_on(arguments: Str, scenario: fn()) {
+  with_program(main.main, arguments, scenario)
+}
+
+pub fn with_program(program: concurrent fn() -> u8, arguments: Str, scenario: fn()) {
+  tokens = tokens_for(["sam", "sue", "ann", "bob", "cat"])
+  scenarios.run(
+    program,
+    settings: [tokens[..]] + arguments.words().list(),
+    files: [("roster.json", roster_json)],
+    scenario,
+  )
+}
+
+// On the real clock, with a timeout of over three days. Sam and Ann are signed in.
+pub fn with_a_long_timeout(scenario: fn()) {
+  with_server_on(real_clock, () => {
+    write_file("roster.json", roster_json.replace("30", "300000"))
+    start([])
+    sign_in(["sam", "ann"])
+    scenario()
+  })
+}
+
+// Kills the server, and starts it with a timeout of over a day. Everyone signs in.
+pub fn restart_with(apprentices: [Str], utc_offset: Int = 0) {
+  names = ["sam", "sue"] + apprentices
+  write_file(
+    "roster.json",
+    """
+      \{
+        "heartbeat_timeout_seconds": 100000,
+        "utc_offset_minutes": {utc_offset},
+        "supervisors": [\{"name": "sam", "places": 1}, \{"name": "sue", "places": 1}],
+        "apprentices": [{apprentices.map(name => "\"{name}\"").join(", ")}]
+      }
+      """,
+  )
+  power_loss()
+  start([tokens_for(names)])
+  for name in names { close(name) }
+  sign_in(names)
+}
+
+// ## Talking to it
+
+// Sends a request on the named connection, which stays open. Returns the reply, which is empty if
+// there wasn't one.
+pub fn send(connection: Str, request: Str) -> Text {
+  write_bytes(connection, "{request}\n", 10s).bytes().utf8_lossy().trim_end()
+}
+
+// Sends a request that has to end its connection, and returns the reply.
+pub fn send_last(connection: Str, request: Str) -> Text {
+  reply = write_bytes(connection, "{request}\n", 10s)
+  expect reply.is_closed()
+  reply.bytes().utf8_lossy().trim_end()
+}
+
+// Opens a connection for each name. A second one for ann is called `ann/2`.
+pub fn sign_in(connections: [Str]) {
+  for connection in connections {
+    (name, _) = connection.cut('/')
+    expect send(connection, "HELLO {token_of(name)}").starts_with("OK {name} ")
+  }
+}
+
+// Plays a transcript. Each line is a connection, a request and, after `->`, its reply, whose own
+// lines are separated by ` | `. A long reply may go on below, indented by two spaces.
+pub fn play(transcript: Str) {
+  unfolded = transcript.replace("\n  | ", " | ")
+  for line in unfolded.lines() {
+    if line.is_blank() { continue }
+    (connection, some(exchange)) = line.cut(':') else panic("{line} has no connection")
+    (request, some(reply)) = exchange.cut_text("->") else panic("{line} has no reply")
+    actual = send(connection, request.trim()).replace("\n", " | ")
+    expect (line, actual) == (line, copy reply.trim())
+  }
+}
+
+// A client that sends without reading, which a scene's own connections can't do. The server's
+// writes wait once 64 KB is unread.
+pub type RawClient { pub readonly socket: net.Conn, lines: listener.Connection }
+
+pub fn RawClient.new(name: Str) -> RawClient {
+  socket = net.connect("127.0.0.1", scenarios.port)
+  lines = listener.wrap_outgoing(socket.id(), 60s)
+  var client = RawClient { socket, lines }
+  client.write("HELLO {token_of(name)}\n")
+  expect client.read_line().starts_with("OK {name} ")
+  client
+}
+
+pub fn RawClient.write(self, text: Str) { expect Net.write(@socket, text) is :sent }
+
+pub fn RawClient.read_line(edit self) -> Text { @lines.read_line(2_000).utf8_lossy() }
+
+// Reads a reply that has this many lines after its first.
+pub fn RawClient.read_listing(edit self, size: Int, pause: Duration = 0s) {
+  expect @read_line() == "OK {size}"
+  for _ in 0..size {
+    if pause > 0s { _ = tasks.sleep(pause) }
+    _ = @read_line()
+  }
+}
+
+// ## Waiting
+
+// Waits until the machine's date, in milliseconds, is `at`.
+pub fn wait_until(at: Int) { wait(Duration.from_ms(at - checkpoint().at)) }
+
+// Waits for the next time that the machine's date is this far into a second.
+pub fn wait_for_fraction(ms: Int) {
+  wait(Duration.from_ms((ms - checkpoint().at).floor_mod(1_000)))
+}
+
+// ## Work on the real clock
+
+// Sam and Ann start, and this returns when it's been `time` since she did.
+pub fn start_and_wait(time: Duration) {
+  expect send("sam", "START").starts_with("OK ")
+  began_ms = checkpoint().at
+  expect send("ann", "START sam") == "OK earning sam"
+  wait_until(began_ms + time.ms())
+}
+
+// Ann is credited with exactly 20 seconds, and they both stop.
+pub fn work() {
+  start_and_wait(20s)
+  for name in ["ann", "sam"] { expect send(name, "STOP") == "OK off" }
+}
+
+// From the time that's returned, Ann's sheet has a struck line with a 900-byte reason for each of
+// this many seconds. Nobody has a session.
+pub fn fill_sheet(lines: Int) -> Int {
+  from = Clock.now().seconds() + 1
+  start_and_wait(Duration.from_seconds(lines + 2))
+  for name in ["ann", "sam"] { expect send(name, "STOP") == "OK off" }
+
+  var sam = RawClient("sam")
+  for i in 0..lines {
+    sam.write("STRIKE ann {from + i} {from + i + 1} {i.zero_pad(900)}\n")
+    expect sam.read_line() == "OK 1"
+  }
+
+  from
+}
+
+// ## Work on the test clock
+
+// Sam, Ann and Bob start at time 0, in that order. Sue has no session, and can move the clock.
+pub fn with_one_place_taken(scenario: fn()) {
+  with_server(() => {
+    sign_in(["sam", "ann", "bob", "sue"])
+    play("""
+      sam: START     -> OK supervising earning= waiting=
+      ann: START sam -> OK earning sam
+      bob: START sam -> OK waiting sam 1
+      """)
+    scenario()
+  })
+}
+
+// Sam and Ann have been at work since time 0, it's now 10, and Bob is waiting.
+pub fn begin_work() {
+  sign_in(["sam", "ann", "bob"])
+  play("""
+    sam: START      -> OK supervising earning= waiting=
+    ann: START sam  -> OK earning sam
+    bob: START sam  -> OK waiting sam 1
+    bob: ADVANCE 10 -> OK 10
+    sam: BEAT       -> OK supervising earning=ann waiting=bob
+    ann: BEAT       -> OK earning sam
+    """)
+}
+
+// Ann has been credited under Sam for the 24 hours from 2027-01-04T08:00:00, while Bob waited.
+pub fn with_a_day_credited(scenario: fn()) {
+  with_server(() => {
+    sign_in(["sam", "sue", "ann", "bob"])
+    restart_with(["bob", "ann"])
+    play("""
+      sam: ADVANCE 1799049600 -> OK 1799049600
+      sam: START              -> OK supervising earning= waiting=
+      ann: START sam          -> OK earning sam
+      bob: START sam          -> OK waiting sam 1
+      sam: ADVANCE 86400      -> OK 1799136000
+      sam: BEAT               -> OK supervising earning=ann waiting=bob
+      ann: BEAT               -> OK earning sam
+      bob: BEAT               -> OK waiting sam 1
+      """)
+    scenario()
+  })
+}
