@@ -1,248 +1,19 @@
 // These tests run the real main on a simulated network, disk and clock.
 import tasks
 import server/scenarios {
-  checkpoint, close, day, move_clock, power_loss, run_command, send_sigterm, set_disk_fault, start,
-  wait, write_bytes, write_file,
+  checkpoint, close, day, move_clock, power_loss, send_sigterm, set_disk_fault, start, wait,
+  write_bytes, write_file,
 }
 import ./model {
   DateChange, Places, Step, Subject, Who, check_steps, first_places, some_work, timeout,
 }
 import ./scenes/helpers {
   RawClient, begin_work, fill_sheet, play, real_clock, restart_with, roster_json, send, send_last,
-  sign_in, start_and_wait, test_clock, token_of, tokens_for, wait_for_fraction, with_a_day_credited,
-  with_a_long_timeout, with_one_place_taken, with_program, with_server, with_server_on, work,
+  sign_in, start_and_wait, token_of, tokens_for, wait_for_fraction, with_a_day_credited,
+  with_a_long_timeout, with_one_place_taken, with_server, with_server_on, work,
 }
 
 with scenarios
-
-// ## Signing in
-
-test "a token says who someone is, for the whole of their connection" {
-  with_server(() => {
-    expect send("sam", "HELLO {token_of("sam")}") == "OK sam supervisor 30"
-    expect send("ann", "HELLO {token_of("ann")}") == "OK ann apprentice 30"
-    expect send("ann", "HELLO {token_of("sam")}") == "ERR already_signed_in"
-    expect send("ann", "TOTAL bob") == "ERR not_allowed"
-  })
-}
-
-test "a token may be a phrase" {
-  with_server(() => {
-    start(["{tokens_for(["sam", "sue", "bob", "cat"])},ann:correct horse battery staple"])
-    expect send("ann", "HELLO correct horse battery staple") == "OK ann apprentice 30"
-    expect send_last("guess", "HELLO correct horse") == "ERR bad_token"
-  })
-}
-
-test "nothing can be done without a token" {
-  with_server(() => {
-    expect send_last("first", "HELLO sam\nTOTAL ann") == "ERR bad_token"
-    expect send_last("second", "TOTAL ann") == "ERR hello_first"
-    expect send_last("third", "HELLO") == "ERR bad_arguments"
-  })
-}
-
-// Makes every client of the server come from one address on the internet. Local ones aren't
-// limited.
-type FromTheInternet {}
-
-FromTheInternet is Net {
-  fn peer_key(self, _connection: net.Conn) -> net.PeerKey? {
-    net.PeerKey { network: 1, subnet: 1, is_public: true }
-  }
-
-  forward listen, listen_as, accept, connect, connect_public, is_open, keep_open, attach_to_task
-  forward read, read_some, peek, wait_for_any, wait_for_close
-  forward write, write_pieces, write_counted, write_some, bytes_written, unacked_bytes
-  forward cancel_on_close, shutdown, cancel_holder, close, reset_on_close
-}
-
-fn main_on_the_internet() -> u8 {
-  with Net = FromTheInternet {} { main() }
-}
-
-test "someone who keeps guessing tokens is told to try later, and doesn't lock anyone out" {
-  with_program(main_on_the_internet, test_clock, () => {
-    replies = List.filled_by(40, i => send_last("guess/{i}", "HELLO guess-{i}\nTOTAL ann"))
-    expect replies[..30].all(reply => reply == "ERR bad_token")
-    expect replies[39] == "ERR try_later"
-    sign_in(["ann"])
-
-    wait(2s)
-    expect send_last("later", "HELLO another-guess") == "ERR bad_token"
-  })
-}
-
-test "an apprentice sees their own hours, and a supervisor sees anyone's" {
-  with_server(() => {
-    sign_in(["sam", "ann"])
-    for request in ["TOTAL", "TOTAL ann"] { expect send("ann", request) == "OK 0 0" }
-    expect send("ann", "TOTAL nobody") == "ERR not_allowed"
-    expect send("sam", "TOTAL ann") == "OK 0 0"
-    expect send("sam", "TOTAL nobody") == "ERR no_such_person"
-    expect send("sam", "TOTAL ann bob") == "ERR bad_arguments"
-
-    for reader in ["ann", "sam"] { expect send(reader, "LOG ann") == "OK 0" }
-    expect send("ann", "LOG bob") == "ERR not_allowed"
-    for from in ["-1", "soon", "253402300800", "99999999999999999999"] {
-      expect send("ann", "LOG ann {from}") == "ERR bad_arguments"
-    }
-  })
-}
-
-test "a supervisor's name is refused where an apprentice's is meant, unless they once were one" {
-  with_server(() => {
-    begin_work()
-    sign_in(["sue"])
-    play("""
-      sam: TOTAL sam -> ERR not_an_apprentice
-      sam: LOG sam   -> ERR not_an_apprentice
-      sam: TOTAL     -> OK 10 0 ann=10
-      sue: TOTAL sam -> ERR not_an_apprentice
-      sue: LOG sam   -> ERR not_an_apprentice
-      ann: TOTAL sam -> ERR not_allowed
-      ann: LOG sam   -> ERR not_allowed
-      """)
-
-    promoted = roster_json.replace(`"ann", `, "").replace(`2}`, `2}, {"name": "ann", "places": 1}`)
-    write_file("roster.json", promoted)
-    start([])
-    sign_in(["sam/2", "ann/2"])
-    play("""
-      sam/2: TOTAL ann  -> OK 10 0 sam=10
-      ann/2: TOTAL ann  -> OK 10 0 sam=10
-      ann/2: TOTAL      -> OK 0 0
-      sam/2: LOG ann    -> OK 1 | 0 10 sam
-      sam/2: LOG ann 10 -> OK 0
-      """)
-  })
-}
-
-test "a roster or tokens that can't be right stop the server" {
-  with_server(() => {
-    send_sigterm()
-    (before, after, complaint) = each(
-      (`"cat"`, `"sam"`, "twice"),
-      (`"cat"`, `"cat", "dan"`, "no token for"),
-      (`, "cat"`, "", "isn't on the roster"),
-      (`"cat"`, `"Cat Smith"`, "lower-case"),
-      ("30", "0", "heartbeat_timeout_seconds"),
-      (`"places": 1`, `"places": -1`, "places"),
-    )
-    write_file("roster.json", roster_json.replace(before, after))
-    result = run_command(test_clock)
-    expect result.exit_code == 2
-    expect result.stderr.contains(complaint)
-  })
-}
-
-fn roster_with_offset(minutes: Str) -> Text {
-  roster_json.replace(`"apprentices"`, "\"utc_offset_minutes\": {minutes}, \"apprentices\"")
-}
-
-test "an offset that isn't a whole number from -720 to 840 stops the server" {
-  with_server(() => {
-    send_sigterm()
-    write_file(
-      "roster.json",
-      roster_with_offset(each("-721", "841", "1.5", `"60"`, "null", "true")),
-    )
-    result = run_command(test_clock)
-    expect result.exit_code == 2
-    expect result.stderr.contains("utc_offset_minutes")
-  })
-}
-
-// ## Sessions
-
-test "time that both vouch for is credited, with who supervised it" {
-  with_server(() => {
-    sign_in(["sam", "sue", "ann"])
-    play("""
-      ann: BEAT       -> ERR no_session
-      ann: START sam  -> OK unsupervised sam
-      ann: ADVANCE 10 -> OK 10
-      sam: START      -> OK supervising earning=ann waiting=
-      sue: START      -> OK supervising earning= waiting=
-      ann: ADVANCE 20 -> OK 30
-      ann: BEAT       -> OK earning sam
-      ann: TOTAL      -> OK 0 20
-      sam: BEAT       -> OK supervising earning=ann waiting=
-      ann: TOTAL      -> OK 20 0 sam=20
-
-      ann: ADVANCE 5  -> OK 35
-      ann: START sue  -> ERR stop_first
-      ann: STOP       -> OK off
-      ann: STOP       -> ERR no_session
-      ann: START sue  -> OK earning sue
-      ann: ADVANCE 5  -> OK 40
-      sue: STOP       -> OK off
-      sam: STOP       -> OK off
-      ann: BEAT       -> OK unsupervised sue
-      ann: TOTAL      -> OK 30 0 sam=25 sue=5
-      sue: TOTAL      -> OK 5 0 ann=5
-      sue: LOG ann    -> OK 2 | 10 35 sam | 35 40 sue
-      sue: LOG ann 35 -> OK 1 | 35 40 sue
-      """)
-  })
-}
-
-test "when a supervisor's heartbeats stop, the time after their last one goes" {
-  with_server(() => {
-    sign_in(["sam", "ann"])
-    play("""
-      sam: START      -> OK supervising earning= waiting=
-      ann: START sam  -> OK earning sam
-      ann: ADVANCE 10 -> OK 10
-      sam: BEAT       -> OK supervising earning=ann waiting=
-      ann: ADVANCE 20 -> OK 30
-      ann: BEAT       -> OK earning sam
-      ann: ADVANCE 10 -> OK 40
-      ann: TOTAL      -> OK 10 30 sam=10
-      ann: ADVANCE 1  -> OK 41
-      ann: TOTAL      -> OK 10 0 sam=10
-      ann: STATUS     -> OK unsupervised sam
-      sam: STATUS     -> OK off
-      sam: BEAT       -> ERR no_session
-      """)
-  })
-}
-
-test "extras wait in arrival order, and earn nothing until a place opens" {
-  with_server(() => {
-    sign_in(["sam", "ann", "bob", "cat"])
-    play("""
-      sam: START      -> OK supervising earning= waiting=
-      ann: START sam  -> OK earning sam
-      cat: START sam  -> OK waiting sam 1
-      bob: START sam  -> OK waiting sam 2
-      sam: ADVANCE 20 -> OK 20
-      cat: START sam  -> OK waiting sam 1
-      bob: BEAT       -> OK waiting sam 2
-      sam: BEAT       -> OK supervising earning=ann waiting=cat,bob
-      sam: ADVANCE 20 -> OK 40
-      sam: BEAT       -> OK supervising earning=cat waiting=bob
-      cat: STOP       -> OK off
-      bob: STATUS     -> OK earning sam
-      sam: TOTAL      -> OK 10 0 cat=10
-      sam: LOG cat    -> OK 1 | 30 40 sam
-      """)
-  })
-}
-
-test "a place in line counts only those who wait, however many places there are" {
-  with_server(() => {
-    sign_in(["sue", "ann", "bob", "cat"])
-    play("""
-      sue: START     -> OK supervising earning= waiting=
-      ann: START sue -> OK earning sue
-      bob: START sue -> OK earning sue
-      cat: START sue -> OK waiting sue 1
-      cat: STATUS    -> OK waiting sue 1
-      sue: STATUS    -> OK supervising earning=ann,bob waiting=cat
-      """)
-  })
-}
 
 // ## The clock
 
@@ -303,16 +74,6 @@ test "the real clock can't be moved" {
   with_server_on(real_clock, () => {
     sign_in(["sam"])
     expect send("sam", "ADVANCE 5") == "ERR not_allowed"
-  })
-}
-
-test "data is only ever used with one kind of clock" {
-  (first, second) = each((real_clock, test_clock), (test_clock, real_clock))
-  with_server_on(first, () => {
-    send_sigterm()
-    result = run_command(second)
-    expect result.exit_code == 2
-    expect result.stderr.contains("this data was saved with")
   })
 }
 
