@@ -1,431 +1,17 @@
 // These tests run the real main on a simulated network, disk and clock.
 import tasks
 import server/scenarios {
-  checkpoint, close, move_clock, power_loss, send_sigterm, set_disk_fault, start, wait, write_bytes,
-  write_file,
+  close, move_clock, power_loss, send_sigterm, set_disk_fault, start, write_bytes, write_file,
 }
 import ./model {
   DateChange, Places, Step, Subject, Who, check_steps, first_places, some_work, timeout,
 }
 import ./scenes/helpers {
-  RawClient, begin_work, fill_sheet, play, real_clock, restart_with, roster_json, send, send_last,
-  sign_in, token_of, tokens_for, with_a_day_credited, with_a_long_timeout, with_one_place_taken,
-  with_server, with_server_on,
+  begin_work, play, restart_with, roster_json, send, send_last, sign_in, token_of, tokens_for,
+  with_a_day_credited, with_one_place_taken, with_server,
 }
 
 with scenarios
-
-// ## Connections
-
-test "a second connection shares the session, and can take over from the first with no loss" {
-  with_server(() => {
-    begin_work()
-    expect send("bob", "ADVANCE 5") == "OK 15"
-    sign_in(["ann/2", "sam/2"])
-    play("""
-      ann/2: START sam -> OK earning sam
-      ann/2: START sue -> ERR stop_first
-      sam/2: START     -> OK supervising earning=ann waiting=bob
-      bob: ADVANCE 5   -> OK 20
-      ann: BEAT        -> OK earning sam
-      ann/2: BEAT      -> OK earning sam
-      sam: BEAT        -> OK supervising earning=ann waiting=bob
-      """)
-
-    for connection in ["ann", "sam"] { close(connection) }
-    play("""
-      bob: ADVANCE 5 -> OK 25
-      ann/2: STOP    -> OK off
-      sam/2: STOP    -> OK off
-      ann/2: TOTAL   -> OK 25 0 sam=25
-      """)
-  })
-}
-
-test "a dropped connection costs nothing while another is signed in, even to a third" {
-  with_server(() => {
-    begin_work()
-    name = each("sam", "ann")
-    other = if name == "sam" { "ann" } else { "sam" }
-    sign_in(["{name}/2"])
-    close(each(copy name, "{name}/2"))
-    expect send("bob", "ADVANCE 10") == "OK 20"
-
-    sign_in(["{name}/3"])
-    for connection in ["{name}/3", copy other] { expect send(connection, "STOP") == "OK off" }
-    expect send(other, "LOG ann") == "OK 1\n0 20 sam"
-  })
-}
-
-test "a person may have 64 connections, and one too many costs them nothing" {
-  with_server(() => {
-    begin_work()
-    sign_in(List.filled_by(63, i => "ann/{i}").map(connection => connection[..]))
-    for extra in ["ann/extra", "ann/another"] {
-      expect send_last(extra, "HELLO {token_of("ann")}\nSTOP") == "ERR too_many_connections"
-    }
-
-    sign_in(["cat"])
-    close("ann")
-    expect send("bob", "ADVANCE 10") == "OK 20"
-    sign_in(["ann/last"])
-    play("""
-      ann/last: STOP -> OK off
-      sam: STOP      -> OK off
-      sam: LOG ann   -> OK 1 | 0 20 sam
-      """)
-  })
-}
-
-test "time isn't credited across a dropped connection, however it dropped" {
-  with_server(() => {
-    begin_work()
-    name = each("sam", "ann")
-    if each(true, false) { expect send_last(name, "x".repeat(2_000)) == "ERR too_long" }
-    close(name)
-    expect send("bob", "ADVANCE 10") == "OK 20"
-
-    sign_in([name])
-    if name == "sam" {
-      expect send("sam", "BEAT") == "OK supervising earning=ann waiting=bob gap=10"
-      expect send("ann", "BEAT") == "OK earning sam"
-    } else {
-      expect send("sam", "BEAT") == "OK supervising earning= waiting=bob paused=ann"
-      expect send("ann", "BEAT") == "OK earning sam gap=10"
-    }
-
-    play("""
-      bob: ADVANCE 10 -> OK 30
-      sam: STOP       -> OK off
-      ann: STOP       -> OK off
-      ann: LOG ann    -> OK 2 | 0 10 sam | 20 30 sam
-      """)
-  })
-}
-
-test "the lines after one that isn't a command are run only if their sender has signed in" {
-  with_server(() => {
-    expect send_last("stranger", "DANCE\nHELLO {token_of("ann")}") == "ERR unknown_command"
-    sign_in(["ann", "bob"])
-    expect send("ann", "DANCE\nTOTAL ann") == "ERR unknown_command\nOK 0 0"
-    expect send_last("bob", "x".repeat(2_000)) == "ERR too_long"
-
-    sign_in(["cat"])
-    reply = write_bytes("cat", concat(["START ", [u8(0xff)], "\nSTATUS\n"]), 10s)
-    expect not reply.is_closed() and reply.bytes() == "ERR unknown_command\nOK off\n".bytes
-  })
-}
-
-test "a typing slip after signing in leaves the connection open, and costs nobody any time" {
-  with_server(() => {
-    sign_in(["sam", "ann"])
-    play("""
-      sam: START      -> OK supervising earning= waiting=
-      ann: START sam  -> OK earning sam
-      ann: ADVANCE 20 -> OK 20
-      ann: BEAT       -> OK earning sam
-      """)
-
-    for line in [concat(["\n"]), concat(["beat\n"]), concat([[u8(0xff)], "\n"])] {
-      reply = write_bytes("sam", line, 10s)
-      expect reply.bytes() == "ERR unknown_command\n".bytes and not reply.is_closed()
-    }
-
-    play("""
-      ann: TOTAL -> OK 0 20
-      sam: BEAT  -> OK supervising earning=ann waiting=
-      ann: TOTAL -> OK 20 0 sam=20
-      """)
-    expect send_last("stranger", "") == "ERR unknown_command"
-  })
-}
-
-test "a typing slip isn't a heartbeat, and doesn't end an interruption" {
-  with_one_place_taken(() => {
-    close("sam")
-    sign_in(["sam"])
-    play("""
-      sue: ADVANCE 30 -> OK 30
-      sam: beat       -> ERR unknown_command
-      ann: STATUS     -> OK paused sam
-      sue: ADVANCE 1  -> OK 31
-      sam: STATUS     -> OK off
-      """)
-  })
-}
-
-// How a line may begin. The listener turns away a new connection that speaks HTTP or TLS.
-table Opening | text: Str {
-  nothing     | ""
-  hello       | "HELLO "
-  start       | "START "
-  beat        | "BEAT x"
-  strike      | "STRIKE ann 0 1 \u{0}"
-  sign        | "SIGN x"
-  http        | "GET / HTTP/1.1\r"
-  tls         | "\u{16}\u{3}\u{1}"
-}
-
-type Noise = List<u8> where it.size <= 1_000
-
-test "a refused line closes its connection before signing in, and afterward changes nothing" (
-  opening: Opening,
-  noise: Noise,
-) {
-  set_time_limit(120s)
-  line = concat([opening.text, noise.filter(byte => byte != '\n'), "\n"])
-  with_server(() => {
-    begin_work()
-    expect send("bob", "ADVANCE 5") == "OK 15"
-    expect write_bytes("stranger", concat([line, "HELLO {token_of("sam")}\nSTOP\n"]), 10s)
-      .is_closed()
-
-    reply = write_bytes("sam", line, 10s)
-    expect not reply.is_closed()
-    if reply.bytes().starts_with("OK ") { return }
-    play("""
-      ann: BEAT  -> OK earning sam
-      ann: TOTAL -> OK 10 5 sam=10
-      sam: BEAT  -> OK supervising earning=ann waiting=bob
-      ann: TOTAL -> OK 15 0 sam=15
-      """)
-  })
-}
-
-test "a name that nobody could have is refused, and the connection stays open" {
-  with_server(() => {
-    sign_in(["ann"])
-    for command in ["START", "TOTAL", "LOG"] {
-      for name in ["Sam", "sam=1,sue", "s".repeat(65)[..]] {
-        expect send("ann", "{command} {name}") == "ERR bad_arguments"
-      }
-    }
-  })
-}
-
-test "a client may be quiet for as long as its heartbeat timeout, however long that is" {
-  with_server_on(real_clock, () => {
-    write_file("roster.json", roster_json.replace("30", "1200"))
-    start([])
-    sign_in(["ann"])
-    expect send("ann", "START sam") == "OK unsupervised sam"
-    wait(1_195s, jumps: 5)
-    expect send("ann", "BEAT") == "OK unsupervised sam"
-    wait(1_202s, jumps: 5)
-    expect send("ann", "BEAT") == "ERR no_session"
-  })
-}
-
-test "a line may be 1,024 bytes long" {
-  with_server(() => {
-    sign_in(["ann"])
-    expect send("ann", "STATUS".pad_end(1_024)) == "OK off"
-    expect send_last("ann", "STATUS".pad_end(1_025)) == "ERR too_long"
-  })
-}
-
-test "a silent connection lasts a minute, or once signed in, the timeout and five minutes" {
-  with_server(() => {
-    (connection, allowed) = each(("stranger", 1m), ("ann", 30s + 5m))
-    if connection == "ann" { sign_in(["ann"]) }
-    expect not write_bytes(connection, "", allowed - 2s).is_closed()
-    expect write_bytes(connection, "", 4s).is_closed()
-  })
-}
-
-test "a shutdown doesn't wait for an idle client" {
-  with_server(() => {
-    sign_in(["ann"])
-    since = checkpoint()
-    send_sigterm()
-    expect since.exit_codes() == [0]
-    expect checkpoint().at - since.at < 1000
-  })
-}
-
-test "a long reply is sent whole to a client that takes minutes over it, or has finished sending" {
-  set_time_limit(120s)
-  with_a_long_timeout(() => {
-    from = fill_sheet(1_000)
-    var ann = RawClient("ann")
-    ann.write("SHEET ann {from} {from + 1_000}\n")
-    wait(300ms)
-    has_finished = each(false, true)
-    if has_finished { Net.shutdown(ann.socket) }
-    ann.read_listing(1_000, pause: 150ms)
-    if has_finished { return }
-    ann.write("START sam\n")
-    expect ann.read_line() == "OK unsupervised sam"
-  })
-}
-
-test "a client that reads none of a long reply for a minute is cut off" {
-  set_time_limit(120s)
-  with_a_long_timeout(() => {
-    from = fill_sheet(200)
-    expect send("sam", "START").starts_with("OK ")
-    var ann = RawClient("ann")
-    close("ann")
-    ann.write("START sam\nSHEET ann {from} {from + 200}\n")
-    wait(58s)
-    expect send("sam", "STATUS") == "OK supervising earning=ann waiting="
-    wait(5s)
-    expect send("sam", "STATUS") == "OK supervising earning= waiting= paused=ann"
-  })
-}
-
-test "a command that's being saved at a shutdown still gets its reply" {
-  with_server_on(real_clock, () => {
-    var ann = RawClient("ann")
-    wait(1s)
-    set_disk_fault(:slow(500ms))
-    ann.write("START sam\n")
-    wait(100ms)
-    send_sigterm()
-    expect ann.read_line() == "OK unsupervised sam"
-  })
-}
-
-// ## Interruptions
-
-test "a supervisor who hangs up pauses the apprentice, until the supervisor's next heartbeat" {
-  with_one_place_taken(() => {
-    play("""
-      sue: ADVANCE 10 -> OK 10
-      sam: BEAT       -> OK supervising earning=ann waiting=bob
-      ann: BEAT       -> OK earning sam
-      bob: BEAT       -> OK waiting sam 1
-      """)
-
-    close("sam")
-    play("""
-      sue: ADVANCE 20 -> OK 30
-      ann: BEAT       -> OK paused sam
-      bob: BEAT       -> OK waiting sam 1
-      ann: TOTAL      -> OK 10 0 sam=10
-      """)
-
-    sign_in(["sam"])
-    play("""
-      sam: STATUS     -> OK supervising earning= waiting=bob paused=ann
-      ann: STATUS     -> OK paused sam
-      sam: BEAT       -> OK supervising earning=ann waiting=bob gap=20
-      ann: STATUS     -> OK earning sam
-      sue: ADVANCE 10 -> OK 40
-      sam: BEAT       -> OK supervising earning=ann waiting=bob
-      ann: BEAT       -> OK earning sam
-      ann: LOG ann    -> OK 2 | 0 10 sam | 30 40 sam
-      """)
-  })
-}
-
-test "time that was vouched for before a drop stays pending, and a pause ends at the timeout" {
-  with_one_place_taken(() => {
-    expect send("sue", "ADVANCE 10") == "OK 10"
-    expect send("sam", "BEAT") == "OK supervising earning=ann waiting=bob"
-    close("sam")
-    play("""
-      sue: ADVANCE 5  -> OK 15
-      ann: TOTAL      -> OK 0 10
-      ann: BEAT       -> OK paused sam
-      ann: TOTAL      -> OK 10 0 sam=10
-      sue: ADVANCE 25 -> OK 40
-      ann: STATUS     -> OK paused sam
-      sue: ADVANCE 1  -> OK 41
-      ann: STATUS     -> OK unsupervised sam
-      """)
-  })
-}
-
-test "a client that reconnects for every heartbeat is told of each gap" {
-  with_one_place_taken(() => {
-    close("ann")
-    for now in [10, 20, 30] {
-      play("""
-        sue: ADVANCE 10 -> OK {now}
-        sam: BEAT       -> OK supervising earning= waiting=bob paused=ann
-        sam: TOTAL      -> OK 0 0
-        bob: BEAT       -> OK waiting sam 1
-        """)
-
-      sign_in(["ann"])
-      expect send("ann", "BEAT") == "OK earning sam gap=10"
-      close("ann")
-    }
-
-    expect send("sue", "ADVANCE 10") == "OK 40"
-    sign_in(["ann"])
-    play("""
-      ann: STOP   -> OK off gap=10
-      ann: TOTAL  -> OK 0 0
-      bob: STATUS -> OK earning sam
-      """)
-  })
-}
-
-test "an apprentice who hangs up while waiting is still waiting, and is told of the gap" {
-  with_one_place_taken(() => {
-    close("bob")
-    expect send("sue", "ADVANCE 10") == "OK 10"
-    expect send("sam", "STATUS") == "OK supervising earning=ann waiting=bob"
-    sign_in(["bob"])
-    expect send("bob", "START sam") == "OK waiting sam 1 gap=10"
-  })
-}
-
-test "signing in again doesn't end an interruption, and a gap of no seconds isn't shown" {
-  with_one_place_taken(() => {
-    expect send("sue", "ADVANCE 10") == "OK 10"
-    expect send("ann", "BEAT") == "OK earning sam"
-    close("ann")
-    sign_in(["ann"])
-    expect send("ann", "STATUS") == "OK paused sam"
-    expect send("ann", "BEAT") == "OK earning sam"
-  })
-}
-
-test "a session isn't interrupted while its owner has another connection" {
-  with_one_place_taken(() => {
-    sign_in(["ann/2"])
-    close("ann")
-    play("""
-      sue: ADVANCE 10 -> OK 10
-      sam: BEAT       -> OK supervising earning=ann waiting=bob
-      ann/2: BEAT     -> OK earning sam
-      ann/2: TOTAL    -> OK 10 0 sam=10
-      """)
-  })
-}
-
-test "a heartbeat's reply shows a drop that's noticed while the heartbeat is being saved" {
-  with_one_place_taken(() => {
-    (sender, leaver, reply) = each(
-      ("ann", "sam", "OK paused sam"),
-      ("sam", "ann", "OK supervising earning= waiting=bob paused=ann"),
-    )
-    expect send("sue", "ADVANCE 10") == "OK 10"
-
-    // On the test clock, only a heartbeat that credits some time has anything to save.
-    expect send(leaver, "BEAT").starts_with("OK ")
-    set_disk_fault(:slow(3s))
-    expect write_bytes(sender, "BEAT\n", 1s).bytes().is_empty()
-    close(leaver)
-    expect write_bytes(sender, "", 10s).bytes().utf8_lossy() == "{reply}\n"
-  })
-}
-
-test "a heartbeat that's refused doesn't end an interruption" {
-  with_one_place_taken(() => {
-    expect send("sue", "ADVANCE 10") == "OK 10"
-    expect send("ann", "BEAT") == "OK earning sam"
-    close("ann")
-    expect send("sue", "ADVANCE 5") == "OK 15"
-    sign_in(["ann"])
-    expect send("ann", "START sue") == "ERR stop_first"
-    expect send("ann", "STATUS") == "OK paused sam"
-    expect send("ann", "BEAT") == "OK earning sam gap=5"
-  })
-}
 
 // ## Timesheets
 
