@@ -1,10 +1,10 @@
 // Compares the whole server with the model. This is a scene, which runs the real main on a
 // simulated network, disk and clock. The other scenes are in scenes/, with a file for each subject.
-import server/scenarios { close, move_clock, power_loss, start, write_file }
+import server/scenarios { close, move_clock, power_loss }
 import ./model {
   DateChange, Places, Step, Subject, Who, check_steps, first_places, some_work, timeout,
 }
-import ./scenes/helpers { send, sign_in, tokens_for, with_server }
+import ./scenes/helpers { Workshop, send, sign_in, start_with, with_server }
 
 with scenarios
 
@@ -43,20 +43,12 @@ Clients is Subject {
 }
 
 fn Clients.start_server(edit self, places: Places) {
-  write_file(
-    "roster.json",
-    """
-      \{
-        "heartbeat_timeout_seconds": {timeout},
-        "supervisors": [
-          \{"name": "sam", "places": {places.sam}},
-          \{"name": "sue", "places": {places.sue}}
-        ],
-        "apprentices": ["ann", "bob", "cat", "dan", "tim"]
-      }
-      """,
-  )
-  start([tokens_for(Who.all.map(who => who.name) + ["tim"])])
+  start_with(Workshop {
+    timeout,
+    supervisors: [("sam", places.sam), ("sue", places.sue)],
+    apprentices: ["ann", "bob", "cat", "dan", "tim"],
+  })
+
   @starts += 1
   sign_in(["tim/{@starts}"])
   for who in Who.all { @connect(who) }

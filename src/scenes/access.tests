@@ -1,10 +1,10 @@
 // Signing in, and whose hours each person may read.
 import net
-import server/scenarios { start, wait, write_file }
+import server/scenarios { start, wait }
 import ../main
 import ./helpers {
-  begin_work, play, roster_json, send, send_last, sign_in, test_clock, token_of, tokens_for,
-  with_program, with_server,
+  Workshop, begin_work, play, send, send_last, sign_in, start_with, test_clock, token_of,
+  tokens_for, with_program, with_server,
 }
 
 with scenarios
@@ -54,7 +54,7 @@ fn main_on_the_internet() -> u8 {
 }
 
 test "someone who keeps guessing tokens is told to try later, and doesn't lock anyone out" {
-  with_program(main_on_the_internet, test_clock, () => {
+  with_program(main_on_the_internet, test_clock, Workshop {}, () => {
     replies = List.filled_by(40, i => send_last("guess/{i}", "HELLO guess-{i}\nTOTAL ann"))
     expect replies[..30].all(reply => reply == "ERR bad_token")
     expect replies[39] == "ERR try_later"
@@ -96,9 +96,11 @@ test "a supervisor's name is refused where an apprentice's is meant, unless they
       ann: LOG sam   -> ERR not_allowed
       """)
 
-    promoted = roster_json.replace(`"ann", `, "").replace(`2}`, `2}, {"name": "ann", "places": 1}`)
-    write_file("roster.json", promoted)
-    start([])
+    start_with(Workshop {
+      supervisors: [("sam", 1), ("sue", 2), ("ann", 1)],
+      apprentices: ["bob", "cat"],
+    })
+
     sign_in(["sam/2", "ann/2"])
     play("""
       sam/2: TOTAL ann  -> OK 10 0 sam=10

@@ -1,10 +1,8 @@
 // When a connection stays open, and when it ends.
-import server/scenarios {
-  checkpoint, close, send_sigterm, set_disk_fault, start, wait, write_bytes, write_file,
-}
+import server/scenarios { checkpoint, close, send_sigterm, set_disk_fault, wait, write_bytes }
 import ./helpers {
-  RawClient, begin_work, fill_sheet, play, real_clock, roster_json, send, send_last, sign_in,
-  token_of, with_a_long_timeout, with_one_place_taken, with_server, with_server_on,
+  RawClient, Workshop, begin_work, fill_sheet, play, real_clock, send, send_last, sign_in, token_of,
+  with_a_long_timeout, with_one_place_taken, with_server, with_server_on,
 }
 
 with scenarios
@@ -210,9 +208,7 @@ test "a line may be 1,024 bytes long" {
 // ## Silent and slow clients
 
 test "a client may be quiet for as long as its heartbeat timeout, however long that is" {
-  with_server_on(real_clock, () => {
-    write_file("roster.json", roster_json.replace("30", "1200"))
-    start([])
+  with_server_on(real_clock, Workshop { timeout: 1_200 }, () => {
     sign_in(["ann"])
     expect send("ann", "START sam") == "OK unsupervised sam"
     wait(1_195s, jumps: 5)

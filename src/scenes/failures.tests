@@ -1,9 +1,7 @@
 // Restarts, crashes and disk failures.
-import server/scenarios {
-  close, power_loss, send_sigterm, set_disk_fault, start, write_bytes, write_file,
-}
+import server/scenarios { close, power_loss, send_sigterm, set_disk_fault, start, write_bytes }
 import ./helpers {
-  begin_work, play, roster_json, send, send_last, sign_in, token_of, tokens_for, with_server,
+  Workshop, begin_work, play, send, send_last, sign_in, start_with, token_of, with_server,
 }
 
 with scenarios
@@ -28,8 +26,7 @@ test "a restart keeps the credit, and ends every session at its last heartbeat" 
 test "hours outlast a change of roster" {
   with_server(() => {
     begin_work()
-    write_file("roster.json", roster_json.replace(`"ann", `, "").replace("sam", "sid"))
-    start([tokens_for(["sid", "sue", "bob", "cat"])])
+    start_with(Workshop { supervisors: [("sid", 1), ("sue", 2)], apprentices: ["bob", "cat"] })
     sign_in(["sid"])
     expect send("sid", "TOTAL ann") == "OK 10 0 sam=10"
     expect send_last("ann/2", "HELLO {token_of("ann")}") == "ERR bad_token"

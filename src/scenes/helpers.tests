@@ -7,17 +7,35 @@ import ../main
 
 // ## The roster
 
-pub const roster_json = `
-  {
-    "heartbeat_timeout_seconds": 30,
-    "supervisors": [{"name": "sam", "places": 1}, {"name": "sue", "places": 2}],
-    "apprentices": ["ann", "bob", "cat"]
-  }
-  `
+// Every roster is made from one of these. Its fields are loose enough to hold a bad one.
+pub data Workshop {
+  timeout: Int = 30,
+  supervisors: List<(Text, Int)> = [("sam", 1), ("sue", 2)],  // with their places
+  apprentices: List<Text> = ["ann", "bob", "cat"],
+  utc_offset: Text? = none,  // in JSON
+}
+
+fn Workshop.names(self) -> List<Text> { @supervisors.map(each => each.0) + @apprentices }
+
+fn Workshop.roster(self) -> Text {
+  supervisors =
+    @supervisors.map(((name, places)) => "\{\"name\": \"{name}\", \"places\": {places}}")
+  offset = @utc_offset.map(minutes => "\"utc_offset_minutes\": {minutes},") else ""
+  """
+    \{
+      "heartbeat_timeout_seconds": {@timeout}, {offset}
+      "supervisors": [{supervisors.join(", ")}],
+      "apprentices": [{@apprentices.map(name => "\"{name}\"").join(", ")}]
+    }
+    """
+}
+
+// This leaves the tokens as they were.
+pub fn write_roster(workshop: Workshop) { write_file("roster.json", workshop.roster()) }
 
 pub fn token_of(name: Str) -> Text { "the-secret-token-of-{name}" }
 
-pub fn tokens_for(names: [Str]) -> Text {
+pub fn tokens_for(names: [Text]) -> Text {
   "TOKENS={names.map(name => "{name}:{token_of(name)}").join(",")}"
 }
 
@@ -28,48 +46,48 @@ pub const test_clock = "--listen 127.0.0.1:8090 --roster roster.json --test-cloc
 
 pub fn with_server(scenario: fn()) { with_server_on(test_clock, scenario) }
 
-pub fn with_server_on(arguments: Str, scenario: fn()) {
-  with_program(main.main, arguments, scenario)
+pub fn with_server_on(arguments: Str, workshop: Workshop = Workshop {}, scenario: fn()) {
+  with_program(main.main, arguments, workshop, scenario)
 }
 
-pub fn with_program(program: concurrent fn() -> u8, arguments: Str, scenario: fn()) {
-  tokens = tokens_for(["sam", "sue", "ann", "bob", "cat"])
+pub fn with_program(
+  program: concurrent fn() -> u8,
+  arguments: Str,
+  workshop: Workshop,
+  scenario: fn(),
+) {
+  tokens = tokens_for(workshop.names())
+  roster = workshop.roster()
   scenarios.run(
     program,
     settings: [tokens[..]] + arguments.words().list(),
-    files: [("roster.json", roster_json)],
+    files: [("roster.json", roster.bytes)],
     scenario,
   )
 }
 
 // On the real clock, with a timeout of over three days. Sam and Ann are signed in.
 pub fn with_a_long_timeout(scenario: fn()) {
-  with_server_on(real_clock, () => {
-    write_file("roster.json", roster_json.replace("30", "300000"))
-    start([])
+  with_server_on(real_clock, Workshop { timeout: 300_000 }, () => {
     sign_in(["sam", "ann"])
     scenario()
   })
 }
 
-// Kills the server, and starts it with a timeout of over a day. Everyone signs in.
-pub fn restart_with(apprentices: [Str], utc_offset: Int = 0) {
-  names = ["sam", "sue"] + apprentices
-  write_file(
-    "roster.json",
-    """
-      \{
-        "heartbeat_timeout_seconds": 100000,
-        "utc_offset_minutes": {utc_offset},
-        "supervisors": [\{"name": "sam", "places": 1}, \{"name": "sue", "places": 1}],
-        "apprentices": [{apprentices.map(name => "\"{name}\"").join(", ")}]
-      }
-      """,
-  )
+// Starts the server with this roster and its tokens, after shutting it down if it's running.
+pub fn start_with(workshop: Workshop) {
+  write_roster(workshop)
+  start([tokens_for(workshop.names())])
+}
+
+// Cuts the power, and starts the server with this roster. Everyone on it signs in.
+pub fn restart_with(workshop: Workshop) {
   power_loss()
-  start([tokens_for(names)])
-  for name in names { close(name) }
-  sign_in(names)
+  start_with(workshop)
+  for name in workshop.names() {
+    close(name)
+    sign_in([name])
+  }
 }
 
 // ## Talking to it
@@ -204,11 +222,18 @@ pub fn begin_work() {
     """)
 }
 
+// Its timeout is over a day, and its apprentices aren't in name order.
+pub const day_shift = Workshop {
+  timeout: 100_000,
+  supervisors: [("sam", 1), ("sue", 1)],
+  apprentices: ["bob", "ann"],
+  utc_offset: "0",
+}
+
 // Ann has been credited under Sam for the 24 hours from 2027-01-04T08:00:00, while Bob waited.
 pub fn with_a_day_credited(scenario: fn()) {
-  with_server(() => {
+  with_server_on(test_clock, day_shift, () => {
     sign_in(["sam", "sue", "ann", "bob"])
-    restart_with(["bob", "ann"])
     play("""
       sam: ADVANCE 1799049600 -> OK 1799049600
       sam: START              -> OK supervising earning= waiting=

@@ -1,11 +1,9 @@
 // Commands that wait behind earlier replies, and when they're refused as `late`.
 import tasks
-import server/scenarios {
-  close, day, move_clock, set_disk_fault, start, wait, write_bytes, write_file,
-}
+import server/scenarios { close, day, move_clock, set_disk_fault, wait, write_bytes }
 import ./helpers {
-  RawClient, fill_sheet, play, real_clock, roster_json, send, sign_in, test_clock, tokens_for,
-  wait_for_fraction, with_a_long_timeout, with_server_on,
+  RawClient, Workshop, fill_sheet, play, real_clock, send, sign_in, test_clock, wait_for_fraction,
+  with_a_long_timeout, with_server_on,
 }
 
 with scenarios
@@ -165,10 +163,8 @@ test "however far behind the server falls, a session ends within a second of its
 // ## Behind replies that aren't read
 
 test "a heartbeat behind many unread replies is late, and vouches for nothing" {
-  with_server_on(real_clock, () => {
-    others = List.filled_by(499, i => "apprentice{i.zero_pad(3)}")
-    write_file("roster.json", roster_json.replace(`"cat"`, "\"{others.join(`", "`)}\""))
-    start([tokens_for(["sam", "sue", "ann", "bob"] + others.map(name => name[..]))])
+  others = List.filled_by(500, i => "apprentice{i.zero_pad(3)}")
+  with_server_on(real_clock, Workshop { apprentices: others + ["ann"] }, () => {
     sign_in(["ann"])
     var sam = RawClient("sam")
     sam.write("START\n")

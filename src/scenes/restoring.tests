@@ -1,6 +1,6 @@
 // RESTORE, which gives back time that was struck.
 import server/scenarios
-import ./helpers { play, restart_with, with_a_day_credited }
+import ./helpers { Workshop, day_shift, play, restart_with, with_a_day_credited }
 
 with scenarios
 
@@ -29,7 +29,7 @@ test "restored time counts again everywhere, outlasts a crash, and can be signed
       """)
     play(sheet)
 
-    restart_with(["ann", "bob"])
+    restart_with(day_shift)
     play(sheet)
     play("sam: SIGN ann 2027-01-04T16:00:00 -> OK 28800")
   })
@@ -85,7 +85,7 @@ test "each supervisor restores only the time that they struck" {
 
 test "a saved strike can be restored without a session, after its apprentice has left" {
   with_a_mistaken_strike(() => {
-    restart_with(["bob"])
+    restart_with(Workshop { ..day_shift, apprentices: ["bob"] })
     play("""
       sam: RESTORE ann 2027-01-05 2027-01-06 -> OK 25200
       sam: TOTAL ann                         -> OK 28800 0 sam=28800

@@ -1,42 +1,35 @@
 // What the server refuses to start with.
-import server/scenarios { run_command, send_sigterm, write_file }
-import ./helpers { real_clock, roster_json, test_clock, with_server, with_server_on }
+import server/scenarios { run_command, send_sigterm }
+import ./helpers { Workshop, real_clock, test_clock, with_server, with_server_on, write_roster }
 
 with scenarios
 
-test "a roster or tokens that can't be right stop the server" {
+// The tokens are those of the usual workshop.
+fn check_is_refused(workshop: Workshop, complaint: Str) {
   with_server(() => {
     send_sigterm()
-    (before, after, complaint) = each(
-      (`"cat"`, `"sam"`, "twice"),
-      (`"cat"`, `"cat", "dan"`, "no token for"),
-      (`, "cat"`, "", "isn't on the roster"),
-      (`"cat"`, `"Cat Smith"`, "lower-case"),
-      ("30", "0", "heartbeat_timeout_seconds"),
-      (`"places": 1`, `"places": -1`, "places"),
-    )
-    write_file("roster.json", roster_json.replace(before, after))
+    write_roster(workshop)
     result = run_command(test_clock)
     expect result.exit_code == 2
     expect result.stderr.contains(complaint)
   })
 }
 
-fn roster_with_offset(minutes: Str) -> Text {
-  roster_json.replace(`"apprentices"`, "\"utc_offset_minutes\": {minutes}, \"apprentices\"")
+test "a roster or tokens that can't be right stop the server" {
+  (workshop, complaint) = each(
+    (Workshop { apprentices: ["ann", "bob", "sam"] }, "twice"),
+    (Workshop { apprentices: ["ann", "bob", "cat", "dan"] }, "no token for"),
+    (Workshop { apprentices: ["ann", "bob"] }, "isn't on the roster"),
+    (Workshop { apprentices: ["ann", "bob", "Cat Smith"] }, "lower-case"),
+    (Workshop { timeout: 0 }, "heartbeat_timeout_seconds"),
+    (Workshop { supervisors: [("sam", -1), ("sue", 2)] }, "places"),
+  )
+  check_is_refused(workshop, complaint)
 }
 
 test "an offset that isn't a whole number from -720 to 840 stops the server" {
-  with_server(() => {
-    send_sigterm()
-    write_file(
-      "roster.json",
-      roster_with_offset(each("-721", "841", "1.5", `"60"`, "null", "true")),
-    )
-    result = run_command(test_clock)
-    expect result.exit_code == 2
-    expect result.stderr.contains("utc_offset_minutes")
-  })
+  utc_offset: Text = each("-721", "841", "1.5", `"60"`, "null", "true")
+  check_is_refused(Workshop { utc_offset }, "utc_offset_minutes")
 }
 
 test "data is only ever used with one kind of clock" {

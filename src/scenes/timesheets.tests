@@ -1,6 +1,8 @@
 // SHEET, REPORT, STRIKE and SIGN.
 import server/scenarios { close }
-import ./helpers { play, restart_with, send, sign_in, with_a_day_credited, with_one_place_taken }
+import ./helpers {
+  Workshop, day_shift, play, restart_with, send, sign_in, with_a_day_credited, with_one_place_taken,
+}
 
 with scenarios
 
@@ -28,7 +30,7 @@ test "a sheet shows credited time, cut to the period, to whoever may read the lo
 test "a sheet's dates are local" {
   with_a_day_credited(() => {
     (offset, from) = each((-720, "00:00:00"), (330, "13:30:00"), (840, "22:00:00"))
-    restart_with(["ann", "bob"], offset)
+    restart_with(Workshop { ..day_shift, utc_offset: "{offset}" })
     until = if offset == -720 { "2027-01-04T20:00:00" } else { "2027-01-05T00:00:00" }
     expect send("ann", "SHEET ann 2027-01-04 2027-01-05")
       == "OK 1\n2027-01-04T{from} {until} sam unsigned"
@@ -51,7 +53,7 @@ test "a report has every apprentice for a supervisor, and only their own line fo
 
 test "someone who has left the roster is in a report only if they have time in its period" {
   with_a_day_credited(() => {
-    restart_with(["bob"])
+    restart_with(Workshop { ..day_shift, apprentices: ["bob"] })
     play("""
       sam: REPORT 2027-01-05 2027-01-06 -> OK 2 | ann 0 28800 0 | bob 0 0 0
       sam: REPORT 2027-01-06 2027-01-07 -> OK 1 | bob 0 0 0
@@ -184,7 +186,7 @@ test "a sheet shows strikes and signatures, which outlast a crash and a change o
         | 2027-01-05T07:00:00 2027-01-05T08:00:00 sam unsigned
       """)
 
-    restart_with(["ann", "bob"], utc_offset: 600)
+    restart_with(Workshop { ..day_shift, utc_offset: "600" })
     play("""
       ann: SHEET ann 2027-01-04 2027-01-05 -> OK 2
         | 2027-01-04T18:00:00 2027-01-04T22:00:00 sam signed
@@ -223,7 +225,7 @@ test "someone whose hours are all struck can still be asked about after they've 
       ann: STATUS -> OK earning sam
       """)
 
-    restart_with(["bob"])
+    restart_with(Workshop { ..day_shift, apprentices: ["bob"] })
     play("""
       sam: TOTAL ann                    -> OK 0 0
       sam: LOG ann                      -> OK 0
@@ -233,7 +235,7 @@ test "someone whose hours are all struck can still be asked about after they've 
       """)
 
     // A signature alone doesn't give anyone hours to ask about.
-    restart_with([])
+    restart_with(Workshop { ..day_shift, apprentices: [] })
     expect send("sam", "TOTAL bob") == "ERR no_such_person"
   })
 }
