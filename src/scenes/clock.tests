@@ -4,8 +4,8 @@ import server/scenarios {
   checkpoint, close, day, move_clock, power_loss, send_sigterm, set_disk_fault, start, wait,
 }
 import ./helpers {
-  play, real_clock, send, sign_in, start_and_wait, wait_for_fraction, with_a_long_timeout,
-  with_server, with_server_on, work,
+  beat_pair, lasting, play, real_clock, send, sign_in, start_and_wait, stop_pair, wait_for_fraction,
+  with_a_long_timeout, with_server, with_server_on, work,
 }
 
 with scenarios
@@ -15,11 +15,7 @@ with scenarios
 test "on the real clock, a query sees the time that has passed since the last command" {
   with_server_on(real_clock, () => {
     sign_in(["sam", "ann"])
-    began_ms = checkpoint().at
-    expect send("sam", "START").starts_with("OK ")
-    expect send("ann", "START sam") == "OK earning sam"
-
-    wait(20s - Duration.from_ms(checkpoint().at - began_ms))
+    start_and_wait(20s)
     play("""
       ann: TOTAL  -> OK 0 20
       ann: STATUS -> OK earning sam
@@ -120,16 +116,12 @@ test "the server warns only if it starts over 60 seconds ahead" {
 test "a restart with the machine's date set back doesn't count any time twice, or stop the count" {
   with_server_on(real_clock, () => {
     for round in 1..=2 {
-      (sam, ann) = ("sam/{round}", "ann/{round}")
-      sign_in([sam, ann])
-      began_ms = checkpoint().at
-      expect send(sam, "START").starts_with("OK ")
-      expect send(ann, "START sam") == "OK earning sam"
-      wait(20s - Duration.from_ms(checkpoint().at - began_ms))
-      for connection in [sam, ann] { expect send(connection, "STOP") == "OK off" }
-      expect send(ann, "TOTAL") == "OK {20 * round} 0 sam={20 * round}"
+      sign_in(["sam", "ann"])
+      work()
+      expect send("ann", "TOTAL") == "OK {20 * round} 0 sam={20 * round}"
 
       send_sigterm()
+      for name in ["sam", "ann"] { close(name) }
       move_clock(-15s)
       start([])
     }
@@ -138,19 +130,14 @@ test "a restart with the machine's date set back doesn't count any time twice, o
 
 test "a restart with the machine's date set back credits nothing before a signature" {
   with_server_on(real_clock, () => {
-    sign_in(["sam"])
+    sign_in(["sam", "ann"])
     signed = Clock.now().seconds() + 20
     wait(21s)
     expect send("sam", "SIGN ann {signed}") == "OK 0"
 
-    power_loss()
-    move_clock(-1h)
-    start([])
-    sign_in(["sam/2", "ann"])
-    expect send("sam/2", "START").starts_with("OK ")
-    expect send("ann", "START sam") == "OK earning sam"
-    wait(5s)
-    for connection in ["sam/2", "ann"] { expect send(connection, "STOP") == "OK off" }
+    expect restart_with_date_moved(-1h).size == 1
+    start_and_wait(5s)
+    stop_pair()
     expect send("ann", "SHEET ann 0 {signed}") == "OK 0"
     expect send("ann", "LOG ann").starts_with("OK 1\n")
   })
@@ -218,13 +205,12 @@ test "the real clock credits the time that passes while the date is set back, or
     sign_in(["sam", "ann"])
     date = Clock.now().seconds()
     change = each(0s, -1h, 10s, 20s)
-    for request in ["START", "BEAT", "STOP"] {
-      began_ms = checkpoint().at
-      expect send("sam", request).starts_with("OK ")
-      expect send("ann", if request == "START" { "START sam" } else { request }).starts_with("OK ")
-      wait(20s - Duration.from_ms(checkpoint().at - began_ms))
-      move_clock(change)
-    }
+    start_and_wait(20s)
+    move_clock(change)
+    lasting(20s, beat_pair)
+    move_clock(change)
+    lasting(20s, stop_pair)
+    move_clock(change)
 
     expect send("ann", "TOTAL") == "OK 40 0 sam=40"
     expect send("ann", "LOG ann") == "OK 1\n{date} {date + 40} sam"
@@ -234,7 +220,7 @@ test "the real clock credits the time that passes while the date is set back, or
 test "when the date is put forward, every session ends and the server catches up" {
   with_a_long_timeout(() => {
     start_and_wait(10s)
-    for name in ["ann", "sam"] { expect send(name, "BEAT").starts_with("OK ") }
+    beat_pair()
     wait(5s)
     move_clock(day * 2)
     play("""
@@ -326,7 +312,7 @@ test "however the date moves during a run, work is logged near it, for just the 
       wait_for_fraction(100)
       began = (Clock.now() - behind).seconds()
       start_and_wait(10s)
-      for name in ["ann", "sam"] { expect send(name, "BEAT").starts_with("OK ") }
+      beat_pair()
 
       // Ten more seconds lack only the last one's heartbeat.
       (other, last) = if correction.sam_is_last { ("ann", "sam") } else { ("sam", "ann") }

@@ -1,8 +1,8 @@
 // When a connection stays open, and when it ends.
 import server/scenarios { checkpoint, close, send_sigterm, set_disk_fault, wait, write_bytes }
 import ./helpers {
-  RawClient, Workshop, begin_work, fill_sheet, play, real_clock, send, send_last, sign_in, token_of,
-  with_a_long_timeout, with_one_place_taken, with_server, with_server_on,
+  RawClient, Workshop, begin_work, fill_sheet, play, real_clock, send, send_last, sign_in,
+  start_pair, token_of, with_a_long_timeout, with_one_place_taken, with_server, with_server_on,
 }
 
 with scenarios
@@ -113,9 +113,8 @@ test "the lines after one that isn't a command are run only if their sender has 
 test "a typing slip after signing in leaves the connection open, and costs nobody any time" {
   with_server(() => {
     sign_in(["sam", "ann"])
+    start_pair()
     play("""
-      sam: START      -> OK supervising earning= waiting=
-      ann: START sam  -> OK earning sam
       ann: ADVANCE 20 -> OK 20
       ann: BEAT       -> OK earning sam
       """)

@@ -154,28 +154,52 @@ pub fn RawClient.read_listing(edit self, size: Int, pause: Duration = 0s) {
 
 // ## Waiting
 
-// Waits until the machine's date, in milliseconds, is `at`.
-pub fn wait_until(at: Int) { wait(Duration.from_ms(at - checkpoint().at)) }
+// Takes the steps, and returns when it's been exactly `time` since they began. A plain wait would
+// add the time that their requests took.
+pub fn lasting(time: Duration, steps: fn()) {
+  began_ms = checkpoint().at
+  steps()
+  wait(time - Duration.from_ms(checkpoint().at - began_ms))
+}
 
 // Waits for the next time that the machine's date is this far into a second.
 pub fn wait_for_fraction(ms: Int) {
   wait(Duration.from_ms((ms - checkpoint().at).floor_mod(1_000)))
 }
 
+// ## Sam and Ann, on either clock
+
+fn start_sam() {
+  expect send("sam", "START") == "OK supervising earning= waiting="
+}
+
+fn start_ann() { expect send("ann", "START sam") == "OK earning sam" }
+
+pub fn start_pair() {
+  start_sam()
+  start_ann()
+}
+
+pub fn beat_pair() {
+  for name in ["ann", "sam"] { expect send(name, "BEAT").starts_with("OK ") }
+}
+
+pub fn stop_pair() {
+  for name in ["ann", "sam"] { expect send(name, "STOP") == "OK off" }
+}
+
 // ## Work on the real clock
 
 // Sam and Ann start, and this returns when it's been `time` since she did.
 pub fn start_and_wait(time: Duration) {
-  expect send("sam", "START").starts_with("OK ")
-  began_ms = checkpoint().at
-  expect send("ann", "START sam") == "OK earning sam"
-  wait_until(began_ms + time.ms())
+  start_sam()
+  lasting(time, start_ann)
 }
 
 // Ann is credited with exactly 20 seconds, and they both stop.
 pub fn work() {
   start_and_wait(20s)
-  for name in ["ann", "sam"] { expect send(name, "STOP") == "OK off" }
+  stop_pair()
 }
 
 // From the time that's returned, Ann's sheet has a struck line with a 900-byte reason for each of
@@ -183,7 +207,7 @@ pub fn work() {
 pub fn fill_sheet(lines: Int) -> Int {
   from = Clock.now().seconds() + 1
   start_and_wait(Duration.from_seconds(lines + 2))
-  for name in ["ann", "sam"] { expect send(name, "STOP") == "OK off" }
+  stop_pair()
 
   var sam = RawClient("sam")
   for i in 0..lines {
@@ -200,11 +224,8 @@ pub fn fill_sheet(lines: Int) -> Int {
 pub fn with_one_place_taken(scenario: fn()) {
   with_server(() => {
     sign_in(["sam", "ann", "bob", "sue"])
-    play("""
-      sam: START     -> OK supervising earning= waiting=
-      ann: START sam -> OK earning sam
-      bob: START sam -> OK waiting sam 1
-      """)
+    start_pair()
+    play("bob: START sam -> OK waiting sam 1")
     scenario()
   })
 }
@@ -212,9 +233,8 @@ pub fn with_one_place_taken(scenario: fn()) {
 // Sam and Ann have been at work since time 0, it's now 10, and Bob is waiting.
 pub fn begin_work() {
   sign_in(["sam", "ann", "bob"])
+  start_pair()
   play("""
-    sam: START      -> OK supervising earning= waiting=
-    ann: START sam  -> OK earning sam
     bob: START sam  -> OK waiting sam 1
     bob: ADVANCE 10 -> OK 10
     sam: BEAT       -> OK supervising earning=ann waiting=bob
@@ -234,15 +254,14 @@ pub const day_shift = Workshop {
 pub fn with_a_day_credited(scenario: fn()) {
   with_server_on(test_clock, day_shift, () => {
     sign_in(["sam", "sue", "ann", "bob"])
+    play("sam: ADVANCE 1799049600 -> OK 1799049600")
+    start_pair()
     play("""
-      sam: ADVANCE 1799049600 -> OK 1799049600
-      sam: START              -> OK supervising earning= waiting=
-      ann: START sam          -> OK earning sam
-      bob: START sam          -> OK waiting sam 1
-      sam: ADVANCE 86400      -> OK 1799136000
-      sam: BEAT               -> OK supervising earning=ann waiting=bob
-      ann: BEAT               -> OK earning sam
-      bob: BEAT               -> OK waiting sam 1
+      bob: START sam     -> OK waiting sam 1
+      sam: ADVANCE 86400 -> OK 1799136000
+      sam: BEAT          -> OK supervising earning=ann waiting=bob
+      ann: BEAT          -> OK earning sam
+      bob: BEAT          -> OK waiting sam 1
       """)
     scenario()
   })

@@ -2,8 +2,8 @@
 import tasks
 import server/scenarios { close, day, move_clock, set_disk_fault, wait, write_bytes }
 import ./helpers {
-  RawClient, Workshop, fill_sheet, play, real_clock, send, sign_in, test_clock, wait_for_fraction,
-  with_a_long_timeout, with_server_on,
+  RawClient, Workshop, fill_sheet, play, real_clock, send, sign_in, start_pair, stop_pair,
+  test_clock, wait_for_fraction, with_a_long_timeout, with_server_on,
 }
 
 with scenarios
@@ -13,8 +13,7 @@ with scenarios
 test "heartbeats that queue behind a slow disk don't vouch for the time after their sender left" {
   with_server_on(real_clock, () => {
     sign_in(["sam", "ann"])
-    expect send("sam", "START").starts_with("OK ")
-    expect send("ann", "START sam") == "OK earning sam"
+    start_pair()
 
     set_disk_fault(:slow(2s))
     wait(1s)
@@ -36,8 +35,7 @@ test "a command that was held up is refused and can be sent again, at no cost in
   with_server_on(real_clock, () => {
     sign_in(["sam", "ann"])
     began = Clock.now().seconds()
-    expect send("sam", "START").starts_with("OK ")
-    expect send("ann", "START sam") == "OK earning sam"
+    start_pair()
     wait(5s)
 
     // The two commands are sent together, or the second while the first is being saved.
@@ -50,7 +48,7 @@ test "a command that was held up is refused and can be sent again, at no cost in
     // However slow the disk is, a client that waits for each reply is served.
     expect send("ann", "BEAT") == "OK earning sam"
     stopped = Clock.now().seconds()
-    for name in ["ann", "sam"] { expect send(name, "STOP") == "OK off" }
+    stop_pair()
     expect send("ann", "LOG ann") == "OK 1\n{began} {stopped} sam"
   })
 }
@@ -91,10 +89,9 @@ test "a review that's late or can't be saved changes nothing, and can be sent ag
   with_server_on(real_clock, () => {
     sign_in(["sam", "ann"])
     began = Clock.now().seconds()
-    expect send("sam", "START").starts_with("OK ")
-    expect send("ann", "START sam") == "OK earning sam"
+    start_pair()
     wait(5s)
-    for name in ["ann", "sam"] { expect send(name, "STOP") == "OK off" }
+    stop_pair()
 
     strike = "STRIKE ann 0 {began + 4} asleep"
     review = each("SIGN ann {began + 4}", copy strike, "RESTORE ann 0 {began + 4}")
@@ -133,8 +130,7 @@ test "however far behind the server falls, a session ends within a second of its
     (leaver, stayer) = if supervisor_leaves { ("sam", "ann") } else { ("ann", "sam") }
     sign_in(["sam", "ann"])
     began = Clock.now().seconds()
-    expect send("sam", "START").starts_with("OK ")
-    expect send("ann", "START sam") == "OK earning sam"
+    start_pair()
     wait(3s)
 
     set_disk_fault(:slow(Duration.from_ms(sync_time)), optional: true)
@@ -192,8 +188,7 @@ test "a command behind one long reply is late, unless it's sent after all of tha
   set_time_limit(120s)
   with_a_long_timeout(() => {
     from = fill_sheet(1_000)
-    expect send("sam", "START").starts_with("OK ")
-    expect send("ann", "START sam") == "OK earning sam"
+    start_pair()
 
     var ann = RawClient("ann")
     waits_for_reply = each(false, true)

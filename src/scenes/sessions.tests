@@ -1,6 +1,6 @@
 // Starting and ending sessions, and the line for a place.
 import server/scenarios
-import ./helpers { play, sign_in, with_server }
+import ./helpers { play, sign_in, start_pair, with_server }
 
 with scenarios
 
@@ -39,9 +39,8 @@ test "time that both vouch for is credited, with who supervised it" {
 test "when a supervisor's heartbeats stop, the time after their last one goes" {
   with_server(() => {
     sign_in(["sam", "ann"])
+    start_pair()
     play("""
-      sam: START      -> OK supervising earning= waiting=
-      ann: START sam  -> OK earning sam
       ann: ADVANCE 10 -> OK 10
       sam: BEAT       -> OK supervising earning=ann waiting=
       ann: ADVANCE 20 -> OK 30
@@ -60,9 +59,8 @@ test "when a supervisor's heartbeats stop, the time after their last one goes" {
 test "extras wait in arrival order, and earn nothing until a place opens" {
   with_server(() => {
     sign_in(["sam", "ann", "bob", "cat"])
+    start_pair()
     play("""
-      sam: START      -> OK supervising earning= waiting=
-      ann: START sam  -> OK earning sam
       cat: START sam  -> OK waiting sam 1
       bob: START sam  -> OK waiting sam 2
       sam: ADVANCE 20 -> OK 20
