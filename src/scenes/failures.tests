@@ -84,6 +84,15 @@ test "a heartbeat's credit is saved whole when its connection drops during a slo
   })
 }
 
+// Sam sends a review of 4 seconds while anything may fail, and then sends it again as `sam/2`.
+fn review_through_a_failure(review: Str) {
+  reply = simulate(() => send("sam", review))
+
+  sign_in(["sam/2"])
+  again = send("sam/2", review)
+  expect again == "OK 0" or (again == "OK 4" and reply != "OK 4")
+}
+
 test "whatever fails, a review is saved whole or not at all, and kept if confirmed" {
   (review, state, total) = each(
     ("STRIKE ann 0 4 asleep", "struck asleep", "OK 6 0 sam=6"),
@@ -91,11 +100,7 @@ test "whatever fails, a review is saved whole or not at all, and kept if confirm
   )
   with_server(() => {
     begin_work()
-    reply = simulate(() => send("sam", review))
-
-    sign_in(["sam/2"])
-    again = send("sam/2", review)
-    expect again == "OK 0" or (again == "OK 4" and reply != "OK 4")
+    review_through_a_failure(review)
     play("""
       sam/2: TOTAL ann      -> {total}
       sam/2: SHEET ann 0 10 -> OK 2
@@ -112,11 +117,8 @@ test "whatever fails, a restore is saved whole or not at all, and kept if confir
       sam: STRIKE ann 2 4 asleep -> OK 2
       sam: STRIKE ann 6 10 lunch -> OK 4
       """)
-    reply = simulate(() => send("sam", "RESTORE ann 0 8"))
 
-    sign_in(["sam/2"])
-    again = send("sam/2", "RESTORE ann 0 8")
-    expect again == "OK 0" or (again == "OK 4" and reply != "OK 4")
+    review_through_a_failure("RESTORE ann 0 8")
     play("""
       sam/2: TOTAL ann      -> OK 8 0 sam=8
       sam/2: LOG ann        -> OK 1 | 0 8 sam
