@@ -3,8 +3,8 @@ import net
 import server/scenarios { start, wait }
 import ../main
 import ./helpers {
-  Workshop, begin_work, play, send, send_last, sign_in, start_with, test_clock, token_of,
-  tokens_for, with_program, with_server,
+  Workshop, begin_work, play, restart_with, send, send_last, sign_in, start_with, test_clock,
+  token_of, tokens_for, with_program, with_server, with_work_done,
 }
 
 with scenarios
@@ -108,6 +108,19 @@ test "a supervisor's name is refused where an apprentice's is meant, unless they
       ann/2: TOTAL      -> OK 0 0
       sam/2: LOG ann    -> OK 1 | 0 10 sam
       sam/2: LOG ann 10 -> OK 0
+      """)
+  })
+}
+
+test "a supervisor who becomes an apprentice loses their rights, and the hours under them stay" {
+  with_work_done(() => {
+    restart_with(Workshop { supervisors: [("sue", 1)], apprentices: ["ann", "bob", "sam"] })
+    play("""
+      sam: TOTAL       -> OK 0 0
+      sam: SIGN ann 20 -> ERR not_allowed
+      sam: TOTAL ann   -> ERR not_allowed
+      sam: REPORT 0 20 -> OK 1 | sam 0 0 0
+      ann: TOTAL       -> OK 20 0 sam=20
       """)
   })
 }

@@ -253,6 +253,27 @@ test "a date that's put forward by up to a minute, or set back, changes nothing"
   })
 }
 
+test "a clock that's held ahead catches up only once the date has passed it" {
+  with_date_ahead(() => {
+    work()
+    expect restart_with_date_moved(day * -30).size == 1
+    start_and_wait(10s)
+    move_clock(day * 29)
+    play("""
+      ann: BEAT -> OK earning sam
+      sam: BEAT -> OK supervising earning=ann waiting=
+      """)
+
+    move_clock(day * 2)
+    play("ann: BEAT -> ERR no_session")
+    work()
+    play("""
+      ann: REPORT 2027-03-31 2027-04-01 -> OK 1 | ann 0 30 0
+      ann: REPORT 2027-04-01 2027-04-02 -> OK 1 | ann 0 20 0
+      """)
+  })
+}
+
 test "the server catches up even if it can't save, and doesn't go back when it can" {
   with_a_long_timeout(() => {
     start_and_wait(10s)

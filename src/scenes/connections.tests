@@ -2,7 +2,8 @@
 import server/scenarios { checkpoint, close, send_sigterm, set_disk_fault, wait, write_bytes }
 import ./helpers {
   RawClient, Workshop, begin_work, fill_sheet, play, real_clock, send, send_last, sign_in,
-  start_pair, token_of, with_a_long_timeout, with_one_place_taken, with_server, with_server_on,
+  start_pair, test_clock, token_of, two_of_each, with_a_long_timeout, with_one_place_taken,
+  with_server, with_server_on,
 }
 
 with scenarios
@@ -91,6 +92,34 @@ test "time isn't credited across a dropped connection, however it dropped" {
       sam: STOP       -> OK off
       ann: STOP       -> OK off
       ann: LOG ann    -> OK 2 | 0 10 sam | 20 30 sam
+      """)
+  })
+}
+
+// ## Where a line ends
+
+test "a request may end in CR LF and have tabs and spaces, and its reply ends in LF alone" {
+  with_server_on(test_clock, two_of_each, () => {
+    requests = "HELLO {token_of("ann")}\r\n  START\tsam \r\nSTATUS\r\n"
+    expect write_bytes("ann", requests, 10s).bytes().utf8_lossy()
+      == "OK ann apprentice 30\nOK unsupervised sam\nOK unsupervised sam\n"
+  })
+}
+
+test "a request that's cut off before its line feed isn't carried out" {
+  with_server_on(test_clock, two_of_each, () => {
+    sign_in(["sam", "ann"])
+    start_pair()
+    play("""
+      sam: ADVANCE 20 -> OK 20
+      sam: BEAT       -> OK supervising earning=ann waiting=
+      """)
+
+    expect write_bytes("ann", "STOP", 10ms).bytes().is_empty()
+    close("ann")
+    play("""
+      sam: STATUS    -> OK supervising earning= waiting= paused=ann
+      sam: TOTAL ann -> OK 0 0
       """)
   })
 }

@@ -15,6 +15,11 @@ pub data Workshop {
   utc_offset: Text? = none,  // in JSON
 }
 
+pub const two_of_each = Workshop {
+  supervisors: [("sam", 1), ("sue", 1)],
+  apprentices: ["ann", "bob"],
+}
+
 fn Workshop.names(self) -> List<Text> { @supervisors.map(each => each.0) + @apprentices }
 
 fn Workshop.roster(self) -> Text {
@@ -242,10 +247,21 @@ pub fn begin_work() {
     """)
 }
 
+// In the workshop `two_of_each`, Sam and Ann have worked from 0 to 20, and stopped.
+pub fn with_work_done(scenario: fn()) {
+  with_server_on(test_clock, two_of_each, () => {
+    sign_in(["sam", "sue", "ann", "bob"])
+    start_pair()
+    play("sam: ADVANCE 20 -> OK 20")
+    stop_pair()
+    scenario()
+  })
+}
+
 // Its timeout is over a day, and its apprentices aren't in name order.
 pub const day_shift = Workshop {
+  ..two_of_each,
   timeout: 100_000,
-  supervisors: [("sam", 1), ("sue", 1)],
   apprentices: ["bob", "ann"],
   utc_offset: "0",
 }

@@ -1,6 +1,8 @@
 // RESTORE, which gives back time that was struck.
 import server/scenarios
-import ./helpers { Workshop, day_shift, play, restart_with, with_a_day_credited }
+import ./helpers {
+  Workshop, day_shift, play, restart_with, two_of_each, with_a_day_credited, with_work_done,
+}
 
 with scenarios
 
@@ -124,6 +126,25 @@ test "a restore is refused, whole, only if it would add to its sender's signed h
       ann: REPORT 0 2028-01-01                        -> OK 1 | ann 32400 3600 50400
       sam: RESTORE ann 2027-01-05 2028-01-01          -> OK 25200
       ann: REPORT 0 2028-01-01                        -> OK 1 | ann 32400 28800 25200
+      """)
+  })
+}
+
+test "nobody can restore or sign the hours of a supervisor who has left, until they're put back" {
+  with_work_done(() => {
+    play("sam: STRIKE ann 0 5 lunch -> OK 5")
+
+    restart_with(Workshop { ..two_of_each, supervisors: [("sue", 1)] })
+    play("""
+      sue: RESTORE ann 0 20 -> OK 0
+      sue: SIGN ann 20      -> OK 0
+      ann: REPORT 0 20      -> OK 1 | ann 0 15 5
+      """)
+
+    restart_with(two_of_each)
+    play("""
+      sam: RESTORE ann 0 20 -> OK 5
+      sam: SIGN ann 20      -> OK 20
       """)
   })
 }

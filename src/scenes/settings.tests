@@ -1,6 +1,8 @@
 // What the server refuses to start with.
 import server/scenarios { run_command, send_sigterm }
-import ./helpers { Workshop, real_clock, test_clock, with_server, with_server_on, write_roster }
+import ./helpers {
+  Workshop, play, real_clock, test_clock, with_server, with_server_on, with_work_done, write_roster,
+}
 
 with scenarios
 
@@ -39,5 +41,12 @@ test "data is only ever used with one kind of clock" {
     result = run_command(second)
     expect result.exit_code == 2
     expect result.stderr.contains("this data was saved with")
+  })
+}
+
+test "a second server on the same data exits with 3, and the first carries on" {
+  with_work_done(() => {
+    expect run_command("--listen 127.0.0.1:8091 --roster roster.json --test-clock").exit_code == 3
+    play("ann: TOTAL -> OK 20 0 sam=20")
   })
 }
