@@ -33,14 +33,14 @@ pub fn Apprentice.is_covered(self) -> Bool { @covered_from is not none }
 pub type Standing = earning | paused | waiting | unsupervised
 
 // Time that one person vouched for before being cut back, and that the other has yet to.
-data HalfSigned { credit: Credit, awaits: Member }
+data HalfVouched { credit: Credit, awaits: Member }
 
 // The time between two of a member's heartbeats, in one session and with no dropped connection.
 data Vouch { member: Member, from: Second, until: Second }
 
 // Time in which these apprentices were the first in line, one for each place, and the supervisor
 // was on duty.
-spec data Period { from: Int, until: Int, placed: List<Name> }
+spec data Placement { from: Int, until: Int, placed: List<Name> }
 
 pub type Bench {
   pub readonly supervisor: Name,
@@ -50,10 +50,10 @@ pub type Bench {
   pub readonly now: Second,
   pub readonly duty: Session? = none,        // the supervisor's session
   pub readonly line: List<Apprentice> = [],  // the apprentices' sessions, in arrival order
-  half_signed: List<HalfSigned> = [],
-  credited: ProofOnly<List<Credit>> = proof_only([]),  // all that `beat` has ever returned
-  vouches: ProofOnly<List<Vouch>> = proof_only([]),    // all that `beat` has ever been told
-  periods: ProofOnly<List<Period>> = proof_only([]),   // all the time that has passed
+  half_vouched: List<HalfVouched> = [],
+  credited: ProofOnly<List<Credit>> = proof_only([]),       // all that `beat` has ever returned
+  vouches: ProofOnly<List<Vouch>> = proof_only([]),         // all that `beat` has ever been told
+  placements: ProofOnly<List<Placement>> = proof_only([]),  // all the time that has passed
 }
   // While the supervisor is on duty, the first in line are covered, one for each place. Nobody else
   // ever is.
@@ -79,7 +79,7 @@ pub type Bench {
 
   // The apprentice had a place in every second that's credited or pending.
   claim every credit in @credited { @had_place(credit.apprentice, credit.from, credit.until) }
-  claim every each in @half_signed {
+  claim every each in @half_vouched {
     @had_place(each.credit.apprentice, each.credit.from, each.credit.until)
   }
   claim every each in @line { @had_place(each.name, each.covered_from else @now, @now) }
@@ -109,7 +109,9 @@ pub type Bench {
   // change.
   claim every method except [beat, renew] { @vouches == old @vouches }
   claim every pub method except [beat] { @credited == old @credited }
-  claim every method except [advance, pass_time] { @now == old @now and @periods == old @periods }
+  claim every method except [advance, pass_time] {
+    @now == old @now and @placements == old @placements
+  }
   claim every method {
     @supervisor == old @supervisor
       and @places == old @places
@@ -119,13 +121,13 @@ pub type Bench {
 
   // Each has vouched for their pending time, up to their last heartbeat.
   claim every each in @line { @pending_is_vouched(each) }
-  claim every each in @half_signed { @half_is_vouched(each) }
+  claim every each in @half_vouched { @half_is_vouched(each) }
 
   // Nothing is dated before the bench opened, or in the future.
   claim @opened <= @now
-  claim every period in @periods { @opened <= period.from and period.until <= @now }
+  claim every placement in @placements { @opened <= placement.from and placement.until <= @now }
   claim every credit in @credited { @opened <= credit.from and credit.until <= @now }
-  claim every each in @half_signed { each.credit.until <= @now }
+  claim every each in @half_vouched { each.credit.until <= @now }
   claim every each in @line {
     each.session.last_beat <= @now and (each.covered_from else 0) <= @now
   }
@@ -187,28 +189,28 @@ pub fn Bench.gap_of(self, member: Member, visit: VisitId) -> Int {
 // interrupted session will never vouch for the time after its last heartbeat. See
 // `pending_is_exactly_what_would_be_credited`.
 pub fn Bench.pending(self, connected: Connected) -> List<Credit> {
-  @pending_half_signed(connected) + @pending_covered(connected)
+  @pending_half_vouched(connected) + @pending_covered(connected)
 }
 
-fn Bench.pending_half_signed(self, connected: Connected) -> List<Credit> {
+fn Bench.pending_half_vouched(self, connected: Connected) -> List<Credit> {
   claim every credit in result { @would_be_due(credit, connected) }
-  claim every half in @half_signed {
+  claim every half in @half_vouched {
     if @is_unbroken(half.awaits, connected) { result.has(half.credit) }
   }
 
   claim every name: Name {
     every second: Int {
       result.count(credit => credit.gives(second, name))
-        <= @half_signed.count(each => each.credit.gives(second, name))
+        <= @half_vouched.count(each => each.credit.gives(second, name))
     }
   }
 
-  if @half_signed.is_empty() { return [] }
+  if @half_vouched.is_empty() { return [] }
   interrupted = Set.of(
     @line.filter(each => each.session.is_interrupted(each.name, connected)).map(each => each.name)
   )
 
-  @half_signed
+  @half_vouched
     .filter(each => match each.awaits {
       :supervisor => @duty is some(duty) and not duty.is_interrupted(@supervisor, connected)
       :apprentice(name) => not interrupted.has(name)
@@ -279,9 +281,9 @@ fn Bench.pass_time(edit self, until: Second) {
   proved require if @duty is some(duty) { until - duty.last_beat <= @timeout }
   claim @now == until
   claim if (old self).is_fair() { @is_fair() }
-  claim @periods == old @periods + [Period { from: old @now, until, placed: @placed() }]
+  claim @placements == old @placements + [Placement { from: old @now, until, placed: @placed() }]
 
-  @periods = proof_only(@periods + [Period { from: @now, until, placed: @placed() }])
+  @placements = proof_only(@placements + [Placement { from: @now, until, placed: @placed() }])
   @now = until
 }
 
@@ -348,7 +350,7 @@ pub fn Bench.beat(edit self, member: Member, visit: VisitId) -> List<Credit> {
   // Someone who was disconnected keeps their place, but loses the gap.
   if visit != previous.visit { @cut_back(member) }
   @renew(member, visit)
-  var credits = @credit_half_signed(member)
+  var credits = @credit_half_vouched(member)
   credits.append(@credit_covered())
   credits
 }
@@ -367,8 +369,8 @@ fn Bench.renew(edit self, member: Member, visit: VisitId) {
 
   claim if is_unbroken and (old self).drops_nothing() { @drops_nothing() }
   claim if not is_unbroken and (old self).drops_only_unvouched(member) { @drops_nothing() }
-  claim if (old self).delays_no_half_signed() {
-    every half in @half_signed {
+  claim if (old self).delays_no_half_vouched() {
+    every half in @half_vouched {
       half.awaits == member or @beat_last_by(half.awaits, half.credit.from)
     }
   }
@@ -384,18 +386,18 @@ fn Bench.renew(edit self, member: Member, visit: VisitId) {
   prove every vouch in new_vouches { @has_vouched(member, vouch.from, @now) }
   prove @names() == (old self).names()
   prove every each in @line { @pending_is_vouched(each) }
-  prove every each in @half_signed { @half_is_vouched(each) }
+  prove every each in @half_vouched { @half_is_vouched(each) }
 }
 
 // Credits the time that was only waiting for this member's heartbeat.
-fn Bench.credit_half_signed(edit self, member: Member) -> List<Credit> {
+fn Bench.credit_half_vouched(edit self, member: Member) -> List<Credit> {
   proved require @session_of(member)?.last_beat == @now
   claim @credited == old @credited + result
   claim if (old self).drops_nothing() { @drops_nothing() }
-  claim @half_signed == (old @half_signed).filter(each => each.awaits != member)
+  claim @half_vouched == (old @half_vouched).filter(each => each.awaits != member)
 
-  credits = @half_signed.filter(each => each.awaits == member).map(each => each.credit)
-  @half_signed.retain(each => each.awaits != member)
+  credits = @half_vouched.filter(each => each.awaits == member).map(each => each.credit)
+  @half_vouched.retain(each => each.awaits != member)
   @credited = proof_only(@credited + credits)
   credits
 }
@@ -406,7 +408,7 @@ fn Bench.credit_covered(edit self) -> List<Credit> {
   claim @names() == (old self).names()
   claim @credited == old @credited + result
   claim if (old self).drops_nothing() { @drops_nothing() }
-  claim if (old self).delays_no_half_signed() { @delays_no_half_signed() }
+  claim if (old self).delays_no_half_vouched() { @delays_no_half_vouched() }
   claim @delays_no_covered()
 
   duty = @duty else return []
@@ -434,7 +436,7 @@ fn Bench.cut_back(edit self, member: Member) {
   claim if (old self).is_fair() { @drops_only_unvouched(member) and @delays_nothing() }
 
   session = @session_of(member) else return
-  @half_signed.retain(each => each.awaits != member)
+  @half_vouched.retain(each => each.awaits != member)
   for edit apprentice in @line {
     if not apprentice.is_covered() { continue }
     other: Member = match member {
@@ -444,7 +446,7 @@ fn Bench.cut_back(edit self, member: Member) {
     }
 
     if apprentice.covered_until(@supervisor, session.last_beat) is some(credit) {
-      @half_signed.push(HalfSigned { credit, awaits: other })
+      @half_vouched.push(HalfVouched { credit, awaits: other })
     }
 
     apprentice.covered_from = @now
@@ -475,7 +477,7 @@ pub fn Bench.end(edit self, member: Member) {
       index = @position_of(name) else return
       spec names = @names()
       prove names[index] == name
-      prove @half_signed.all(each => each.awaits != member)
+      prove @half_vouched.all(each => each.awaits != member)
       leaver = @line.remove(index)
       if leaver.is_covered() and @line.size >= @places { @line[@places - 1].covered_from = @now }
       prove @names() == names[..index] + names[index + 1..]

@@ -60,8 +60,8 @@ spec fn Bench.both_vouched(self, name: Name, from: Int, until: Int) -> Bool {
 
 spec fn Bench.had_place(self, name: Name, from: Int, until: Int) -> Bool {
   every second in from..until {
-    any period in @periods {
-      period.from <= second < period.until and period.placed.has(name)
+    any placement in @placements {
+      placement.from <= second < placement.until and placement.placed.has(name)
     }
   }
 }
@@ -82,7 +82,7 @@ spec fn Bench.pending_is_vouched(self, apprentice: Apprentice) -> Bool {
 
 // One person has vouched for all of it. The other still has a session, and has vouched for it up to
 // their last heartbeat.
-spec fn Bench.half_is_vouched(self, half: HalfSigned) -> Bool {
+spec fn Bench.half_is_vouched(self, half: HalfVouched) -> Bool {
   credit = half.credit
   apprentice = Member.apprentice(credit.apprentice)
   credit.supervisor == @supervisor and match half.awaits {
@@ -142,12 +142,12 @@ spec fn Bench.may_vouch(self, member: Member, second: Int) -> Bool {
 // The second is credited or pending.
 spec fn Bench.keeps(self, name: Name, second: Int) -> Bool {
   (any credit in @credited { credit.gives(second, name) })
-    or (any each in @half_signed { each.credit.gives(second, name) })
+    or (any each in @half_vouched { each.credit.gives(second, name) })
     or (any each in @line { holds(each, second, name) })
 }
 
 // All pending time comes after the last heartbeat of someone whom it's waiting for.
-spec fn Bench.delays_nothing(self) -> Bool { @delays_no_covered() and @delays_no_half_signed() }
+spec fn Bench.delays_nothing(self) -> Bool { @delays_no_covered() and @delays_no_half_vouched() }
 
 spec fn Bench.delays_no_covered(self) -> Bool {
   every each in @line {
@@ -157,8 +157,8 @@ spec fn Bench.delays_no_covered(self) -> Bool {
   }
 }
 
-spec fn Bench.delays_no_half_signed(self) -> Bool {
-  every half in @half_signed { @beat_last_by(half.awaits, half.credit.from) }
+spec fn Bench.delays_no_half_vouched(self) -> Bool {
+  every half in @half_vouched { @beat_last_by(half.awaits, half.credit.from) }
 }
 
 spec fn Bench.beat_last_by(self, member: Member, time: Int) -> Bool {
@@ -172,7 +172,7 @@ spec fn Bench.beat_last_by(self, member: Member, time: Int) -> Bool {
 
 // No pending time is waiting for this member's heartbeat.
 spec fn Bench.is_cut_back(self, member: Member) -> Bool {
-  @half_signed.all(each => each.awaits != member) and every each in @line {
+  @half_vouched.all(each => each.awaits != member) and every each in @line {
     if member is :supervisor or member == :apprentice(each.name) {
       (each.covered_from else @now) == @now
     }
@@ -182,7 +182,7 @@ spec fn Bench.is_cut_back(self, member: Member) -> Bool {
 // How many times a second has been credited or may still be, to one apprentice or to any.
 spec fn Bench.times_given(self, second: Int, to: Name?) -> Int {
   @credited.count(credit => credit.gives(second, to))
-    + @half_signed.count(each => each.credit.gives(second, to))
+    + @half_vouched.count(each => each.credit.gives(second, to))
     + @line.count(apprentice => holds(apprentice, second, to))
 }
 
@@ -259,31 +259,31 @@ pub proof fn pending_is_exactly_what_would_be_credited(
     bench.would_earn(name, second, connected)
   }
 
-  half_signed_time_is_pending(bench, connected, name, second)
+  half_vouched_time_is_pending(bench, connected, name, second)
   covered_time_is_pending(bench, connected, name, second)
-  halves = bench.pending_half_signed(connected)
+  halves = bench.pending_half_vouched(connected)
   covered = bench.pending_covered(connected)
   prove bench.pending(connected) == halves + covered
   count_join(halves, covered, credit => credit.gives(second, name))
   prove halves.count(credit => credit.gives(second, name))
-    <= bench.half_signed.count(each => each.credit.gives(second, name))
+    <= bench.half_vouched.count(each => each.credit.gives(second, name))
   count_range(halves, credit => credit.gives(second, name))
   count_range(bench.credited, credit => credit.gives(second, name))
 }
 
 // Time that awaits an interrupted session comes after its last heartbeat, so it would never be due.
-proof fn half_signed_time_is_pending(
+proof fn half_vouched_time_is_pending(
   bench: Bench,
   connected: Connected,
   name: Name,
   second: Second,
 ) {
   require bench.is_fair()
-  claim bench.pending_half_signed(connected).any(credit => credit.gives(second, name))
-    == (bench.half_signed.any(each => each.credit.gives(second, name))
+  claim bench.pending_half_vouched(connected).any(credit => credit.gives(second, name))
+    == (bench.half_vouched.any(each => each.credit.gives(second, name))
       and bench.would_earn(name, second, connected))
 
-  prove every half in bench.half_signed {
+  prove every half in bench.half_vouched {
     if half.credit.gives(second, name) and bench.would_earn(name, second, connected) {
       bench.is_unbroken(half.awaits, connected)
     }

@@ -11,16 +11,16 @@ import ./state { State }
 import ./timekeeper { Reading }
 import ./units { Name, Period, Second }
 
-type Outcome = replied(Text) | refused(Rejection)
+type Answer = replied(Text) | refused(Rejection)
 
-fn outcome_of(
+fn answer_to(
   state: State,
   roster: Roster,
   connected: Connected,
   asker: Person,
   query: Query,
   time: Reading,
-) -> Outcome {
+) -> Answer {
   :replied(queries.run(state, roster, connected, asker, query, time) catch reason {
     return :refused(reason)
   })
@@ -68,7 +68,7 @@ pub fn others_hours_change_no_reply(
     return true
   }
 
-  before = outcome_of(state, roster, connected, asker, query, time)
+  before = answer_to(state, roster, connected, asker, query, time)
   state.ledger = other
-  before == outcome_of(state, roster, connected, asker, query, time)
+  before == answer_to(state, roster, connected, asker, query, time)
 }
