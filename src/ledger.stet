@@ -1,7 +1,9 @@
 // The saved record of credited time. It holds only what both people have vouched for, so nothing
 // ever has to be taken out of it. Each second is either in an entry, and counts, or has been
 // struck.
-part ledger_rules, ledger_sheet
+//
+// ledger_terms.stet says what the terms in the claims mean.
+part ledger_end, ledger_rules, ledger_sheet, ledger_terms
 
 import server/saved_state
 import server/store
@@ -42,138 +44,7 @@ pub Ledger is store.Tables
 
 pub fn Ledger.new() -> Ledger { Ledger {} }
 
-// How many times a second has been credited under this supervisor, to one apprentice or to any.
-pub spec fn Ledger.times_credited(self, supervisor: Name, second: Int, to: Name?) -> Int {
-  @times_counted(supervisor, second, to) + @times_struck(supervisor, second, to)
-}
-
-pub spec fn Ledger.times_struck(self, supervisor: Name, second: Int, to: Name?) -> Int {
-  claim result >= 0
-
-  @struck.sum(each => if each.credit.supervisor == supervisor and each.credit.gives(second, to) {
-    1
-  } else {
-    0
-  })
-}
-
-pub spec fn Ledger.times_counted(self, supervisor: Name, second: Int, to: Name?) -> Int {
-  @entries.sum(entry => if entry.supervisor == supervisor and entry.gives(second, to) {
-    1
-  } else {
-    0
-  })
-}
-
-pub spec fn Ledger.is_valid(self) -> Bool { @is_keyed_right() and @adds_up() }
-
-spec fn Ledger.is_keyed_right(self) -> Bool {
-  every key: (Name, Second) {
-    if @entries.row(key) is some(entry) { key == (entry.apprentice, entry.from) }
-  }
-    and every key: (Name, Second) {
-      if @struck.row(key) is some(struck) { key == (struck.credit.apprentice, struck.credit.from) }
-    }
-}
-
-// It has every second that `was` has, for the same apprentice and under the same supervisor.
-pub spec fn Ledger.has_all_of(self, was: Ledger) -> Bool {
-  every supervisor: Name {
-    every second: Int {
-      every to: Name? {
-        @times_credited(supervisor, second, to) >= was.times_credited(supervisor, second, to)
-      }
-    }
-  }
-}
-
-// Each total is as many seconds as its entries have.
-spec fn Ledger.adds_up(self) -> Bool {
-  every pair: (Name, Name) {
-    @total_of(pair) == @entries.sum(entry => if (entry.apprentice, entry.supervisor) == pair {
-      entry.until - entry.from
-    } else {
-      0
-    })
-  }
-}
-
-// Whether this is the ledger `was`, with just the seconds of these credits added.
-pub spec fn Ledger.has_gained(self, was: Ledger, credits: [Credit]) -> Bool {
-  every supervisor: Name {
-    every second: Int {
-      every to: Name? {
-        @times_credited(supervisor, second, to)
-          == was.times_credited(supervisor, second, to) + times_in(credits, supervisor, second, to)
-      }
-    }
-  }
-}
-
-// What counts is what did in `was`, and the seconds of these credits.
-spec fn Ledger.also_counts(self, was: Ledger, credits: [Credit]) -> Bool {
-  every supervisor: Name {
-    every second: Int {
-      every to: Name? {
-        @times_counted(supervisor, second, to)
-          == was.times_counted(supervisor, second, to) + times_in(credits, supervisor, second, to)
-      }
-    }
-  }
-}
-
-// The same seconds count as in `was`, apart from this pair's in the period.
-pub spec fn Ledger.counts_the_same_outside(
-  self,
-  was: Ledger,
-  pair: (Name, Name),
-  period: Period,
-) -> Bool {
-  every supervisor: Name {
-    every second: Int {
-      every apprentice: Name {
-        ((apprentice, supervisor) == pair and period.includes(second))
-          or @times_counted(supervisor, second, apprentice)
-            == was.times_counted(supervisor, second, apprentice)
-      }
-    }
-  }
-}
-
-// Each second that counted in `was` still does, and none counts more often than `was` had it.
-pub spec fn Ledger.only_gives_back(self, was: Ledger) -> Bool {
-  every supervisor: Name {
-    every second: Int {
-      every apprentice: Name {
-        was.times_counted(supervisor, second, apprentice)
-          <= @times_counted(supervisor, second, apprentice)
-          <= was.times_credited(supervisor, second, apprentice)
-      }
-    }
-  }
-}
-
-// What was signed in `was` still is, and each second before a signature counts as it did.
-pub spec fn Ledger.keeps_signed_hours(self, was: Ledger) -> Bool {
-  every supervisor: Name {
-    every apprentice: Name {
-      @signed_until(apprentice, supervisor) >= was.signed_until(apprentice, supervisor)
-        and every second in 0..was.signed_until(apprentice, supervisor) {
-          @times_counted(supervisor, second, apprentice)
-            == was.times_counted(supervisor, second, apprentice)
-        }
-    }
-  }
-}
-
-// It has the same strikes and signatures as `was`.
-pub spec fn Ledger.has_same_reviews(self, was: Ledger) -> Bool {
-  identical(@struck, was.struck)
-    and identical(@reasons, was.reasons)
-    and identical(@signatures, was.signatures)
-}
-
-pub spec fn Ledger.total_of(self, pair: (Name, Name)) -> Int { @totals.row(pair)?.seconds else 0 }
+// ## Recording
 
 pub fn Ledger.record_all(edit self, credits: [Credit]) {
   claim if (old self).is_valid() { @is_valid() and @has_gained(old self, credits) }
@@ -368,78 +239,6 @@ fn key_of(credit: Credit) -> (Name, Second) { (credit.apprentice, credit.from) }
 // This is 0 if the supervisor has never signed for the apprentice.
 pub fn Ledger.signed_until(self, apprentice: Name, supervisor: Name) -> Second {
   @signatures.get((apprentice, supervisor)) else 0
-}
-
-// The latest time at which a signature or any credited time ends, whether or not it's struck.
-pub fn Ledger.latest_end(self) -> Second {
-  // The harm: a clock that starts here can't credit a second again, or one that's been signed for.
-  claim every supervisor: Name {
-    every second: Int {
-      every to: Name? {
-        if second >= result { @times_credited(supervisor, second, to) == 0 }
-      }
-    }
-  }
-
-  claim every apprentice: Name {
-    every supervisor: Name { @signed_until(apprentice, supervisor) <= result }
-  }
-
-  counted = latest_in(@entries, entry => entry.until)
-  struck = latest_in(@struck, each => each.credit.until)
-  latest = max(max(counted, struck), latest_in(@signatures, until => until))
-  prove every supervisor: Name {
-    every second: Int {
-      every to: Name? {
-        if second >= latest { @times_credited(supervisor, second, to) == 0 }
-      }
-    }
-  } by {
-    if second >= latest { nothing_after(self, supervisor, second, to) }
-  }
-
-  latest
-}
-
-proof fn nothing_after(ledger: Ledger, supervisor: Name, second: Int, to: Name?) {
-  require every key: (Name, Second) {
-    if ledger.entries.row(key) is some(entry) { entry.until <= second }
-  }
-
-  require every key: (Name, Second) {
-    if ledger.struck.row(key) is some(each) { each.credit.until <= second }
-  }
-
-  claim ledger.times_counted(supervisor, second, to) == 0
-  claim ledger.times_struck(supervisor, second, to) == 0
-
-  unfold ledger.entries.sum(entry => if entry.supervisor == supervisor and entry.gives(second, to) {
-    1
-  } else {
-    0
-  })
-
-  unfold ledger.struck.sum(
-    each => if each.credit.supervisor == supervisor and each.credit.gives(second, to) {
-      1
-    } else {
-      0
-    }
-  )
-}
-
-// This is 0 for an empty table.
-fn latest_in<K: store.SavedKey, V: Copy + Owned>(
-  table: store.Table<K, V>,
-  end_of: pure fn(V) -> Second,
-) -> Second {
-  claim every key: K {
-    if table.row(key) is some(row) { end_of(row) <= result }
-  }
-
-  var latest: Second = 0
-  for row in table.all() { latest = max(latest, end_of(row.value())) }
-  latest
 }
 
 // How many seconds count for an apprentice, under each supervisor who has ever credited them.
