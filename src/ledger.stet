@@ -44,6 +44,8 @@ pub Ledger is store.Tables
 
 pub fn Ledger.new() -> Ledger { Ledger {} }
 
+fn key_of(credit: Credit) -> (Name, Second) { (credit.apprentice, credit.from) }
+
 // ## Recording
 
 pub fn Ledger.record_all(edit self, credits: [Credit]) {
@@ -62,14 +64,18 @@ fn Ledger.record(edit self, credit: Credit) {
   claim if (old self).is_valid() { @is_valid() and @has_gained(old self, [credit]) }
   claim if (old self).is_valid() { @also_counts(old self, [credit]) }
 
-  if @entry_before(credit.apprentice, credit.from) is some(earlier) and credit.carries_on(earlier) {
-    @entries.put((earlier.apprentice, earlier.from), Credit { ..earlier, until: credit.until })
-  } else {
-    @entries.insert((credit.apprentice, credit.from), credit)
-  }
+  if not @join_to_earlier(credit) { @entries.insert(key_of(credit), credit) }
 
   pair = (credit.apprentice, credit.supervisor)
   @totals.put(pair, Total { seconds: (@totals.get(pair)?.seconds else 0) + credit.seconds() })
+}
+
+// Extends the entry that this credit carries on from. Returns false if there isn't one.
+fn Ledger.join_to_earlier(edit self, credit: Credit) -> Bool {
+  earlier = @entry_before(credit.apprentice, credit.from) else return false
+  if not credit.carries_on(earlier) { return false }
+  @entries.put(key_of(earlier), Credit { ..earlier, until: credit.until })
+  true
 }
 
 fn Ledger.entry_before(self, apprentice: Name, time: Second) -> Credit? {
@@ -223,16 +229,12 @@ fn Ledger.restore_part(edit self, struck: Struck, credit: Credit) {
 
 // Makes one entry of two that meet at this time, if they have the same supervisor.
 fn Ledger.join_at(edit self, apprentice: Name, time: Second) {
-  claim if (old self).is_valid() { @is_valid() and @also_counts(old self, []) }
+  claim if (old self).is_valid() { @is_valid() and @has_gained(old self, []) }
+  claim if (old self).is_valid() { @also_counts(old self, []) }
 
   later = @entries.get((apprentice, time)) else return
-  if @entry_before(apprentice, time) is some(earlier) and later.carries_on(earlier) {
-    @entries.remove(key_of(later))
-    @entries.put(key_of(earlier), Credit { ..earlier, until: later.until })
-  }
+  if @join_to_earlier(later) { @entries.remove(key_of(later)) }
 }
-
-fn key_of(credit: Credit) -> (Name, Second) { (credit.apprentice, credit.from) }
 
 // ## Reading
 
