@@ -53,14 +53,13 @@ pub fn run(
 
   // It starts, keeps up or stops only the sender's session.
   claim before Floor.start(_, _, person, sent_in, _) { person == sender and sent_in == visit }
-  claim before Floor.beat(_, person, sent_in) { person == sender and sent_in == visit }
-  claim before Floor.stop(_, person, sent_in) { person == sender and sent_in == visit }
+  claim before Floor.beat(_, person, sent_in, _) { person == sender and sent_in == visit }
 
   state.floor.catch_up(time)
   heartbeat = match command {
     :start(supervisor) => state.floor.start(roster, sender, visit, supervisor)
     :beat => state.floor.beat(sender, visit)
-    :stop => state.floor.stop(sender, visit)
+    :stop => state.floor.beat(sender, visit, is_last: true)
     :advance(seconds) => return advance_test_clock(edit state, seconds)
   }
 

@@ -192,7 +192,8 @@ pub fn Floor.start(
   @beat(person, visit)
 }
 
-pub fn Floor.beat(edit self, person: Person, visit: VisitId) -> Heartbeat {
+// STOP is a last heartbeat, which ends the session.
+pub fn Floor.beat(edit self, person: Person, visit: VisitId, is_last: Bool = false) -> Heartbeat {
   claim if succeeds and (old self).is_valid() {
     @is_valid() and @has_credited(old self, result.credits)
   }
@@ -205,24 +206,7 @@ pub fn Floor.beat(edit self, person: Person, visit: VisitId) -> Heartbeat {
   var bench = @bench_of(person) else fail Rejection.no_session
   gap = bench.gap_of(member_for(person), visit)
   credits = bench.beat(member_for(person), visit)
-  @benches.put(bench.supervisor, bench)
-  Heartbeat { credits, gap }
-}
-
-pub fn Floor.stop(edit self, person: Person, visit: VisitId) -> Heartbeat {
-  claim if succeeds and (old self).is_valid() {
-    @is_valid() and @has_credited(old self, result.credits)
-  }
-
-  claim if succeeds and (old self).is_valid() { @keeps_settings(old self) }
-  claim before Bench.beat(bench, member, sent_in) {
-    sent_in == visit and if (old self).is_valid() { is_person(bench, member, person) }
-  }
-
-  var bench = @bench_of(person) else fail Rejection.no_session
-  gap = bench.gap_of(member_for(person), visit)
-  credits = bench.beat(member_for(person), visit)
-  bench.end(member_for(person))
+  if is_last { bench.end(member_for(person)) }
   @benches.put(bench.supervisor, bench)
   Heartbeat { credits, gap }
 }

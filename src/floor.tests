@@ -40,7 +40,12 @@ test "an apprentice can change supervisors only once their session has ended" {
   floor.advance(30)
   expect floor.start(sample_roster(), ann, first_visit, "sue") fails :stop_first
 
-  if each(true, false) { _ = floor.stop(ann, first_visit) } else { floor.advance(31) }
+  if each(true, false) {
+    _ = floor.beat(ann, first_visit, is_last: true)
+  } else {
+    floor.advance(31)
+  }
+
   _ = floor.start(sample_roster(), ann, first_visit, "sue")
   expect floor.bench_of(ann)?.supervisor == "sue"
 }
@@ -48,7 +53,7 @@ test "an apprentice can change supervisors only once their session has ended" {
 test "time with an earlier supervisor stays pending until that supervisor's next heartbeat" {
   var floor = sample_floor()
   floor.advance(10)
-  expect floor.stop(ann, first_visit).credits == []
+  expect floor.beat(ann, first_visit, is_last: true).credits == []
   expect floor.start(sample_roster(), ann, first_visit, "sue").credits == []
 
   floor.advance(15)

@@ -25,10 +25,9 @@ import ./talk
 import ./timekeeper { ClockKind, ServerClock, Timekeeper }
 
 // The hours are reached only by way of a connection's sign-in, which talk.stet's claims cover.
-claim never uses Bench.beat except [Floor.start, Floor.beat, Floor.stop]
+claim never uses Bench.beat except [Floor.start, Floor.beat]
 claim never uses Floor.start except [commands.run]
 claim never uses Floor.beat except [commands.run]
-claim never uses Floor.stop except [commands.run]
 claim never uses Ledger.strike except [reviews.run]
 claim never uses Ledger.restore except [reviews.run]
 claim never uses Ledger.sign except [reviews.run]
