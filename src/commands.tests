@@ -1,6 +1,7 @@
 // Compares the commands and the queries with the model. They run in memory here, which is fast
 // enough for long runs. main.tests compares the whole server with it.
 import server/saved_state
+import ./clock_start
 import ./floor { Floor }
 import ./model {
   Ago, DateChange, Excuse, Places, Step, Subject, Who, check_steps, first_places, some_work,
@@ -102,7 +103,7 @@ Server is Subject {
     @state.floor = Floor.new()
     @state.floor.advance(saved_time)
     if @state.clock_kind == :real {
-      @state.rewind()
+      clock_start.rewind(edit @state)
       @clock = :running(max(@date, Moment.from_seconds(@state.floor.now)), @steady)
     }
 

@@ -12,6 +12,7 @@ import server/listener
 import server/rules
 import server/saved_state
 import ./bench { Bench }
+import ./clock_start { start_clock }
 import ./commands
 import ./floor { Floor }
 import ./ledger { Ledger }
@@ -22,7 +23,7 @@ import ./reviews
 import ./roster { Roster, RosterFile }
 import ./state { database }
 import ./talk
-import ./timekeeper { ClockKind, ServerClock, Timekeeper }
+import ./timekeeper { ClockKind, ServerClock }
 
 // The hours are reached only by way of a connection's sign-in, which talk.stet's claims cover.
 claim never uses Bench.beat except [Floor.start, Floor.beat]
@@ -45,20 +46,13 @@ data Options is cli.Cli {
 
 // A test clock lets anyone make up hours, so it's never used on real data, and its data never
 // passes for real.
-fn start_clock(kind: ClockKind) -> Timekeeper {
+fn keep_to_one_clock(kind: ClockKind) {
   match database.state().clock_kind {
     none => database.change(rules.no_caller(), (state, _) => state.clock_kind = kind)
     some(saved) => if saved != kind {
       fail settings.invalid("--test-clock", "this data was saved with the {saved.name} clock")
     }
   }
-
-  // An earlier run may have had the wrong date. Only its hours and signatures hold this one ahead.
-  if kind is :real and database.state().floor.now > Clock.now().seconds() {
-    database.change(rules.no_caller(), (state, _) => state.rewind())
-  }
-
-  Timekeeper(kind, database.state().floor.now)
 }
 
 fn serve(address: net.Address, setup: talk.Setup) {
@@ -88,6 +82,7 @@ fn main() {
   saving = saved_state.Options { max_change_bytes: system.no_limit }
   with saved_state.Store = database.open_in(data, saving), Presence = Visits.new() {
     clock: ClockKind = if options.test_clock { :test } else { :real }
+    keep_to_one_clock(clock)
     with ServerClock = start_clock(clock) {
       database.upkeep().run(() => serve(options.listen, talk.Setup { roster, tokens, clock }))
     }

@@ -28,17 +28,6 @@ pub State is saved_state.Stored {
   }
 }
 
-// Takes the saved time back as far as it can go without reopening any hours or signatures. It's for
-// startup, since it ends every session.
-pub fn State.rewind(edit self) {
-  // `is_valid` says the same of credited time.
-  claim every apprentice: Name {
-    every supervisor: Name { @ledger.signed_until(apprentice, supervisor) <= @floor.now }
-  }
-
-  @floor.reopen_at(@ledger.latest_end())
-}
-
 // ## What's proved of the saved ledger
 
 // From the time when a supervisor's bench opened, the ledger has just what that bench has credited.

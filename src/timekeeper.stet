@@ -1,8 +1,8 @@
-// Where the server's time comes from.
+// Keeps the server's time while it runs. clock_start.stet decides where that time starts.
 import ./units { Second, last_second }
 
 // How far the server's time may be from the machine's date before anything is done about it.
-const max_drift = 60s
+pub const max_drift = 60s
 
 pub type ClockKind = real | test
 
@@ -15,18 +15,6 @@ pub shared port ServerClock = Timekeeper { read }
 
 // The server's time is `now`, and has run without a jump since `since`.
 pub data Reading { since: Second, now: Second }
-
-// The clock starts at the machine's date, or at `saved_time` if that's later.
-pub fn Timekeeper.new(kind: ClockKind, saved_time: Second) -> Timekeeper {
-  if kind is :test { return :stopped }
-
-  (date, saved) = (Clock.now(), Moment.from_seconds(saved_time))
-  if saved - date > max_drift {
-    Log.line("warning: saved hours or signatures hold the clock at {saved}, but the date is {date}")
-  }
-
-  :running(max(date, saved), Clock.monotonic())
-}
 
 pub fn read() -> Reading {
   // The date comes first, so that a pause between the two can't look like a date that's ahead.
