@@ -32,5 +32,5 @@ pub fn rewind(edit state: State) {
     }
   }
 
-  state.floor.reopen_at(state.ledger.latest_end())
+  state.floor.rewind_to(state.ledger.latest_end())
 }

@@ -69,6 +69,7 @@ pub fn run(
 
 fn advance_test_clock(edit state: State, seconds: Second) -> Outcome {
   if state.clock_kind != :test { fail Rejection.not_allowed }
-  state.floor.advance(Second.of(state.floor.now + seconds) else fail Rejection.bad_arguments)
-  :advanced(state.floor.now)
+  now = Second.of(state.floor.now + seconds) else fail Rejection.bad_arguments
+  state.floor.catch_up(Reading.of_test_clock(now))
+  :advanced(now)
 }

@@ -101,7 +101,7 @@ Server is Subject {
   fn restart(edit self, places: Places) {
     saved_time = @state.floor.now
     @state.floor = Floor.new()
-    @state.floor.advance(saved_time)
+    @state.floor.catch_up(Reading { since: 0, now: saved_time })
     if @state.clock_kind == :real {
       clock_start.rewind(edit @state)
       @clock = :running(max(@date, Moment.from_seconds(@state.floor.now)), @steady)

@@ -12,7 +12,9 @@ import ./units { Name, Second }
 pub type Floor {
   pub readonly now: Second = 0,
   benches: store.Table<Name, Bench, store.Unsaved> = store.Table(),
-  // each apprentice's supervisor
+
+  // The one bench at which each apprentice may have a session. An entry outlasts the session, so
+  // `bench_of` always asks that bench.
   last_named: store.Table<Name, Name, store.Unsaved> = store.Table(),
 }
 
@@ -20,14 +22,11 @@ pub Floor is store.Tables
 
 pub fn Floor.new() -> Floor { Floor {} }
 
-// Requests may get here out of order, and time never goes back during a run.
-pub fn Floor.advance(edit self, now: Second) {
-  claim @now == max(old @now, now)
+// ## Setting the time
+// During a run only `catch_up` sets it, and never back. Only a start calls `rewind_to`.
 
-  @now = max(@now, now)
-}
-
-// If the clock has jumped since the floor last saw it, that's a timeout for every session.
+// Requests may get here out of order, so a reading may be behind. If the clock has jumped since the
+// floor last saw it, that's a timeout for every session.
 pub fn Floor.catch_up(edit self, time: Reading) {
   claim @now == max(old @now, max(time.since, time.now))
   claim every supervisor: Name {
@@ -38,15 +37,20 @@ pub fn Floor.catch_up(edit self, time: Reading) {
     }
   }
 
-  if time.since > @now { @reopen_at(time.since) }
-  @advance(time.now)
+  if time.since > @now { @end_every_session() }
+  @now = max(@now, max(time.since, time.now))
 }
 
-// Ends every session at its last heartbeat, as a restart does, and sets the time.
-pub fn Floor.reopen_at(edit self, now: Second) {
-  @benches.clear()
+// A bench can't go back in time, so none is kept.
+pub fn Floor.rewind_to(edit self, now: Second) {
+  @end_every_session()
   @now = now
 }
+
+// Each ends at its last heartbeat. `last_named` can stay, since it doesn't say who has a session.
+fn Floor.end_every_session(edit self) { @benches.clear() }
+
+// ## Reading
 
 pub fn member_for(person: Person) -> Member {
   match person.role {

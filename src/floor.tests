@@ -19,6 +19,8 @@ fn sample_roster() -> Roster {
   })
 }
 
+fn Floor.advance(edit self, now: Second) { @catch_up(Reading.of_test_clock(now)) }
+
 // Sam and Sue are on duty, and Ann is with Sam, all since time 0.
 fn sample_floor() -> Floor {
   var floor = Floor.new()

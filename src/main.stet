@@ -37,6 +37,9 @@ claim never uses reviews.run except [talk.respond]
 claim never uses queries.run except [talk.respond]
 claim never uses talk.respond except [talk.handle_connection]
 
+// Only a start takes the time back.
+claim never uses Floor.rewind_to except [start_clock]
+
 data Options is cli.Cli {
   listen: net.Address,  // where clients connect
   roster: cli.File,     // the workshop's people and limits, in JSON

@@ -16,6 +16,9 @@ pub shared port ServerClock = Timekeeper { read }
 // The server's time is `now`, and has run without a jump since `since`.
 pub data Reading { since: Second, now: Second }
 
+// The test clock never jumps, so ADVANCE ends only those sessions that time out.
+pub fn Reading.of_test_clock(now: Second) -> Reading { Reading { since: 0, now } }
+
 pub fn read() -> Reading {
   // The date comes first, so that a pause between the two can't look like a date that's ahead.
   ServerClock.read(Clock.now(), Clock.monotonic()) else panic("the clock is past the year 9999")
@@ -34,7 +37,7 @@ pub fn Timekeeper.read(edit self, date: Moment, steady: MonotonicTime) -> Readin
       }
   }
 
-  :running(first_reading, started) = self else return Reading { since: 0, now: 0 }
+  :running(first_reading, started) = self else return Reading.of_test_clock(0)
   time = first_reading + (steady - started)
 
   // The steady clock may count only whole milliseconds, so less than one isn't a difference.
