@@ -87,6 +87,18 @@ spec fn Ledger.also_counts(self, was: Ledger, credits: [Credit]) -> Bool {
   }
 }
 
+// The same seconds count as in `was`.
+pub spec fn Ledger.counts_the_same(self, was: Ledger) -> Bool {
+  every supervisor: Name {
+    every second: Int {
+      every apprentice: Name {
+        @times_counted(supervisor, second, apprentice)
+          == was.times_counted(supervisor, second, apprentice)
+      }
+    }
+  }
+}
+
 // The same seconds count as in `was`, apart from this pair's in the period.
 pub spec fn Ledger.counts_the_same_outside(
   self,

@@ -12,14 +12,6 @@ pub data Review { apprentice: Name, action: Action }
 
 pub type Action = strike(Period, Reason) | restore(Period) | sign(until: Second)
 
-// The time that a review covers.
-pub fn Review.period(self) -> Period {
-  match @action {
-    :strike(period, _) | :restore(period) => period
-    :sign(until) => Period { from: 0, until }
-  }
-}
-
 pub type Query =
   | status
   | total(apprentice: Name?)

@@ -34,14 +34,11 @@ pub fn run(
   // sender's own.
   claim if succeeds and was.is_valid() {
     match review.action {
-      :strike(struck, _) => state.ledger.counts_the_same_outside(was.ledger, pair, struck)
+      :strike(period, _) => state.ledger.counts_the_same_outside(was.ledger, pair, period)
         and state.ledger.total_of(pair) == was.ledger.total_of(pair) - result
-      :restore(restored) => state.ledger.counts_the_same_outside(was.ledger, pair, restored)
+      :restore(period) => state.ledger.counts_the_same_outside(was.ledger, pair, period)
         and state.ledger.total_of(pair) == was.ledger.total_of(pair) + result
-      :sign(until) => state.ledger.counts_the_same_outside(was.ledger, pair, Period {
-        from: 0,
-        until: 0,
-      })
+      :sign(until) => state.ledger.counts_the_same(was.ledger)
         and state.ledger.signed_until(pair.0, pair.1)
           == max(was.ledger.signed_until(pair.0, pair.1), until)
     }
@@ -56,53 +53,70 @@ pub fn run(
   // The harm: nobody's signed hours change.
   claim if succeeds and was.is_valid() { state.ledger.keeps_signed_hours(was.ledger) }
 
-  // Only a supervisor reviews. They strike and sign only time that has passed and isn't pending.
+  // Only a supervisor reviews.
   claim if succeeds { sender.role is :supervisor }
-  claim if succeeds and review.action is not :restore(_) {
-    review.period().until <= state.floor.now
-  }
 
-  claim if succeeds and review.action is not :restore(_) {
-    every credit in state.floor.pending_for(sender, connected) {
-      every second in review.period().from..review.period().until {
-        not credit.gives(second, review.apprentice)
-      }
+  // A strike or a signature covers no pending time, and ends by the time that's saved with it. That
+  // this time has really passed is only tested.
+  claim if succeeds {
+    match review.action {
+      :strike(period, _) => is_settled(state.floor, connected, review.apprentice, sender, period)
+      :restore(_) => true
+      :sign(until) => is_settled(state.floor, connected, review.apprentice, sender, up_to(until))
     }
   }
 
+  apprentice = review.apprentice
   if sender.role is :apprentice { fail Rejection.not_allowed }
-  queries.check_may_read(state, roster, sender, review.apprentice)
-
-  if review.action is :strike(struck, _)
-      and struck.from < state.ledger.signed_until(review.apprentice, sender.name) {
-    fail Rejection.signed
-  }
+  queries.check_may_read(state, roster, sender, apprentice)
 
   // This saves the time. A restart relies on that never being before a signature.
   state.floor.catch_up(time)
-  period = review.period()
-
-  // A restore touches only struck time, which was settled when it was struck.
-  if review.action is not :restore(_)
-      and (period.until > time.now
-        or has_pending(state.floor, connected, review.apprentice, sender, period)) {
-    fail Rejection.unsettled
-  }
 
   match review.action {
-    :strike(_, reason) => state.ledger.strike(review.apprentice, sender.name, period, reason)
-    :restore(_) => state.ledger.restore(review.apprentice, sender.name, period)
-    :sign(until) => state.ledger.sign(review.apprentice, sender.name, until)
+    :strike(period, reason) => {
+      // A strike is `signed` by its period alone, and that comes before `unsettled`.
+      if period.from < state.ledger.signed_until(apprentice, sender.name) { fail Rejection.signed }
+      check_settled(state.floor, connected, apprentice, sender, period, time.now)
+      state.ledger.strike(apprentice, sender.name, period, reason)
+    }
+
+    // Struck time was settled when it was struck. A restore is `signed` only if a second that it
+    // would give back is, so the ledger refuses that as it finds those seconds.
+    :restore(period) => state.ledger.restore(apprentice, sender.name, period)
+    :sign(until) => {
+      check_settled(state.floor, connected, apprentice, sender, up_to(until), time.now)
+      state.ledger.sign(apprentice, sender.name, until)
+    }
   }
 }
 
-fn has_pending(
+// The time that a signature covers.
+fn up_to(until: Second) -> Period { Period { from: 0, until } }
+
+// Refuses a period in which the supervisor may yet credit the apprentice.
+fn check_settled(
+  floor: Floor,
+  connected: Connected,
+  apprentice: Name,
+  supervisor: Person,
+  period: Period,
+  now: Second,
+) {
+  if period.until > now { fail Rejection.unsettled }
+  has_pending = floor.pending_for(supervisor, connected)
+    .any(credit => credit.apprentice == apprentice and credit.within(period) is not none)
+  if has_pending { fail Rejection.unsettled }
+}
+
+spec fn is_settled(
   floor: Floor,
   connected: Connected,
   apprentice: Name,
   supervisor: Person,
   period: Period,
 ) -> Bool {
-  floor.pending_for(supervisor, connected)
-    .any(credit => credit.apprentice == apprentice and credit.within(period) is not none)
+  period.until <= floor.now and every credit in floor.pending_for(supervisor, connected) {
+    every second in period.from..period.until { not credit.gives(second, apprentice) }
+  }
 }
