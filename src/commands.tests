@@ -64,7 +64,7 @@ fn Server.change(edit self, who: Who, visit: VisitId, command: Command) -> Text 
 fn Server.review(edit self, who: Who, review: protocol.Review) -> Text {
   var draft = copy @state
   read_at = @time()
-  time = Reading { ..read_at, now: max(read_at.now, @state.floor.now) }
+  time = @state.floor.time_at(read_at)
   seconds = reviews.run(edit draft, @roster, @connected, who.person(), review, time)
   @save(draft)
   "OK {seconds}"

@@ -52,6 +52,12 @@ fn Floor.end_every_session(edit self) { @benches.clear() }
 
 // ## Reading
 
+// The server's time, as of this reading. The test clock always reads 0, and only the floor knows
+// how far ADVANCE has moved it. So by the reading alone, all of its time would seem still to come.
+pub fn Floor.time_at(self, reading: Reading) -> Reading {
+  Reading { ..reading, now: max(reading.now, @now) }
+}
+
 pub fn member_for(person: Person) -> Member {
   match person.role {
     :supervisor => :supervisor

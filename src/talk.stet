@@ -33,9 +33,6 @@ pub const options: listener.Options = listener.Options {
 // What every connection is served with.
 pub data Setup { roster: Roster, tokens: config.Tokens, clock: ClockKind }
 
-// When a request was read, and the longest that it can have waited behind others on its connection.
-data Arrival { read_at: Reading, wait: Duration }
-
 pub fn handle_connection(edit connection: listener.Connection, setup: Setup) {
   // Whatever a connection does or reads, it's as the person who signed in on it.
   claim before Presence.arrive(name) { last sign_in returned signed_in and signed_in.name == name }
@@ -61,52 +58,7 @@ pub fn handle_connection(edit connection: listener.Connection, setup: Setup) {
 
   // A client that sends its heartbeats in time is never taken for idle.
   connection.idle_timeout = Duration.from_seconds(setup.roster.timeout) + idle_allowance
-  var behind_since: MonotonicTime? = none
-  loop {
-    (line, read_at) = next_line(edit connection)
-    now = Clock.monotonic()
-    earliest = behind_since else now
-    arrival = Arrival { read_at, wait: now - earliest }
-    reply = {
-      request = protocol.parse(line, setup.roster.utc_offset)
-      respond(setup, person, attendance.visit, request, arrival)
-    } catch e {
-      match e {
-        Rejection(reason) => "ERR {reason.name}"
-        error.Error(failure) => {
-          Log.line("can't save a change: {failure}")
-          "ERR down"
-        }
-        listener.EndReason(reason) => fail reason
-      }
-    }
-
-    is_behind = send_reply(edit connection, "{reply}\n")
-    behind_since = if is_behind { earliest } else { none }
-  }
-}
-
-// Returns whether the next request arrived before all of this reply had been sent. Looking at the
-// socket afterward wouldn't do, since by then a client may have read the reply and sent another.
-fn send_reply(edit connection: listener.Connection, reply: Str) -> Bool {
-  if has_request_waiting(connection) {
-    connection.send(reply)  // It may be held back, to go out with the next.
-    return true
-  }
-
-  connection.send_while_reading(reply, max_line_size + "\r\n".size)
-  connection.buffered().has('\n')
-}
-
-fn has_request_waiting(connection: listener.Connection) -> Bool {
-  connection.buffered().has('\n') or Net.peek(connection.socket) is not :quiet
-}
-
-// Every request reads the clock, so it has caught up with the date before any is answered.
-fn next_line(edit connection: listener.Connection) -> (List<u8>, Reading) {
-  connection.mark_idle()  // A shutdown doesn't wait for a connection that is between requests.
-  line = connection.read_line(max_line_size)
-  (line, timekeeper.read())
+  answer_requests(edit connection, setup, person, attendance.visit)
 }
 
 fn sign_in(edit connection: listener.Connection, setup: Setup) -> Person {
@@ -130,55 +82,11 @@ fn sign_in(edit connection: listener.Connection, setup: Setup) -> Person {
   }
 }
 
-fn respond(
-  setup: Setup,
-  person: Person,
-  visit: VisitId,
-  request: protocol.Request,
-  arrival: Arrival,
-) -> Text {
-  claim before commands.run(_, _, sender, sent_in, _, _) { sender == person and sent_in == visit }
-  claim before reviews.run(_, _, _, sender, _, _) { sender == person }
-  claim before queries.run(_, _, _, asker, _, _) { asker == person }
-
-  match request {
-    :hello(_) => fail Rejection.already_signed_in
-    :command(_) | :review(_) if setup.clock is :real and arrival.wait > max_wait =>
-      fail Rejection.late
-    :command(command) => {
-      outcome = database.change(rules.no_caller(), (state, _) => {
-        commands.run(edit state, setup.roster, person, visit, command, arrival.read_at)
-      })
-
-      outcome.reply(person, Presence.connected())
-    }
-    :review(review) => {
-      // Nothing may wait between these two. On the test clock, only the floor has the time.
-      time = Reading {
-        ..arrival.read_at,
-        now: max(arrival.read_at.now, database.state().floor.now),
-      }
-
-      connected = Presence.connected()
-      seconds = database.change(rules.no_caller(), (state, _) => {
-        reviews.run(edit state, setup.roster, connected, person, review, time)
-      })
-
-      "OK {seconds}"
-    }
-    :query(query) => {
-      state = database.state()
-      roster = setup.roster
-      connected = Presence.connected()
-      if query is not :report(_) {
-        return queries.run(state, roster, connected, person, query, arrival.read_at)
-      }
-
-      // A report may read the whole ledger, and heartbeats mustn't wait for that.
-      cores.compute(() => queries.run(state, roster, connected, person, query, arrival.read_at))
-        else fail listener.EndReason.aborted
-    }
-  }
+// Every request reads the clock, so it has caught up with the date before any is answered.
+fn next_line(edit connection: listener.Connection) -> (List<u8>, Reading) {
+  connection.mark_idle()  // A shutdown doesn't wait for a connection that is between requests.
+  line = connection.read_line(max_line_size)
+  (line, timekeeper.read())
 }
 
 pub fn send_goodbye(socket: net.Conn, reason: listener.EndReason) {
@@ -187,4 +95,128 @@ pub fn send_goodbye(socket: net.Conn, reason: listener.EndReason) {
     :too_long => _ = Net.write(socket, "ERR too_long\n")
     :draining | :idle | :stopped(_) | :closed | :aborted => {}
   }
+}
+
+// ## Timing the wait
+
+fn answer_requests(
+  edit connection: listener.Connection,
+  setup: Setup,
+  person: Person,
+  visit: VisitId,
+) {
+  // While requests keep arriving before the replies have gone, this is when the first was read.
+  var behind_since: MonotonicTime? = none
+  loop {
+    (line, read_at) = next_line(edit connection)
+    now = Clock.monotonic()
+    earliest = behind_since else now
+    reply = reply_to(setup, person, visit, line, Arrival { read_at, wait: now - earliest })
+    is_behind = send_reply(edit connection, "{reply}\n")
+    behind_since = if is_behind { earliest } else { none }
+  }
+}
+
+// When a request was read, and the longest that it can have waited behind others on its connection.
+data Arrival { read_at: Reading, wait: Duration }
+
+fn is_late(request: protocol.Request, wait: Duration, clock: ClockKind) -> Bool {
+  request is :command(_) | :review(_) and clock is :real and wait > max_wait
+}
+
+// Returns whether the next request arrived before all of this reply had been sent. Looking at the
+// socket afterward wouldn't do, since by then a client may have read the reply and sent another.
+fn send_reply(edit connection: listener.Connection, reply: Str) -> Bool {
+  if has_request_waiting(connection) {
+    connection.send(reply)  // It may be held back, to go out with the next.
+    return true
+  }
+
+  connection.send_while_reading(reply, max_line_size + "\r\n".size)
+  connection.buffered().has('\n')
+}
+
+fn has_request_waiting(connection: listener.Connection) -> Bool {
+  connection.buffered().has('\n') or Net.peek(connection.socket) is not :quiet
+}
+
+// ## Answering one request
+
+// A line that's refused or can't be saved gets a reply too, and its connection stays open.
+fn reply_to(setup: Setup, person: Person, visit: VisitId, line: [u8], arrival: Arrival) -> Text {
+  {
+    request = protocol.parse(line, setup.roster.utc_offset)
+    if is_late(request, arrival.wait, setup.clock) { fail Rejection.late }
+    respond(setup.roster, person, visit, request, arrival.read_at)
+  } catch e {
+    match e {
+      Rejection(reason) => "ERR {reason.name}"
+      error.Error(failure) => {
+        Log.line("can't save a change: {failure}")
+        "ERR down"
+      }
+      listener.EndReason(reason) => fail reason
+    }
+  }
+}
+
+fn respond(
+  roster: Roster,
+  person: Person,
+  visit: VisitId,
+  request: protocol.Request,
+  read_at: Reading,
+) -> Text {
+  claim before commands.run(_, _, sender, sent_in, _, _) { sender == person and sent_in == visit }
+  claim before reviews.run(_, _, _, sender, _, _) { sender == person }
+  claim before queries.run(_, _, _, asker, _, _) { asker == person }
+
+  match request {
+    :hello(_) => fail Rejection.already_signed_in
+    :command(command) => run_command(roster, person, visit, command, read_at)
+    :review(review) => run_review(roster, person, review, read_at)
+    :query(query) => run_query(roster, person, query, read_at)
+  }
+}
+
+fn run_command(
+  roster: Roster,
+  sender: Person,
+  visit: VisitId,
+  command: protocol.Command,
+  read_at: Reading,
+) -> Text {
+  outcome = database.change(rules.no_caller(), (state, _) => {
+    commands.run(edit state, roster, sender, visit, command, read_at)
+  })
+
+  outcome.reply(sender, Presence.connected())
+}
+
+fn run_review(roster: Roster, sender: Person, review: protocol.Review, read_at: Reading) -> Text {
+  // These two have to be of one moment, so nothing may wait between them, and the time can't be
+  // taken inside the change, which waits its turn. Someone could come back meanwhile, and their new
+  // time would look settled. It could then be signed for, though it's still pending.
+  time = database.state().floor.time_at(read_at)
+  connected = Presence.connected()
+  seconds = database.change(rules.no_caller(), (state, _) => {
+    reviews.run(edit state, roster, connected, sender, review, time)
+  })
+
+  "OK {seconds}"
+}
+
+fn run_query(roster: Roster, asker: Person, query: protocol.Query, read_at: Reading) -> Text {
+  state = database.state()
+  connected = Presence.connected()
+
+  // A report may read the whole ledger, and heartbeats mustn't wait for that.
+  is_long = query is :report(_)
+  make_way_if(is_long, () => queries.run(state, roster, connected, asker, query, read_at))
+}
+
+// Other connections are served during long work. Short work is quicker without that.
+fn make_way_if(is_long: Bool, work: pure fn() -> Text fails Rejection) -> Text {
+  if not is_long { return work() }
+  cores.compute(work) else fail listener.EndReason.aborted
 }
