@@ -1,76 +1,107 @@
 # Workshop hours
 
-A TCP server that credits apprentices with workshop hours, but only while their supervisor is also
-connected and has room to oversee them.
+Apprentices in a training workshop need practical hours that a supervisor has vouched for. This TCP
+server keeps those hours. It credits an apprentice only while their supervisor is also connected and
+has room to oversee them, and it gives each apprentice a timesheet for the supervisor to sign.
 
-A heartbeat vouches for the time since its sender's previous one. Time in which an apprentice has a
-place is *pending* until both they and their supervisor have vouched for it. Then it's *credited*,
-and saved for good. If someone's heartbeats stop, the pending time after their last one is dropped.
-The supervisor can later *strike* credited time that was wrong, *restore* what they struck by
-mistake, and *sign* off the rest.
+Both people send regular *heartbeats*, and each heartbeat vouches for the time since its sender's
+previous one. Time in which an apprentice has a place is *pending* until both they and their
+supervisor have vouched for it. Then it's *credited*, and saved for good. If someone's heartbeats
+stop, the pending time after their last one is dropped. The supervisor can later *strike* credited
+time that was wrong, *restore* what they struck by mistake, and *sign* off the rest.
 
-**If you write a client, keep its connection open.** Time across a dropped connection is never
-credited, so a client that reconnects for each heartbeat holds a place and earns nothing.
-
-## Running it
-Build it with `stet release`. Then write the roster, in which `places` is how many apprentices a
-supervisor may oversee at once, and give each person a secret token:
+## From a roster to a signed timesheet
+Build the server, write the roster, give each person a secret token, and start it. In the roster,
+`places` is how many apprentices a supervisor may oversee at once. To keep this example short, an
+hour may pass between heartbeats, and the server uses a test clock, which moves only when it's told
+to.
 
 ```sh
+stet build
 cat > roster.json <<'END'
 {
-  "heartbeat_timeout_seconds": 30,
+  "heartbeat_timeout_seconds": 3600,
   "supervisors": [{"name": "sam", "places": 1}],
   "apprentices": ["ann", "bob"]
 }
 END
 export TOKENS=sam:sams-example-token,ann:anns-example-token,bob:bobs-example-token
-out/main --listen 127.0.0.1:7000 --roster roster.json --data demo --test-clock
+tmp/main --listen 127.0.0.1:7000 --roster roster.json --data demo --test-clock
 ```
 
-For real use, leave out `--test-clock`, and make each token with `openssl rand -hex 16`. The hours
-are kept in the folder that `--data` names, or else in ./data. Connections aren't encrypted, so use
-a network that you trust, or a TLS proxy.
+Each line below shows who sends it, what they type, and the server's reply. Give each person a
+terminal of their own, run `nc 127.0.0.1 7000` there, and send their HELLO within a minute.
+
+```text
+sam: HELLO sams-example-token -> OK sam supervisor 3600
+ann: HELLO anns-example-token -> OK ann apprentice 3600
+bob: HELLO bobs-example-token -> OK bob apprentice 3600
+```
+
+Sam moves the clock to 08:00 on 4 January 2027, and everyone starts. Sam has only one place, so Bob
+has to wait.
+
+```text
+sam: ADVANCE 1799049600 -> OK 1799049600
+sam: START              -> OK supervising earning= waiting=
+ann: START sam          -> OK earning sam
+bob: START sam          -> OK waiting sam 1
+```
+
+An hour later, Ann's 3,600 seconds are pending until Sam has sent a heartbeat too. Bob gives up, and
+the other two stop at 10:00.
+
+```text
+sam: ADVANCE 3600 -> OK 1799053200
+ann: BEAT         -> OK earning sam
+ann: TOTAL        -> OK 0 3600
+sam: BEAT         -> OK supervising earning=ann waiting=bob
+ann: TOTAL        -> OK 3600 0 sam=3600
+bob: STOP         -> OK off
+sam: ADVANCE 3600 -> OK 1799056800
+ann: STOP         -> OK off
+sam: STOP         -> OK off
+```
+
+Ann took a break from 09:00 to 09:15. Sam strikes the whole hour by mistake, restores the part that
+she worked, and signs. Ann then reads her timesheet.
+
+```text
+sam: STRIKE ann 2027-01-04T09:00:00 2027-01-04T10:00:00 tea break -> OK 3600
+sam: RESTORE ann 2027-01-04T09:15:00 2027-01-04T10:00:00          -> OK 2700
+sam: SIGN ann 2027-01-04T10:00:00                                 -> OK 6300
+ann: SHEET ann 2027-01-04 2027-01-05                              -> OK 3
+       2027-01-04T08:00:00 2027-01-04T09:00:00 sam signed
+       2027-01-04T09:00:00 2027-01-04T09:15:00 sam struck tea break
+       2027-01-04T09:15:00 2027-01-04T10:00:00 sam signed
+```
+
+To run the example again, stop the server and delete the folder `demo`.
+
+## Running it in a workshop
+Build it with `stet release`, which writes out/main. Leave out `--test-clock`, choose a short timeout
+such as 30 seconds, and make each token with `openssl rand -hex 16`. The hours are kept in the folder
+that `--data` names, or else in ./data. Connections aren't encrypted, so use a network that you
+trust, or a TLS proxy.
+
+**Check the machine's date before anyone works or signs,** since hours that are saved under a future
+date hold the server's clock ahead. See [A wrong date](#a-wrong-date).
 
 The roster may also have `utc_offset_minutes`, a whole number from -720 to 840 that says how far
 local time is ahead of UTC. It defaults to 0. **There's no daylight saving:** the one offset applies
 to every date, so changing it also changes how earlier hours are shown.
 
-**Check the machine's date before anyone works or signs.** The server's clock starts at that date.
-If any credited time, struck or not, or any signature ends later, it starts at the latest such end
-instead, and warns on standard error if that's over 60 seconds ahead. So hours or signatures that
-were saved under a future date still hold the clock ahead, and no command puts it back.
-
-If the date gets over 60 seconds ahead of the server's time while it runs, the server catches up
-before it answers a request. That counts as a timeout for every session, however long the timeout
-is, but connections stay signed in. A smaller difference, or a date that's set back, changes nothing
-until a restart. The date never affects the test clock.
-
-With three connections, such as from `nc 127.0.0.1 7000`:
-
-```text
-sam: HELLO sams-example-token -> OK sam supervisor 30
-ann: HELLO anns-example-token -> OK ann apprentice 30
-bob: HELLO bobs-example-token -> OK bob apprentice 30
-sam: START                    -> OK supervising earning= waiting=
-ann: START sam                -> OK earning sam
-bob: START sam                -> OK waiting sam 1
-sam: ADVANCE 20               -> OK 20
-sam: BEAT                     -> OK supervising earning=ann waiting=bob
-ann: BEAT                     -> OK earning sam
-sam: ADVANCE 25               -> OK 45
-ann: BEAT                     -> OK earning sam
-ann: TOTAL                    -> OK 20 25 sam=20
-sam: ADVANCE 10               -> OK 55
-ann: STATUS                   -> OK unsupervised sam
-ann: TOTAL                    -> OK 20 0 sam=20
-ann: LOG ann                  -> OK 1
-                                 0 20 sam
-```
+A restart keeps the hours and ends every session at its last heartbeat, so the lines form afresh. The
+server exits with code 2 for a bad setting, 3 if another server is using its data, 4 if that data is
+damaged, and 1 for any other failure.
 
 ## The protocol
 Each request is a line, and gets `OK …` or `ERR reason`. Amounts are in seconds, and times are Unix
 times, except on timesheets. A session belongs to a person, and all of their connections share it.
+An apprentice may read their own hours, and any supervisor may read any apprentice's.
+
+**If you write a client, keep its connection open.** Time across a dropped connection is never
+credited, so a client that reconnects for each heartbeat holds a place and earns nothing.
 
 | Request | Reply | |
 |-|-|-|
@@ -92,16 +123,7 @@ A status is `OK off`, `OK earning sam`, `OK waiting sam 1` (first of those who w
 `OK paused sam`, `OK unsupervised sam` (Sam has no session) or
 `OK supervising earning=ann waiting=bob,cat`.
 
-A session is *interrupted* from when its owner's last signed-in connection ends until their next
-heartbeat, or until it times out. Signing in again isn't enough to end that.
-- An apprentice who has a place is *paused* while their session or their supervisor's is
-  interrupted. A supervisor's status then lists them in a last field, in line order, as in
-  `OK supervising earning=cat waiting=bob paused=ann,dan`.
-- The START, BEAT or STOP that ends an interruption adds ` gap=N` at the very end of its reply,
-  unless N is 0. N is the seconds since its sender's previous heartbeat, which it doesn't vouch for.
-- Pending time leaves out whatever comes after an interrupted session's last heartbeat. The time
-  before that stays pending while the other person can still vouch for it.
-
+### Timesheets
 In SHEET, REPORT, STRIKE, RESTORE and SIGN, a time is a Unix time, a local time such as
 `2027-01-04T16:00:00`, or `2027-01-04` for the start of that local day. A time of exactly eight
 digits, such as `20270104`, gets `ERR bad_arguments`, and any other number is a Unix time. A period
@@ -113,18 +135,7 @@ includes `from`, but not `until`. None of the five needs a session or is a heart
 - Once you've signed up to a time, the apprentice's hours under you before it never change. So
   strike and restore first, and then sign. **A signature can't be undone.**
 
-```text
-sam: STRIKE ann 2027-01-04T06:00:00 2027-01-05 left on overnight -> OK 57600
-sam: RESTORE ann 2027-01-04 2027-01-04T16:00:00                  -> OK 28800
-sam: SIGN ann 2027-01-05                                         -> OK 28800
-ann: SHEET ann 2027-01-04 2027-01-05                             -> OK 2
-       2027-01-04T08:00:00 2027-01-04T16:00:00 sam signed
-       2027-01-04T16:00:00 2027-01-05T00:00:00 sam struck left on overnight
-```
-
-Heartbeats wait while a STRIKE or RESTORE is saved, which takes about 0.2 s for every 10,000 lines
-of the sheet that it covers. Do a much longer stretch than that in parts.
-
+### Refusals
 | Reason | |
 |-|-|
 | `no_session` | You never started, or you stopped or timed out. Send START. |
@@ -140,7 +151,37 @@ of the sheet that it covers. Do a much longer stretch than that in parts.
 | `unknown_command` | The line isn't a command, which includes one that's blank or isn't UTF-8. Once you've signed in, it changes nothing, and the connection stays open. |
 | `too_long`, `hello_first`, `bad_token`, `try_later`, `too_many_connections`, `full` | These close the connection, as does any error before you've signed in. |
 
-NOTES.md has the finer rules.
+## Finer points
+NOTES.md has the rules that must always hold, and the smaller ones that aren't given here.
+
+### Dropped connections
+A drop doesn't end a session or cost a place, but the time from the last heartbeat before it to the
+first one after it is lost. It counts from when the server notices it, and costs nothing if the same
+person has another connection signed in.
+
+A session is *interrupted* from when its owner's last signed-in connection ends until their next
+heartbeat, or until it times out. Signing in again isn't enough to end that.
+- An apprentice who has a place is *paused* while their session or their supervisor's is
+  interrupted. A supervisor's status then lists them in a last field, in line order, as in
+  `OK supervising earning=cat waiting=bob paused=ann,dan`.
+- The START, BEAT or STOP that ends an interruption adds ` gap=N` at the very end of its reply,
+  unless N is 0. N is the seconds since its sender's previous heartbeat, which it doesn't vouch for.
+- Pending time leaves out whatever comes after an interrupted session's last heartbeat. The time
+  before that stays pending while the other person can still vouch for it.
+
+### A wrong date
+The server's clock starts at the machine's date. If any credited time, struck or not, or any
+signature ends later, it starts at the latest such end instead, and warns on standard error if that's
+over 60 seconds ahead. No command puts the clock back.
+
+If the date gets over 60 seconds ahead of the server's time while it runs, the server catches up
+before it answers a request. That counts as a timeout for every session, however long the timeout
+is, but connections stay signed in. A smaller difference, or a date that's set back, changes nothing
+until a restart. The date never affects the test clock.
+
+### Limits
+- Heartbeats wait while a STRIKE or RESTORE is saved, which takes about 0.2 s for every 10,000 lines
+  of the sheet that it covers. Do a much longer stretch than that in parts.
 
 ## What's proved, checked and tested
 **Proved, of each supervisor's line of apprentices** (src/bench.stet):
