@@ -184,96 +184,98 @@ until a restart. The date never affects the test clock.
   of the sheet that it covers. Do a much longer stretch than that in parts.
 
 ## What's proved, checked and tested
-**Proved, of each supervisor's line of apprentices** (src/bench.stet):
-- A second is credited exactly when the apprentice had a place in it and both people's heartbeats
-  have vouched for it. So nothing that's due is lost, and nobody earns while they wait.
-- A heartbeat vouches for just its sender's time since their previous one in that session. That's
-  never longer than the timeout, and is nothing if they've been disconnected in between.
-- The places are held by the first in line, and only while the supervisor has a session. A newcomer
-  joins at the end, and nobody overtakes.
-- As time passes, exactly those sessions end that have been silent for longer than the timeout.
-- An apprentice is earning exactly when they have a place and neither their session nor their
-  supervisor's is interrupted, and only then does their status begin `OK earning`.
-- A second is pending exactly when it isn't credited yet, but would be after a heartbeat from
-  everyone who's connected. None is pending twice.
-- A gap is all of the time since a heartbeat that the next one doesn't vouch for.
+Each rule below has one of three marks.
+- **Proved** means that `stet prove` shows it for every input.
+- **Checked** means that the server tests it on every change, and doesn't save one that breaks it.
+- **Only tested** means that tests try it, and nothing more.
 
-A heartbeat counts from when the server reads it, and a drop from when the server notices it. It's
-only tested that each request reaches the right line, with the right time and the latest
-connections. So are the moment at which a silent apprentice's place opens, writing out a
-supervisor's lists and a gap, and adding up the pending time for TOTAL.
+A proof covers only what its row says, so the rows that are only tested name the work around it. The
+proofs start from empty data. They trust Stet's store and its check of a token, and say nothing of
+data that was edited by hand.
 
-**Proved, of the saved hours,** for every change (src/state.stet, commands.stet and reviews.stet):
-- Each second that's credited is saved once, and no other time is added.
-- No command gives a second to more apprentices than the roster allows their supervisor. A restart
-  can't get round that, since hours from an earlier run are never added to.
-- No credited second is removed or given to someone else: it either counts or is kept as struck.
-  Each total is the sum of the spans that count.
-- A STRIKE or RESTORE changes what counts only for its apprentice, under its sender and within its
-  period. So only the supervisor who struck some time can restore it. The apprentice's total under
-  the sender falls, or rises, by the seconds reported. A SIGN doesn't change what counts.
-- A RESTORE takes no second away, and makes none count more often than it was credited.
-- No STRIKE, RESTORE or SIGN takes a signature back, or changes which seconds count before one. No
-  other command changes a strike or a signature.
-- Those three succeed only for a supervisor. A STRIKE or SIGN never covers time that's still pending
-  between its sender and the apprentice.
+### Earning hours
+The proofs here are about one supervisor's line of apprentices (src/bench.stet).
 
-It's only tested that:
-- A STRIKE or SIGN is refused for time that's still to come.
-- A supervisor's signature for an apprentice moves on only when they send SIGN for that apprentice.
-- A STRIKE takes all that it should, and a RESTORE gives back all that it should and joins it to the
-  time beside it.
-- SIGN reports the right number of seconds, and none of the three is refused without cause.
+| Rule | Mark |
+|-|-|
+| A second is credited exactly when the apprentice had a place in it and both people's heartbeats have vouched for it. So nothing that's due is lost, and nobody earns while they wait. | Proved |
+| A heartbeat vouches for just its sender's time since their previous one in that session. That's never longer than the timeout, and is nothing if they've been disconnected in between. | Proved |
+| The first in line hold the places, and only while the supervisor has a session. A newcomer joins at the end, and nobody overtakes. | Proved |
+| As time passes, exactly those sessions end that have been silent for longer than the timeout. | Proved |
+| An apprentice is earning exactly when they have a place and neither session is interrupted, and only then does their status begin `OK earning`. | Proved |
+| A second is pending exactly when it isn't credited yet, but would be after a heartbeat from everyone who's connected. None is pending twice. | Proved |
+| A gap is all of the time since a heartbeat that the next one doesn't vouch for. | Proved |
+| Each request reaches the right line, with the right time and the latest connections. START and STOP begin and end the right session, and an apprentice has one supervisor at a time. | Only tested |
+| A silent apprentice's place opens at the moment when their timeout runs out. | Only tested |
+| A command that queues behind a slow disk or unread replies doesn't vouch for the wait, and a client who reads each whole reply before it sends again is never late. | Only tested |
 
-The proofs start from empty data. They assume that a restart reads back the hours and the time and
-ends every session, which is tested. They trust Stet's store, and say nothing of data edited by
-hand.
+### Saved hours
+See src/state.stet and src/commands.stet for the proofs, and src/ledger_rules.stet for the checks.
 
-**Proved, of the clock** (src/timekeeper.stet, src/floor.stet and src/state.stet):
-- However the date is set during a run, the server's time moves on by just the time that passes, to
-  the second, except when it catches up. It does that exactly when the date is over 60 seconds
-  ahead, counted in milliseconds, for dates up to the year 9999.
-- Every session ends when the supervisors' lines are told that the clock has caught up since they
-  last saw it. It's only tested that each request tells them.
-- When a start takes the saved time back, that's never to before the end of any credited time,
-  struck or not, or of any signature. That it goes back all the way, that the clock then starts at
-  the right time, and the warning, are only tested.
+| Rule | Mark |
+|-|-|
+| Each second that's credited is saved once, and no other time is added. | Proved |
+| No command gives a second to more apprentices than the roster allows their supervisor. A restart can't get round that, since hours from an earlier run are never added to. | Proved |
+| No credited second is removed or given to someone else: it either counts or is kept as struck. Each total is the sum of the spans that count. | Proved and checked |
+| No second counts twice for an apprentice under one supervisor. | Proved and checked |
+| No second counts twice for an apprentice across all supervisors and restarts. | Checked |
+| A restart reads back the hours and the time, and ends every session. The proofs assume this. | Only tested |
+| The hours stay right when clients act at once, and through crashes and disk failures. | Only tested |
 
-**Proved, of connections** (src/talk.stet, src/presence.stet and src/floor.stet):
-- Every request is passed on as from the owner of the token that its connection signed in with, and
-  a line takes each heartbeat as that person's alone. So an apprentice can't countersign. Stet's
-  library is trusted to check the token. That START and STOP begin and end the right session is
-  only tested.
-- Someone counts as disconnected exactly when the count of their signed-in connections falls to 0.
-  It's only tested that a connection is counted for just as long as it's open.
-- Nobody is counted as having more than 64 connections, and nobody with fewer is refused for that.
+### Striking, restoring and signing
+See src/reviews.stet for the proofs, and src/ledger_rules.stet for the checks.
 
-**Proved, of privacy** (src/privacy.stet): what STATUS, TOTAL, LOG, SHEET and REPORT tell an
-apprentice, refusals included, uses no saved hours but those that are looked up under their own
-name. It's only tested that those lookups find nobody else's, and that other people's hours don't
-affect their pending time or their other replies. How long a reply takes isn't covered, and a place
-in line does show how many are waiting ahead.
+| Rule | Mark |
+|-|-|
+| STRIKE, RESTORE and SIGN succeed only for a supervisor, and no other command changes a strike or a signature. | Proved |
+| A STRIKE or RESTORE changes what counts only for its apprentice, under its sender and within its period. So only the supervisor who struck some time can restore it. | Proved |
+| The apprentice's total under the sender falls, or rises, by the seconds that a STRIKE or RESTORE reports. A SIGN doesn't change what counts. | Proved |
+| A RESTORE takes no second away, and makes none count more often than it was credited. | Proved |
+| A STRIKE or SIGN never covers time that's still pending between its sender and the apprentice. | Proved |
+| No STRIKE, RESTORE or SIGN takes a signature back, or changes which seconds count before one. | Proved and checked |
+| No later heartbeat adds to signed hours. | Checked |
+| Struck time has a reason, and keeps it until it's restored. | Checked |
+| A STRIKE or SIGN is refused for time that's still to come, and none of the three is refused without cause. | Only tested |
+| A supervisor's signature for an apprentice moves on only when they send SIGN for that apprentice, and SIGN reports the right number of seconds. | Only tested |
+| A STRIKE takes all that it should, and a RESTORE gives back all that it should and joins it to the time beside it. | Only tested |
 
-**Proved, of TOTAL, LOG and SHEET with a name** (src/queries.stet): they're answered exactly when
-the asker is that person or a supervisor, and that person is an apprentice or has a total as one.
-Finding that total, even if all of it is struck, and which reason a refusal gives, are only tested.
+### The clock
+See src/timekeeper.stet, src/clock_start.stet and src/floor.stet.
 
-**Checked on every change,** which isn't saved if it breaks one (src/ledger_rules.stet):
-- No second counts twice for an apprentice, across all supervisors and restarts. Under one
-  supervisor that's also proved.
-- Credited time is never removed, or changed except by being struck or restored, and the totals add
-  up, as proved above. Struck time has a reason, and keeps it until it's restored.
-- Signed hours never change. That no later heartbeat adds to them is checked here, and not proved.
+| Rule | Mark |
+|-|-|
+| However the date is set during a run, the server's time moves on by just the time that passes, to the second, except when it catches up. | Proved |
+| It catches up exactly when the date is over 60 seconds ahead, counted in milliseconds, for dates up to the year 9999. | Proved |
+| Every session ends when the supervisors' lines are told that the clock has caught up since they last saw it. | Proved |
+| When a start takes the saved time back, that's never to before the end of any credited time, struck or not, or of any signature. | Proved |
+| Each request tells the lines when the clock has caught up. | Only tested |
+| A start takes the saved time back as far as it may, begins at the right time, and warns when it should. | Only tested |
 
-**Only tested,** besides those:
-- The replies, with their totals, pending time, gaps and places in line, and so that SHEET shows
-  each second once and agrees with REPORT, LOG and TOTAL. They're compared with a second-by-second
-  model (src/model.tests), through strikes, restores, signatures, drops, restarts and changes of
-  roster and of the date. That's done in memory on both clocks, and against the whole server on the
-  test clock.
-- Keeping an apprentice to one supervisor at a time, reading the roster, which errors close a
-  connection, and the limits on lines, silence, guessing tokens and the server's connections in all.
-- Reading and writing local times and reasons, and the pages of a long sheet.
-- That commands which queue behind a slow disk or unread replies don't vouch for the wait, and that
-  a client who reads each whole reply before it sends again is never late.
-- Clients that act at once, and surviving crashes and disk failures.
+### Who can do and see what
+See src/talk.stet, src/floor.stet, src/presence.stet, src/queries.stet and src/privacy.stet.
+
+| Rule | Mark |
+|-|-|
+| Every request is passed on as from the owner of the token that its connection signed in with, and a line takes each heartbeat as that person's alone. So an apprentice can't vouch in their supervisor's place. | Proved |
+| Someone counts as disconnected exactly when the count of their signed-in connections falls to 0. Nobody is counted as having more than 64, and nobody with fewer is refused for that. | Proved |
+| TOTAL, LOG and SHEET with a name are answered exactly when the asker is that person or a supervisor, and that person is an apprentice or has a total as one. | Proved |
+| What STATUS, TOTAL, LOG, SHEET and REPORT tell an apprentice, refusals included, uses no saved hours but those that are looked up under their own name. | Proved |
+| A connection is counted for just as long as it's open. | Only tested |
+| A former apprentice's total is found, even if all of it is struck, and each refusal gives the right reason. | Only tested |
+| An apprentice's lookups find nobody else's hours, and other people's hours don't affect their pending time or their other replies. | Only tested |
+
+Nothing covers what an apprentice could learn from how long a reply takes, and a place in line does
+show how many are waiting ahead.
+
+### Replies and input
+| Rule | Mark |
+|-|-|
+| The replies give the right totals, pending time, gaps, lists and places in line. SHEET shows each second once, and agrees with REPORT, LOG and TOTAL. | Only tested |
+| The roster, local times and reasons are read and written correctly, and a long sheet comes in the right pages. | Only tested |
+| The right errors close a connection, and the limits hold on lines, silence, guessing tokens and the server's connections in all. | Only tested |
+
+The replies are compared with a second-by-second model (src/model.tests), through strikes, restores,
+signatures, drops, restarts, and changes of roster and of the date. That's done in memory on both
+clocks, and against the whole server on the test clock.
+
+To run all the proofs and tests, use `stet prove --thorough` and `stet test --thorough --scripts`.
