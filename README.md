@@ -180,6 +180,11 @@ is, but connections stay signed in. A smaller difference, or a date that's set b
 until a restart. The date never affects the test clock.
 
 ### Limits
+- A heartbeat counts from when the server reads it. So a server that stalls can credit up to one
+  timeout after someone has left.
+- Requests get very slow once thousands in one supervisor's line have timed out. With 3,000, one BEAT
+  from each took 49 s in all, against 0.9 s while they were live, and people in another line waited
+  long enough to lose their sessions. With 1,000, one TOTAL from each took 1.6 s in all.
 - Heartbeats wait while a STRIKE or RESTORE is saved, which takes about 0.2 s for every 10,000 lines
   of the sheet that it covers. Do a much longer stretch than that in parts.
 
