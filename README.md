@@ -79,10 +79,10 @@ ann: SHEET ann 2027-01-04 2027-01-05                              -> OK 3
 To run the example again, stop the server and delete the folder `demo`.
 
 ## Running it in a workshop
-Build it with `stet release`, which writes out/main. Leave out `--test-clock`, choose a short timeout
-such as 30 seconds, and make each token with `openssl rand -hex 16`. The hours are kept in the folder
-that `--data` names, or else in ./data. Connections aren't encrypted, so use a network that you
-trust, or a TLS proxy.
+Build it with `stet release`, which writes out/main. Leave out `--test-clock`, choose a short
+timeout such as 30 seconds, and make each token with `openssl rand -hex 16`. The hours are kept in
+the folder that `--data` names, or else in ./data. Connections aren't encrypted, so use a network
+that you trust, or a TLS proxy.
 
 **Check the machine's date before anyone works or signs,** since hours that are saved under a future
 date hold the server's clock ahead. See [A wrong date](#a-wrong-date).
@@ -91,9 +91,9 @@ The roster may also have `utc_offset_minutes`, a whole number from -720 to 840 t
 local time is ahead of UTC. It defaults to 0. **There's no daylight saving:** the one offset applies
 to every date, so changing it also changes how earlier hours are shown.
 
-A restart keeps the hours and ends every session at its last heartbeat, so the lines form afresh. The
-server exits with code 2 for a bad setting, 3 if another server is using its data, 4 if that data is
-damaged, and 1 for any other failure.
+A restart keeps the hours and ends every session at its last heartbeat, so the lines form afresh.
+The server exits with code 2 for a bad setting, 3 if another server is using its data, 4 if that
+data is damaged, and 1 for any other failure.
 
 ## The protocol
 Each request is a line, and gets `OK …` or `ERR reason`. Amounts are in seconds, and times are Unix
@@ -171,8 +171,8 @@ heartbeat, or until it times out. Signing in again isn't enough to end that.
 
 ### A wrong date
 The server's clock starts at the machine's date. If any credited time, struck or not, or any
-signature ends later, it starts at the latest such end instead, and warns on standard error if that's
-over 60 seconds ahead. No command puts the clock back.
+signature ends later, it starts at the latest such end instead, and warns on standard error if
+that's over 60 seconds ahead. No command puts the clock back.
 
 If the date gets over 60 seconds ahead of the server's time while it runs, the server catches up
 before it answers a request. That counts as a timeout for every session, however long the timeout
@@ -182,9 +182,9 @@ until a restart. The date never affects the test clock.
 ### Limits
 - A heartbeat counts from when the server reads it. So a server that stalls can credit up to one
   timeout after someone has left.
-- Requests get very slow once thousands in one supervisor's line have timed out. With 3,000, one BEAT
-  from each took 49 s in all, against 0.9 s while they were live, and people in another line waited
-  long enough to lose their sessions. With 1,000, one TOTAL from each took 1.6 s in all.
+- Requests get very slow once thousands in one supervisor's line have timed out. With 3,000, one
+  BEAT from each took 49 s in all, against 0.9 s while they were live, and people in another line
+  waited long enough to lose their sessions. With 1,000, one TOTAL from each took 1.6 s in all.
 - Heartbeats wait while a STRIKE or RESTORE is saved, which takes about 0.2 s for every 10,000 lines
   of the sheet that it covers. Do a much longer stretch than that in parts.
 

@@ -1,6 +1,6 @@
 // Runs the built server on real sockets: a large workshop that hangs up and is killed, a log and a
 // sheet of several pages, the real clock, replies that aren't read, and a server that runs out of
-// connections. Tests of behavior, races and failures are in src/main.tests.
+// connections. Tests of behavior, races and failures are in src/scenes/.
 //
 // This runs in an empty folder, with the program's path in PROGRAM and a free port in PORT.
 import exec
